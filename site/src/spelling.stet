@@ -1,0 +1,33 @@
+// Spelling with a heap of letters, and the built-in list of words.
+
+const word_file: [u8] = embed "words.txt"
+
+// The words are in capitals, shortest first, and then in alphabetical order.
+pub fn dictionary() -> List<Text> { word_file.words().map(word => word.utf8_lossy()) }
+
+// A letter that the word repeats has to be in the heap that many times.
+pub fn can_spell(letters: [u8], word: [u8]) -> Bool {
+  claim result == every letter: u8 { word.count_of(letter) <= letters.count_of(letter) }
+
+  word.all(letter => copies(word, letter) <= copies(letters, letter))
+}
+
+fn copies(letters: [u8], letter: u8) -> Int {
+  claim result == letters.count_of(letter)
+
+  letters.count(other => other == letter)
+}
+
+// Returns what's left of the heap once the word has been taken out of it.
+pub fn without(letters: [u8], word: [u8]) -> List<u8> {
+  claim every letter: u8 {
+    result.count_of(letter) == max(letters.count_of(letter) - word.count_of(letter), 0)
+  }
+
+  var left = letters.list()
+  for letter in word {
+    if left.find(letter) is some(at) { left.remove(at) }
+  }
+
+  left
+}
