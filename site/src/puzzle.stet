@@ -1,0 +1,70 @@
+// A puzzle, and what one crossing does to the two banks. Here a letter is just a letter, so one O
+// is as good as another. The game and the solver both move by these rules.
+import ./spelling { can_spell, dictionary, without }
+import ./trouble { Trouble, brewing, holds_all }
+
+pub const letter_count = 12
+
+pub type Cargo = List<u8> where it.size == letter_count
+
+pub table Side | other: Side {
+  near         | :far
+  far          | :near
+}
+
+pub type Puzzle {
+  pub readonly cargo: Cargo,
+  pub readonly seats: Int,
+  pub readonly troubles: List<Trouble>,
+  // These are the words of the built-in list that the cargo can spell and the boat can hold.
+  pub readonly words: List<Text>,
+}
+
+pub fn Puzzle.new(cargo: Cargo, seats: Int, troubles: [Trouble]) -> Puzzle {
+  claim result.cargo == cargo and result.seats == seats and result.troubles == troubles
+  claim every word: Text {
+    result.words.has(word)
+      == (dictionary().has(word) and word.size <= seats and can_spell(cargo, word))
+  }
+
+  words = dictionary().filter(word => word.size <= seats and can_spell(cargo, word))
+  Puzzle { cargo, seats, troubles: troubles.list(), words }
+}
+
+// The ferryman is on `side` with the letters in `here`, and those in `there` are unattended.
+pub data Position { side: Side, here: List<u8>, there: List<u8> }
+
+pub fn Position.is_finished(self) -> Bool { @side == :far and @there.is_empty() }
+
+// A position's letters are kept sorted, so that two ways to the same one compare equal.
+pub fn Puzzle.start(self) -> Position { Position { side: :near, here: @cargo.sorted(), there: [] } }
+
+// Returns where carrying the word across leads. That's none if the ferryman's bank can't spell it,
+// or if what he'd leave behind would make trouble.
+pub fn Puzzle.cross(self, from: Position, word: Str) -> Position? {
+  claim (result is none)
+    == (not can_spell(from.here, word)
+      or any trouble in @troubles { holds_all(without(from.here, word), trouble) })
+  claim if result is some(to) {
+    to.side != from.side and every letter: u8 {
+      to.there.count_of(letter) == from.here.count_of(letter) - word.bytes.count_of(letter)
+        and to.here.count_of(letter) == from.there.count_of(letter) + word.bytes.count_of(letter)
+    }
+  }
+
+  if not can_spell(from.here, word) { return none }
+  left = without(from.here, word)
+  if not brewing(@troubles, left).is_empty() { return none }
+  Position { side: from.side.other, here: (from.there + word.bytes).sorted(), there: left }
+}
+
+// Where a route of words leads, or none if any of its crossings isn't allowed.
+pub spec fn follow(puzzle: Puzzle, from: Position, route: [Text]) -> Position? {
+  word = route.last() else return from
+  if not puzzle.words.has(word) { return none }
+  puzzle.cross(try follow(puzzle, from, route[..route.size - 1]), word)
+}
+
+pub spec fn wins(puzzle: Puzzle, from: Position, route: [Text]) -> Bool {
+  follow(puzzle, from, route) is some(end) and end.is_finished()
+}
