@@ -1,0 +1,20 @@
+import ./solver { solve }
+import ./trouble { brewing }
+
+test "par is the fewest crossings possible" {
+  set_time_limit(120s)
+  for river in River.all {
+    puzzle = river.puzzle()
+    expect solve(puzzle, puzzle.start()).map(route => route.size) == river.par
+  }
+}
+
+test "every posted trouble is one that the cargo can spell" {
+  for river in River.all {
+    expect brewing(river.troubles, river.cargo) == river.troubles
+  }
+}
+
+test "every trouble is posted somewhere" {
+  for trouble in Trouble.all { expect River.all.any(river => river.troubles.has(trouble)) }
+}
