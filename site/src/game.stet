@@ -1,6 +1,7 @@
 // A puzzle in play: where each tile is, and the words that have crossed so far.
 import ./puzzle { Position, Puzzle, Side, follow, letter_count }
 import ./solver { solve }
+import ./spelling { can_spell }
 import ./trouble { Trouble, brewing, holds_all, needs_a_letter }
 
 // A tile is known by its place in the cargo, which tells one O from another.
@@ -92,6 +93,27 @@ pub fn Game.unload_all(edit self) {
 
   @here = @here + @boat
   @boat = []
+}
+
+// Empties the boat, and loads this word. Returns false if only part of it could be loaded.
+pub fn Game.load_word(edit self, word: Str) -> Bool {
+  @unload_all()
+  for letter in word.bytes {
+    tile = @tile_with(letter) else return false
+    if not @load(tile) { return false }
+  }
+
+  true
+}
+
+// Returns the first tile on the ferryman's bank that has this letter.
+pub fn Game.tile_with(self, letter: u8) -> Tile? {
+  @here.filter(tile => @puzzle.cargo[tile] == letter).min()
+}
+
+// Returns the words that the ferryman could load where he is, whether or not they're safe.
+pub fn Game.choices(self) -> List<Text> {
+  @puzzle.words.filter(word => can_spell(@position.here, word))
 }
 
 // Rows the boat across, unless that isn't allowed, in which case nothing changes.

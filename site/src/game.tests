@@ -2,12 +2,7 @@ import ./rivers { River }
 
 // Loads the word's letters, and rows.
 fn carry(edit game: Game, word: Str) -> Outcome {
-  game.unload_all()
-  for letter in word.bytes {
-    tile = game.here.first_where(tile => game.puzzle.cargo[tile] == letter) else panic("no tile")
-    expect game.load(tile)
-  }
-
+  expect game.load_word(word)
   game.row()
 }
 

@@ -21,3 +21,6 @@ pub table River | title: Str      | cargo: Str      | seats: Int | par: Int | tr
 pub fn River.puzzle(self) -> Puzzle {
   Puzzle(@cargo.bytes.filter(letter => letter != ' '), @seats, @troubles)
 }
+
+// The cargo is two words, and each has a row of its own on the bank.
+pub fn River.first_row_size(self) -> Int { @cargo.cut(' ').0.size }
