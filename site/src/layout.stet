@@ -23,12 +23,13 @@ pub data Spot { at: Point, pose: Pose }
 // A letter that a plot still lacks.
 pub data Gap { at: Point, letter: u8 }
 
-pub data Layout { boat: Point, spots: List<Spot>, gaps: List<Gap> = [] }
+// `hollows` mark the tiles' places on the ferryman's bank.
+pub data Layout { boat: Point, spots: List<Spot>, gaps: List<Gap> = [], hollows: List<Point> = [] }
 
 // Each bank has two rows of tiles, and the boat ties up beside it.
 table Bank | back_row: Int | front_row: Int | mooring: Point {
-  near     | 655           | 719            | Point { x: 285, y: 535 }
-  far      | 176           | 240            | Point { x: 315, y: 385 }
+  near     | 650           | 722            | Point { x: 285, y: 535 }
+  far      | 170           | 242            | Point { x: 315, y: 385 }
 }
 
 table bank_on(side: Side) -> Bank {
@@ -51,6 +52,10 @@ pub fn arrange(game: Game, phase: Phase, first_row_size: Int) -> Layout {
   layout.rest(game.there, there, first_row_size, :loitering)
   if plot.nearest(game.puzzle, game.there) is some(scheme) {
     layout.conspire(game.there, there, scheme)
+  }
+
+  if phase is not :adrift(_) {
+    layout.hollows = List.filled_by(letter_count, tile => home(tile, here, first_row_size))
   }
 
   match phase {
@@ -79,15 +84,18 @@ fn most_of_the_way(from: Point, to: Point) -> Point {
   Point { x: (from.x + 3 * to.x) / 4, y: (from.y + 3 * to.y) / 4 }
 }
 
+// At rest, each tile has a place of its own, so the whole cargo spells its name on either bank.
+fn home(tile: Int, bank: Bank, first_row_size: Int) -> Point {
+  if tile < first_row_size {
+    return Point { x: in_row(tile, first_row_size), y: bank.back_row }
+  }
+
+  Point { x: in_row(tile - first_row_size, letter_count - first_row_size), y: bank.front_row }
+}
+
 fn Layout.rest(edit self, tiles: [Tile], bank: Bank, first_row_size: Int, pose: Pose) {
   for tile in tiles {
-    at = if tile < first_row_size {
-      Point { x: in_row(tile, first_row_size), y: bank.back_row }
-    } else {
-      Point { x: in_row(tile - first_row_size, letter_count - first_row_size), y: bank.front_row }
-    }
-
-    @spots[tile] = Spot { at, pose }
+    @spots[tile] = Spot { at: home(tile, bank, first_row_size), pose }
   }
 }
 

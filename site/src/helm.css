@@ -1,0 +1,21 @@
+.helm {
+  display: flex;
+  align-items: center;
+  gap: 12px;
+  height: 76px;
+  padding: 0 12px 0 18px;
+  border-radius: 14px;
+  background: var(--paper);
+  box-shadow: var(--lift);
+}
+
+p { flex: 1; margin: 0; font: 1.08rem/1.25 var(--font-heading) }
+.notice, .alarm p { color: var(--alarm) }
+
+/* The story waits for the trouble to appear. */
+.alarm p { animation: tell 0.3s 1.1s backwards }
+
+button { flex: none; min-width: 9.2em; height: 52px; font-size: 1.02rem; font-weight: 700 }
+button:not(.ready) { background: #eadcba; color: #5e4c38 }
+
+@keyframes tell { from { opacity: 0 } }

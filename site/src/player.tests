@@ -1,0 +1,47 @@
+// Plays the page, and reads it back, as a person would.
+import test_tabs { BrowserTab, css, wait }
+
+fn tile(number: Int) -> Text { css("#tile-{number}") }
+
+fn tiles() -> List<Int> { List.filled_by(12, number => number) }
+
+// Taps a tile on the ferryman's bank for each letter of the word.
+pub fn load(tab: BrowserTab, word: Str) {
+  for letter in word.chars {
+    number =
+      tiles().first_where(number => { tab.texts(css("#tile-{number}.resting")) == ["{letter}"] })
+    tab.click(tile(number else panic("no {letter} is in reach")))
+  }
+}
+
+pub fn row(tab: BrowserTab) { tab.click(css("#row")) }
+
+// Carries each word in turn, and waits for the boat to stop.
+pub fn carry(tab: BrowserTab, words: Str) {
+  for word in words.words() {
+    load(tab, word)
+    row(tab)
+    wait(2s)
+  }
+}
+
+pub fn remark(tab: BrowserTab) -> Text { tab.texts(css(".helm p")).join("") }
+
+// Where an element is drawn, as (y, x). Its style has "translate: Xpx Ypx".
+pub fn place(tab: BrowserTab, target: Str) -> (Int, Int) {
+  style = tab.attribute(target, "style") else panic("there's no style")
+  numbers = (style.cut_text("translate:").1 else "").split_text("px").list()
+  (
+    numbers[1].trim().to_int() else panic("{style}"),
+    numbers[0].trim().to_int() else panic("{style}"),
+  )
+}
+
+// Reads the letters off the picture by where they're drawn, row by row and left to right, as
+// "far bank | river | near bank".
+pub fn picture(tab: BrowserTab) -> Text {
+  drawn = tiles().map(number => (place(tab, tile(number)), tab.texts(tile(number))[0])).sorted()
+  [(0, 290), (290, 600), (600, 770)]
+    .map(((top, bottom)) => drawn.filter(it => top <= it.0.0 < bottom).map(it => it.1).join(""))
+    .join("|")
+}

@@ -1,0 +1,43 @@
+// What the page says about the state of play.
+import ./game { Game, letters_of }
+import ./layout { Phase }
+import ./trouble { Trouble }
+
+pub type Notice = refused | boat_full | out_of_reach(letter: u8)
+
+pub fn remark(game: Game, phase: Phase, notice: Notice?) -> Text {
+  if notice is some(answer) { return explain(game, answer) }
+  match phase {
+    :moored => prompt(game)
+    :crossing(_) => "Rowing {game.route.last() else ""} to the {game.side().name} bank…"
+    :adrift(troubles) => mishap(troubles)
+  }
+}
+
+fn prompt(game: Game) -> Text {
+  if game.is_won() { return "All twelve letters are safely across." }
+  if game.word() is some(word) { return "{word} is a word. Is what’s left behind safe?" }
+  if not game.boat.is_empty() { return "{aboard(game)} isn’t a word so far." }
+  if game.side() == :far {
+    return "He can’t row back empty. Load a word for the return trip."
+  }
+
+  "Tap or type a word of up to {game.puzzle.seats} letters to load the boat."
+}
+
+fn explain(game: Game, notice: Notice) -> Text {
+  match notice {
+    :refused if game.boat.size < 2 => "The boat won’t go without a word of at least 2 letters."
+    :refused => "{aboard(game)} isn’t in the ferryman’s word list."
+    :boat_full => "The boat has only {game.puzzle.seats} seats."
+    :out_of_reach(letter) => "That {Char(letter)} is on the other bank."
+  }
+}
+
+fn mishap(troubles: [Trouble]) -> Text {
+  told = "You left {troubles[0].word} alone! {troubles[0].story}"
+  others = troubles[1..].map(trouble => trouble.word)
+  if others.is_empty() { told } else { "{told} You left {others.join(" and ")} there too." }
+}
+
+fn aboard(game: Game) -> Text { letters_of(game.puzzle, game.boat).utf8_lossy() }

@@ -1,0 +1,56 @@
+// The picture of the river, with the game laid out on it.
+import ./boat { Boat, Mood }
+import ./ferry
+import ./game { Tile }
+import ./helm
+import ./layout
+import ./puzzle { letter_count }
+import ./scenery { Scenery }
+import ./tiles { LetterTile, MissingTile }
+
+live arranged = layout.arrange(ferry.game, ferry.phase, ferry.river.first_row_size())
+
+live mood: Mood = match ferry.phase {
+  :moored => if ferry.is_celebrating { :glad } else { :calm }
+  :crossing(_) => :rowing
+  :adrift(_) => :alarmed
+}
+
+pub view Scene() {
+  <svg
+    class="scene"
+    class.under-way={ferry.phase != :moored}
+    style.--crossing="{ferry.crossing_time.ms()}ms"
+    viewBox="0 0 {layout.width} {layout.height}"
+    role="group"
+    aria-label="The river"
+  >
+    <Scenery/>
+    <Boat at={@arranged.boat} seats={ferry.game.puzzle.seats} mood={@mood}/>
+    for hollow in @arranged.hollows key (hollow.x, hollow.y) {
+      <rect class="hollow" x={hollow.x - 25} y={hollow.y - 24} width="50" height="50" rx="9"/>
+    }
+    for gap in @arranged.gaps key (gap.at.x, gap.at.y, gap.letter) { <MissingTile gap={gap}/> }
+    for tile in 0..letter_count {
+      <LetterTile
+        letter={ferry.game.puzzle.cargo[tile]}
+        number={tile}
+        spot={@arranged.spots[tile]}
+        label={label(tile)}
+        is_in_reach={not ferry.game.there.has(tile)}
+        on.pick={
+          ferry.pick(tile)
+          if value { helm.focus() }
+        }
+      />
+    }
+  </svg>
+}
+
+fn label(tile: Tile) -> Text {
+  game = ferry.game
+  letter = Char(game.puzzle.cargo[tile])
+  if game.boat.has(tile) { return "{letter} in the boat" }
+  side = if game.here.has(tile) { game.side() } else { game.side().other }
+  "{letter} on the {side.name} bank"
+}
