@@ -1,5 +1,6 @@
 // A word game about a ferryman. README.md has a map of the files.
 import ./helm { Helm }
+import ./posters { Posters }
 import ./scene { Scene }
 
 view Page() {
@@ -8,6 +9,7 @@ view Page() {
     <header>
       <h1>"Never Leave " <strong>"WOLF"</strong> " Alone"</h1>
     </header>
+    <div class="posted"><Posters/></div>
     <footer><Helm/></footer>
   </main>
 }

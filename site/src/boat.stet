@@ -31,7 +31,7 @@ pub view Boat(at: Point, seats: Int, mood: Mood) {
 
 view Ferryman() {
   <g class="ferryman">
-    <path fill="#2f5872" d="M -21 0 q -4 -58 21 -62 q 25 4 21 62"/>
+    <path fill="#e59a2f" d="M -21 0 q -4 -58 21 -62 q 25 4 21 62"/>
     <path fill="#c9452f" d="M -13 -60 q 13 9 26 0 l -13 22"/>
     <circle cy="-74" r="16" fill="#f0bf98"/>
     <path fill="#f4efe4" d="M -16 -74 q -1 26 17 27 q 16 -1 15 -27 q -6 8 -15 5 q -10 3 -17 -5"/>

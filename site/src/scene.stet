@@ -4,11 +4,16 @@ import ./ferry
 import ./game { Tile }
 import ./helm
 import ./layout
+import ./mishap { Apparition, Gloom }
 import ./puzzle { letter_count }
 import ./scenery { Scenery }
 import ./tiles { LetterTile, MissingTile }
+import ./trouble { Trouble }
 
 live arranged = layout.arrange(ferry.game, ferry.phase, ferry.river.first_row_size())
+
+// If a bank can make several troubles, the first that's posted is the one that appears.
+live loose: Trouble? = if ferry.phase is :adrift(troubles) { troubles[0] } else { none }
 
 live mood: Mood = match ferry.phase {
   :moored => if ferry.is_celebrating { :glad } else { :calm }
@@ -18,7 +23,7 @@ live mood: Mood = match ferry.phase {
 
 pub view Scene() {
   <svg
-    class="scene"
+    class="scene mishap-{@loose?.name else "none"}"
     class.under-way={ferry.phase != :moored}
     style.--crossing="{ferry.crossing_time.ms()}ms"
     viewBox="0 0 {layout.width} {layout.height}"
@@ -26,11 +31,15 @@ pub view Scene() {
     aria-label="The river"
   >
     <Scenery/>
+    if @loose is some(trouble) { <Gloom trouble={trouble}/> }
     <Boat at={@arranged.boat} seats={ferry.game.puzzle.seats} mood={@mood}/>
     for hollow in @arranged.hollows key (hollow.x, hollow.y) {
       <rect class="hollow" x={hollow.x - 25} y={hollow.y - 24} width="50" height="50" rx="9"/>
     }
     for gap in @arranged.gaps key (gap.at.x, gap.at.y, gap.letter) { <MissingTile gap={gap}/> }
+    if @loose is some(trouble) {
+      <Apparition trouble={trouble} at={layout.stage(ferry.game.side())}/>
+    }
     for tile in 0..letter_count {
       <LetterTile
         letter={ferry.game.puzzle.cargo[tile]}

@@ -30,3 +30,35 @@ text { font: 700 37px var(--font-heading); text-anchor: middle; fill: var(--ink)
 @keyframes fidget { from { rotate: -3deg } to { rotate: 3deg } }
 @keyframes glance { 0% { translate: -2.5px 0 } 50% { translate: 2.5px 0 } }
 @keyframes appear { from { opacity: 0 } }
+
+/* In a mishap, the trouble's own letters turn red, and the others suffer in a way that suits it. */
+.troubling .face { fill: #c9392c; transition-delay: var(--crossing) }
+.troubling .edge { fill: #7e1f19; transition-delay: var(--crossing) }
+.troubling text { fill: white; transition: fill 0.3s var(--crossing) }
+
+.fleeing { --start: calc(var(--crossing) + 0.4s + var(--number) * 60ms) }
+.fleeing .eyes { translate: 0 0; transition-delay: var(--crossing) }
+:global(.mishap-wolf) .fleeing .body { animation: scamper 0.7s linear var(--start) infinite }
+:global(.mishap-goat) .fleeing .body { animation: tumble 2.2s ease-out var(--start) infinite }
+:global(.mishap-bees) .fleeing .body { animation: hop 0.3s ease-out var(--start) infinite alternate }
+:global(.mishap-bear) .fleeing .body { animation: flatten 0.2s ease-in var(--start) forwards }
+:global(.mishap-crow) .fleeing .body { animation: snatch 2.6s ease-in var(--start) infinite }
+:global(.mishap-rat) .fleeing .body { animation: dwindle 1.6s steps(5) var(--start) forwards }
+:global(.mishap-storm) .fleeing .body { animation: blow 1.3s ease-in-out var(--start) infinite }
+:global(.mishap-eel) .fleeing .body { animation: jolt 0.14s var(--start) infinite alternate }
+:global(.mishap-ghost) .fleeing .body,
+:global(.mishap-fog) .fleeing .body { animation: fade 1.6s var(--start) forwards }
+:global(.mishap-fire) .fleeing :is(.face, .edge) { fill: #3d322c; transition: fill 1.2s var(--start) }
+:global(.mishap-fire) .fleeing text { fill: #f68b1f; transition: fill 1.2s var(--start) }
+:global(.mishap-ice) .fleeing .face { fill: #cdeefb; transition: fill 0.8s var(--start) }
+:global(.mishap-ice) .fleeing .edge { fill: #6db9dd; transition: fill 0.8s var(--start) }
+
+@keyframes scamper { 25% { translate: -12px -14px; rotate: -12deg } 50% { translate: 0 0 } 75% { translate: 12px -14px; rotate: 12deg } }
+@keyframes tumble { 20% { translate: 0 -70px } 40%, 100% { translate: 0 0; rotate: 360deg } }
+@keyframes hop { to { translate: 0 -24px; rotate: 10deg } }
+@keyframes flatten { to { scale: 1.12 0.4; translate: 0 17px } }
+@keyframes snatch { 70%, 100% { translate: 60px -220px; rotate: 50deg; opacity: 0 } }
+@keyframes dwindle { to { scale: 0.45; translate: 0 15px; rotate: 14deg } }
+@keyframes blow { 35% { translate: -24px -30px; rotate: -40deg } 70% { translate: 12px -10px; rotate: 18deg } }
+@keyframes jolt { from { translate: -2px 0; rotate: -5deg } to { translate: 2px -6px; rotate: 5deg } }
+@keyframes fade { to { opacity: 0.22 } }

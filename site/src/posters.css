@@ -1,0 +1,22 @@
+section { padding: 12px; border-radius: 12px; background: var(--wood); box-shadow: var(--lift) }
+h2 { margin: 0 0 10px; color: var(--paper); font-size: 1.1rem; text-align: center }
+ul { display: flex; flex-wrap: wrap; justify-content: center; gap: 10px; margin: 0; padding: 0; list-style: none }
+
+.poster {
+  display: grid;
+  justify-items: center;
+  width: calc(50% - 5px);
+  padding: 8px 4px 4px;
+  border-radius: 3px;
+  background: #efdfb8;
+  box-shadow: 0 2px 3px rgb(0 0 0 / 0.3);
+  rotate: -1.5deg;
+}
+
+.poster:nth-child(even) { rotate: 1.5deg }
+.poster:only-child { width: 68% }
+.poster .portrait { width: 76% }
+.portrait { --motion: paused; display: block; overflow: visible }
+.poster:hover .portrait { --motion: running }
+b { font: 700 1.3rem var(--font-heading); letter-spacing: 0.06em }
+.loose { background: #f4b9a4; transition: background 0.3s 1.1s }
