@@ -20,6 +20,21 @@ footer { grid-area: footer }
 .posted { grid-area: posted; align-self: start }
 header, .posted { justify-self: end; width: min(100%, 260px) }
 
+aside {
+  grid-area: side;
+  align-self: start;
+  display: flex;
+  flex-direction: column;
+  gap: 12px;
+  width: min(100%, 260px);
+  max-height: calc(100% - 16px);
+  margin-top: 16px;
+  padding: 14px;
+  border-radius: 12px;
+  background: var(--paper);
+  box-shadow: var(--lift);
+}
+
 h1 {
   margin: 0;
   padding: 12px;

@@ -1,5 +1,6 @@
 // A word game about a ferryman. README.md has a map of the files.
 import ./helm { Helm }
+import ./logbook { Logbook, Score, Tools }
 import ./posters { Posters }
 import ./scene { Scene }
 
@@ -11,5 +12,6 @@ view Page() {
     </header>
     <div class="posted"><Posters/></div>
     <footer><Helm/></footer>
+    <aside><Score/><Logbook/><Tools/></aside>
   </main>
 }

@@ -1,4 +1,5 @@
 // The state of play, and everything that the player can do to it.
+import extra/undo { History }
 import ./game { Game, Tile }
 import ./layout { Phase }
 import ./remarks { Notice }
@@ -8,6 +9,7 @@ pub const crossing_time = 1100ms
 
 pub var river = River.wolfs_ford
 pub var game = Game(@river.puzzle())
+var history = History<Game>.new()
 pub var phase = Phase.moored
 
 // The answer to the player's last move, if it needs one.
@@ -40,12 +42,28 @@ pub fn empty_boat() {
 pub fn row() {
   if @phase != :moored or @game.is_won() { return }
   @notice = none
-  cargo = copy @game.boat
+  before = copy @game
   match @game.row() {
     :not_a_word => @notice = :refused
     :trouble(troubles) => set_off(:adrift(troubles))
-    :landed => set_off(:crossing(cargo))
+    :landed => {
+      @history.record(before)
+      set_off(:crossing(before.boat))
+    }
   }
+}
+
+pub live can_undo = @history.can_undo() or @phase is :adrift(_)
+
+// Takes back the last crossing, a mishap or a restart.
+pub fn undo() {
+  if @phase is not :adrift(_) { @history.undo(edit @game) }
+  empty_boat()
+}
+
+pub fn restart() {
+  moor()
+  @history.change(edit @game, game => game = Game(game.puzzle))
 }
 
 // Whether the boat is still moving.

@@ -1,0 +1,45 @@
+import test_tabs { css, open_tab, wait }
+import ./player { carry, load, picture, row }
+
+with test_tabs
+
+test "the log lists each crossing, and neither a mishap nor a refusal counts" {
+  tab = open_tab("/")
+  expect tab.texts(css(".score dd")) == ["0", "7"] and tab.is_disabled("Undo")
+  carry(tab, "FLOWS SO BOATS AT")
+  tab.click("Try again")
+  carry(tab, "TB")
+  expect tab.texts(css(".score dd")) == ["3", "7"]
+  expect tab.texts(css(".logbook b")) == ["FLOWS", "SO", "BOATS"]
+  expect tab.texts(css(".logbook .back b")) == ["SO"]
+}
+
+test "Undo takes back one crossing at a time, even while the boat is moving" {
+  tab = open_tab("/")
+  carry(tab, "FLOWS")
+  after_one = picture(tab)
+  load(tab, "SO")
+  row(tab)
+  tab.click("Undo")
+  wait(2s)
+  expect picture(tab) == after_one and tab.texts(css(".logbook b")) == ["FLOWS"]
+  tab.click("Undo")
+  expect picture(tab) == "||FLOWERBASKET" and tab.is_disabled("Undo")
+}
+
+test "Undo after a mishap takes back only the mishap" {
+  tab = open_tab("/")
+  carry(tab, "FLOWS SO BOATS AT")
+  tab.click("Undo")
+  expect tab.texts(css(".logbook b")) == ["FLOWS", "SO", "BOATS"]
+  expect tab.count(css(".apparition")) == 0 and tab.count(css(".aboard")) == 0
+}
+
+test "Restart can itself be undone" {
+  tab = open_tab("/")
+  carry(tab, "FLOWS SO")
+  tab.click("Restart")
+  expect picture(tab) == "||FLOWERBASKET" and tab.texts(css(".score dd")) == ["0", "7"]
+  tab.click("Undo")
+  expect tab.texts(css(".logbook b")) == ["FLOWS", "SO"]
+}
