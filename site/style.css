@@ -14,7 +14,7 @@
   --lift: 0 2px 0 rgb(51 38 28 / 0.14), 0 8px 20px rgb(51 38 28 / 0.16);
 }
 
-body { background: var(--grass); color: var(--ink) }
+html, body { background: var(--grass); color: var(--ink) }
 
 /* The button under the picture is pressed again and again, and a phone mustn't take that for a zoom. */
 button { touch-action: manipulation }
@@ -26,3 +26,8 @@ button { touch-action: manipulation }
     transition-duration: 1ms !important;
   }
 }
+
+dialog { background: var(--paper); color: var(--ink) }
+dialog > header { display: flex; align-items: center; gap: 12px; margin-bottom: 12px }
+dialog > header h2 { flex: 1; margin: 0; font: 700 1.6rem var(--font-heading) }
+dialog > header p { margin: 0 }

@@ -11,8 +11,8 @@ main {
   overflow: clip;
 }
 
-/* The picture spreads under everything else. */
-main > :not(.river) { position: relative }
+/* The picture comes first, and spreads under everything else. */
+main > * { position: relative }
 
 .river { grid-area: river }
 header { grid-area: header; padding: 16px 0 14px }

@@ -1,73 +1,85 @@
 // The state of play, and everything that the player can do to it.
-import extra/undo { History }
-import ./game { Game, Tile }
+import storage
+import ./game { Tile }
 import ./layout { Phase }
+import ./progress { Progress }
 import ./remarks { Notice }
 import ./rivers { River }
+import ./trip { Trip }
 
 pub const crossing_time = 1100ms
 
-pub var river = River.wolfs_ford
-pub var game = Game(@river.puzzle())
-var history = History<Game>.new()
-pub var phase = Phase.moored
+live saved = storage.slot("progress", Progress {})
+pub live progress = @saved.value
 
-// The answer to the player's last move, if it needs one.
-pub var notice: Notice? = none
+var trip = Trip.resume(@progress.current(), @progress.route(@progress.current()))
+pub live river = @trip.river
+pub live game = @trip.game
+
+pub var phase = Phase.moored
+pub live is_adrift = @phase is :adrift(_)
+pub live is_under_way = set_off.running
+pub live can_undo = @trip.history.can_undo() or @is_adrift
 
 // The game is won as the last boatload sets off, but nobody cheers until it lands.
 pub live is_celebrating = @game.is_won() and @phase == :moored
 
+// The answer to the player's last move, if it needs one.
+pub var notice: Notice? = none
+
 // Moves a tile into the boat, or out of it.
 pub fn pick(tile: Tile) {
   if @game.is_won() { return }
-  was_adrift = @phase is :adrift(_)
+  was_adrift = @is_adrift
   moor()
   if was_adrift { return }
 
   if @game.boat.has(tile) {
-    @game.unload(tile)
+    @trip.game.unload(tile)
   } else if @game.there.has(tile) {
     @notice = :out_of_reach(@game.puzzle.cargo[tile])
-  } else if not @game.load(tile) {
+  } else if not @trip.game.load(tile) {
     @notice = :boat_full
   }
 }
 
 pub fn empty_boat() {
   moor()
-  @game.unload_all()
+  @trip.game.unload_all()
 }
 
 pub fn row() {
   if @phase != :moored or @game.is_won() { return }
   @notice = none
-  before = copy @game
-  match @game.row() {
+  cargo = copy @game.boat
+  match @trip.row() {
     :not_a_word => @notice = :refused
     :trouble(troubles) => set_off(:adrift(troubles))
     :landed => {
-      @history.record(before)
-      set_off(:crossing(before.boat))
+      set_off(:crossing(cargo))
+      save()
     }
   }
 }
 
-pub live can_undo = @history.can_undo() or @phase is :adrift(_)
-
 // Takes back the last crossing, a mishap or a restart.
 pub fn undo() {
-  if @phase is not :adrift(_) { @history.undo(edit @game) }
-  empty_boat()
+  if not @is_adrift { @trip.undo() }
+  moor()
+  save()
 }
 
 pub fn restart() {
   moor()
-  @history.change(edit @game, game => game = Game(game.puzzle))
+  @trip.restart()
+  save()
 }
 
-// Whether the boat is still moving.
-pub live is_under_way = set_off.running
+pub fn go_to(destination: River) {
+  moor()
+  @trip = Trip.resume(destination, @progress.route(destination))
+  save()
+}
 
 action set_off(voyage: Phase) {
   restart if running
@@ -80,7 +92,12 @@ action set_off(voyage: Phase) {
 // Cuts short whatever is playing out, so that a quick player never has to wait for it.
 fn moor() {
   set_off.stop()
-  if @phase is :adrift(_) { @game.unload_all() }
+  if @is_adrift { @trip.game.unload_all() }
   @phase = :moored
   @notice = none
+}
+
+fn save() {
+  (place, route, is_won) = (@river, copy @game.route, @game.is_won())
+  @saved.change(it => it.record(place, route, is_won))
 }

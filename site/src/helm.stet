@@ -1,38 +1,56 @@
-// The bar under the picture, which says what's going on and has the button that rows.
+// The bar under the picture, which says what's going on and has the main button.
 import icons { Icon }
 import ./ferry
 import ./remarks { remark }
 
-// The main button keeps the focus, so that Enter rows whichever way the word was loaded.
-pub fn focus() { Window.focus("row") }
+// What the main button will do.
+table Order  | label: Str   | icon: icons.Drawing {
+  row_across | "Row across" | icons.arrow_up
+  row_back   | "Row back"   | icons.arrow_down
+  try_again  | "Try again"  | icons.rotate_ccw
+  next_river | "Next river" | icons.arrow_right
+}
+
+live order: Order = if ferry.is_adrift {
+  :try_again
+} else if ferry.game.is_won() {
+  :next_river
+} else if ferry.game.side() == :near {
+  :row_across
+} else {
+  :row_back
+}
 
 pub view Helm() {
-  live is_adrift = ferry.phase is :adrift(_)
+  live is_ready = ferry.is_adrift or ferry.is_celebrating or ferry.game.word() is not none
 
-  <div class="helm" class.alarm={@is_adrift}>
+  <div class="helm" class.alarm={ferry.is_adrift}>
     <p role="status" class.notice={ferry.notice is not none}>
       {remark(ferry.game, ferry.phase, ferry.notice)}
     </p>
-    <button
-      id="row"
-      class="primary"
-      class.ready={@is_adrift or ferry.game.word() is not none}
-      autofocus
-      on.click={press()}
-    >
-      if @is_adrift {
-        <Icon name={icons.rotate_ccw}/>"Try again"
-      } else if ferry.game.side() == :near {
-        <Icon name={icons.arrow_up}/>"Row across"
-      } else {
-        <Icon name={icons.arrow_down}/>"Row back"
-      }
+    <button id="row" class="primary" class.ready={@is_ready} autofocus on.click={press()}>
+      <Icon name={@order.icon}/>{@order.label}
     </button>
   </div>
 }
 
-// The button does nothing while the boat moves, so a double click can't skip a mishap.
-fn press() {
+// The button does nothing while the boat moves, so a double click can't skip a mishap or a win.
+pub fn press() {
   if ferry.is_under_way { return }
-  if ferry.phase is :adrift(_) { ferry.empty_boat() } else { ferry.row() }
+  match @order {
+    :row_across | :row_back => ferry.row()
+    :try_again => ferry.empty_boat()
+    :next_river => ferry.go_to(ferry.river.next())
+  }
+}
+
+// The main button keeps the focus, so that Enter rows whichever way the word was loaded.
+pub fn focus() { Window.focus("row") }
+
+// A dialog that closes gives the focus back to whatever opened it, so this waits for that.
+pub action focus_after_dialog() {
+  restart if running
+
+  await next_draw()
+  focus()
 }

@@ -1,5 +1,5 @@
 section { padding: 12px; border-radius: 12px; background: var(--wood); box-shadow: var(--lift) }
-h2 { margin: 0 0 10px; color: var(--paper); font-size: 1.1rem; text-align: center }
+h2 { margin: 0 0 10px; color: var(--paper); font: 700 1.15rem var(--font-heading); text-align: center }
 ul { display: flex; flex-wrap: wrap; justify-content: center; gap: 10px; margin: 0; padding: 0; list-style: none }
 
 .poster {

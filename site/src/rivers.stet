@@ -24,3 +24,8 @@ pub fn River.puzzle(self) -> Puzzle {
 
 // The cargo is two words, and each has a row of its own on the bank.
 pub fn River.first_row_size(self) -> Int { @cargo.cut(' ').0.size }
+
+pub fn River.number(self) -> Int { Int(self) + 1 }
+
+// The last river leads round to the first.
+pub fn River.next(self) -> River { River.all[@number() % River.all.size] }

@@ -24,6 +24,7 @@ live mood: Mood = match ferry.phase {
 pub view Scene() {
   <svg
     class="scene mishap-{@loose?.name else "none"}"
+    class.celebrating={ferry.is_celebrating}
     class.under-way={ferry.phase != :moored}
     style.--crossing="{ferry.crossing_time.ms()}ms"
     viewBox="0 0 {layout.width} {layout.height}"

@@ -62,3 +62,9 @@ text { font: 700 37px var(--font-heading); text-anchor: middle; fill: var(--ink)
 @keyframes blow { 35% { translate: -24px -30px; rotate: -40deg } 70% { translate: 12px -10px; rotate: 18deg } }
 @keyframes jolt { from { translate: -2px 0; rotate: -5deg } to { translate: 2px -6px; rotate: 5deg } }
 @keyframes fade { to { opacity: 0.22 } }
+
+:global(.celebrating) .tile { cursor: default }
+:global(.celebrating) .tile .eyes { translate: 0 0 }
+:global(.celebrating) .tile .body { animation: cheer 1.6s ease-in-out calc(0.3s + var(--number) * 70ms) infinite }
+
+@keyframes cheer { 15% { translate: 0 -20px } 30% { translate: 0 0 } }

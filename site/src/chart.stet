@@ -1,0 +1,68 @@
+// Choosing a river, and seeing how well each has been crossed.
+import icons { Icon }
+import widgets/dialog
+import ./ferry
+import ./helm
+import ./posters { Portrait }
+import ./progress { most_stars }
+import ./rivers { River }
+import ./stars { Stars }
+
+pub view RiverPicker() {
+  var is_open = false
+
+  <button class="picker" aria-label="Choose a river" on.click={@is_open = true}>
+    <span>
+      <small>"River {ferry.river.number()} of {River.all.size}"</small><b>{ferry.river.title}</b>
+    </span>
+    <Icon name={icons.map}/>
+  </button>
+  if @is_open {
+    <Chart on.close={@is_open = false}/>
+  }
+}
+
+view Chart(on.close) {
+  live earned = River.all.sum(river => ferry.progress.stars(river))
+
+  <dialog.Dialog class="chart" aria-label="Rivers" on.close={on.close()}>
+    <header>
+      <h2>"Rivers"</h2>
+      <p>"{@earned} of {River.all.size * most_stars} stars"</p>
+      <button class="ghost icon" aria-label="Close" on.click={on.close()}>
+        <Icon name={icons.x}/>
+      </button>
+    </header>
+    <div class="rivers">
+      for river in River.all {
+        <RiverCard
+          river={river}
+          on.choose={
+            ferry.go_to(river)
+            on.close()
+            helm.focus_after_dialog()
+          }
+        />
+      }
+    </div>
+  </dialog.Dialog>
+}
+
+view RiverCard(river: River, on.choose) {
+  live best = ferry.progress.best(river).map(crossings => " · best {crossings}") else ""
+
+  <button
+    class="plain river-card"
+    id="river-{river.number()}"
+    aria-current={river == ferry.river}
+    autofocus={river == ferry.river}
+    on.click={on.choose()}
+  >
+    <b>"{river.number()}. {river.title}"</b>
+    <span class="troubles">
+      for trouble in river.troubles { <span><Portrait trouble={trouble}/></span> }
+    </span>
+    <small>"{river.seats} seats · par {river.par}{@best}"</small>
+    <Stars count={ferry.progress.stars(river)}/>
+  </button>
+}

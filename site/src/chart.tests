@@ -1,0 +1,91 @@
+// Winning, changing rivers, and coming back later.
+import test_tabs { css, open_tab, role, wait }
+import ./player { carry, load, picture, remark, row }
+
+with test_tabs
+
+const all_but_the_last = "AFT AT ABETS AS ALOES SO"
+
+test "a win at par is cheered once the boat lands, and leads on to the next river" {
+  tab = open_tab("/")
+  carry(tab, all_but_the_last)
+  load(tab, "WORKS")
+  row(tab)
+  row(tab)
+  expect tab.count(css(".victory")) == 0
+  wait(2s)
+  expect picture(tab) == "FLOWERBASKET||"
+  expect tab.is_visible("Across in 7")
+    and tab.is_visible("That’s par. Nobody could do it in fewer.")
+  expect tab.name_of(css(".victory .stars")) == "3 of 3 stars"
+
+  tab.click("Next river")
+  expect picture(tab) == "||FIREWOODLOGS" and tab.texts(css(".poster")) == ["WOLF", "FIRE"]
+  expect tab.is_disabled("Undo")
+}
+
+test "a longer win earns fewer stars, and its score outlasts a restart and a reload" {
+  tab = open_tab("/")
+  carry(tab, "AFT FAT {all_but_the_last} WORKS")
+  expect tab.is_visible("That’s 2 over par. It can be done in 7.")
+  tab.click("Try for par")
+  tab.reload()
+  expect picture(tab) == "||FLOWERBASKET"
+  tab.click("Choose a river")
+  expect tab.texts(css("#river-1 small")) == ["5 seats · par 7 · best 9"]
+  expect tab.name_of(css("#river-1 .stars")) == "2 of 3 stars"
+  expect tab.texts(css("#river-11 small")) == ["4 seats · par 11"]
+  expect tab.is_visible("2 of 36 stars")
+}
+
+test "each river keeps its own crossings, which can still be undone after a reload" {
+  tab = open_tab("/")
+  carry(tab, "FLOWS SO")
+  tab.click("Choose a river")
+  tab.click(css("#river-7"))
+  expect tab.is_focused("Row across") and tab.count(css(".seat")) == 4
+  carry(tab, "FROG")
+  tab.reload()
+  expect tab.texts(css(".logbook b")) == ["FROG"] and tab.texts(css(".score dd")) == ["1", "9"]
+  tab.click("Choose a river")
+  tab.click(css("#river-1"))
+  tab.click("Undo")
+  expect tab.texts(css(".logbook b")) == ["FLOWS"]
+}
+
+test "changing rivers in the middle of a mishap leaves it behind" {
+  tab = open_tab("/")
+  load(tab, "BAKER")
+  row(tab)
+  tab.click("Choose a river")
+  tab.click(css("#river-3"))
+  wait(2s)
+  expect picture(tab) == "||ORANGESORBET" and tab.count(css(".apparition")) == 0
+}
+
+test "a saved route is followed only as far as the rules allow" {
+  tab = open_tab("/")
+  bad_word = each("AT", "ZZ", "BOATSFLW", "", "é")
+  tab.store(
+    :local,
+    "progress",
+    `{"river":"gone","routes":{"wolfs_ford":["FLOWS","SO","BOATS","` + bad_word + `","OF"]}}`,
+  )
+  tab.reload()
+  expect tab.texts(css(".logbook b")) == ["FLOWS", "SO", "BOATS"]
+  expect remark(tab) == "He can’t row back empty. Load a word for the return trip."
+}
+
+test "two tabs on different rivers don't erase each other's crossings" {
+  (first, second) = (open_tab("/"), open_tab("/"))
+  second.click("Choose a river")
+  second.click(css("#river-7"))
+  carry(first, "FLOWS")
+  carry(second, "FROG")
+  carry(first, "SO")
+  second.reload()
+  expect second.texts(css(".logbook b")) == ["FLOWS", "SO"]
+  second.click("Choose a river")
+  second.click(css("#river-7"))
+  expect second.texts(css(".logbook b")) == ["FROG"]
+}

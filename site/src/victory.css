@@ -1,0 +1,21 @@
+.victory {
+  --star-size: 2.4rem;
+  position: absolute;
+  inset: auto 0 14px;
+  display: grid;
+  justify-items: center;
+  gap: 4px;
+  width: min(92%, 360px);
+  margin: auto;
+  padding: 14px;
+  border-radius: 14px;
+  background: var(--paper);
+  box-shadow: var(--lift);
+  text-align: center;
+  animation: raise 0.5s cubic-bezier(0.3, 1.4, 0.6, 1);
+}
+
+h2 { margin: 0; font: 700 1.8rem var(--font-heading) }
+p { margin: 0 0 6px }
+
+@keyframes raise { from { translate: 0 30px; opacity: 0 } }
