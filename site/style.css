@@ -27,7 +27,3 @@ button { touch-action: manipulation }
   }
 }
 
-dialog { background: var(--paper); color: var(--ink) }
-dialog > header { display: flex; align-items: center; gap: 12px; margin-bottom: 12px }
-dialog > header h2 { flex: 1; margin: 0; font: 700 1.6rem var(--font-heading) }
-dialog > header p { margin: 0 }

@@ -2,13 +2,15 @@
 import ./chart { RiverPicker }
 import ./ferry
 import ./helm { Helm }
-import ./logbook { Logbook, Score, Tools }
+import ./keys
+import ./logbook { Logbook, Score }
 import ./posters { Posters }
 import ./scene { Scene }
+import ./tools { Tools }
 import ./victory { Victory }
 
 view Page() {
-  <main class="light">
+  <main class="light" on.keydown={keys.press(event)}>
     <div class="river">
       <Scene key={ferry.river}/>
       if ferry.is_celebrating { <Victory/> }

@@ -3,7 +3,6 @@
 small { font-size: 0.78rem; font-weight: 400; color: #6b5842 }
 b { font: 700 1.15rem/1.2 var(--font-heading) }
 
-.chart { width: min(860px, 100vw - 20px); max-width: none }
 .rivers { display: grid; grid-template-columns: repeat(auto-fill, minmax(min(184px, 44%), 1fr)); gap: 10px }
 
 .river-card { display: grid; justify-items: center; gap: 6px; padding: 12px 6px; border: 1px solid var(--paper-edge); border-radius: 10px; background: #efdfb8; text-align: center }
@@ -12,3 +11,4 @@ b { font: 700 1.15rem/1.2 var(--font-heading) }
 .river-card b { font-size: 1.05rem }
 .troubles { display: flex; align-items: center; justify-content: center; gap: 2px; width: 100%; height: 48px }
 .troubles span { flex: 0 1 48px; min-width: 0 }
+.total { margin: 0 0 10px }

@@ -1,8 +1,8 @@
 // Choosing a river, and seeing how well each has been crossed.
 import icons { Icon }
-import widgets/dialog
 import ./ferry
 import ./helm
+import ./panel { Panel }
 import ./posters { Portrait }
 import ./progress { most_stars }
 import ./rivers { River }
@@ -25,14 +25,8 @@ pub view RiverPicker() {
 view Chart(on.close) {
   live earned = River.all.sum(river => ferry.progress.stars(river))
 
-  <dialog.Dialog class="chart" aria-label="Rivers" on.close={on.close()}>
-    <header>
-      <h2>"Rivers"</h2>
-      <p>"{@earned} of {River.all.size * most_stars} stars"</p>
-      <button class="ghost icon" aria-label="Close" on.click={on.close()}>
-        <Icon name={icons.x}/>
-      </button>
-    </header>
+  <Panel title="Rivers" is_wide={true} on.close={on.close()}>
+    <p class="total">"You have {@earned} of {River.all.size * most_stars} stars."</p>
     <div class="rivers">
       for river in River.all {
         <RiverCard
@@ -45,7 +39,7 @@ view Chart(on.close) {
         />
       }
     </div>
-  </dialog.Dialog>
+  </Panel>
 }
 
 view RiverCard(river: River, on.choose) {

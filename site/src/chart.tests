@@ -35,7 +35,7 @@ test "a longer win earns fewer stars, and its score outlasts a restart and a rel
   expect tab.texts(css("#river-1 small")) == ["5 seats · par 7 · best 9"]
   expect tab.name_of(css("#river-1 .stars")) == "2 of 3 stars"
   expect tab.texts(css("#river-11 small")) == ["4 seats · par 11"]
-  expect tab.is_visible("2 of 36 stars")
+  expect tab.is_visible("You have 2 of 36 stars.")
 }
 
 test "each river keeps its own crossings, which can still be undone after a reload" {

@@ -43,6 +43,22 @@ pub fn pick(tile: Tile) {
   }
 }
 
+pub fn load_letter(letter: u8) {
+  if @game.is_won() { return }
+  moor()
+  tile = @game.tile_with(letter) else {
+    @notice = :no_such_letter(letter)
+    return
+  }
+
+  pick(tile)
+}
+
+pub fn unload_last() {
+  moor()
+  if @game.boat.last() is some(tile) { @trip.game.unload(tile) }
+}
+
 pub fn empty_boat() {
   moor()
   @trip.game.unload_all()

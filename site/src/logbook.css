@@ -10,6 +10,3 @@ li:last-child { border-bottom: 1px solid var(--paper-edge) }
 .back { flex-direction: row-reverse; color: #8a5430 }
 .blank { color: var(--paper-edge) }
 b { font: 700 1.1rem var(--font-heading); letter-spacing: 0.1em }
-
-.tools { display: grid; grid-template-columns: 1fr 1fr; gap: 8px }
-.tool { border-color: var(--paper-edge); background: #fffdf6 }

@@ -1,7 +1,6 @@
-// The count of crossings, the words that made them, and the ways to take them back.
+// The count of crossings, and the words that made them.
 import icons { Icon }
 import ./ferry
-import ./helm
 
 pub view Score() {
   <dl class="score">
@@ -26,29 +25,4 @@ pub view Logbook() {
       </li>
     }
   </ol>
-}
-
-pub view Tool(label: Str, icon: icons.Drawing, is_disabled: Bool = false, on.use) {
-  <button
-    class="tool"
-    disabled={is_disabled}
-    on.click={
-      helm.focus()
-      on.use()
-    }
-  >
-    <Icon name={icon}/>{label}
-  </button>
-}
-
-pub view Tools() {
-  <div class="tools">
-    <Tool label="Undo" icon={icons.undo_2} is_disabled={not ferry.can_undo} on.use={ferry.undo()}/>
-    <Tool
-      label="Restart"
-      icon={icons.rotate_ccw}
-      is_disabled={ferry.game.route.is_empty()}
-      on.use={ferry.restart()}
-    />
-  </div>
 }

@@ -16,11 +16,15 @@ pub fn load(tab: BrowserTab, word: Str) {
 
 pub fn row(tab: BrowserTab) { tab.click(css("#row")) }
 
-// Carries each word in turn, and waits for the boat to stop.
+pub fn type_word(tab: BrowserTab, word: Str) {
+  for letter in word.lower_ascii().chars { tab.press("{letter}") }
+}
+
+// Types and carries each word in turn, and waits for the boat to stop.
 pub fn carry(tab: BrowserTab, words: Str) {
   for word in words.words() {
-    load(tab, word)
-    row(tab)
+    type_word(tab, word)
+    tab.press("enter")
     wait(2s)
   }
 }

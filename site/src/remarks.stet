@@ -3,7 +3,7 @@ import ./game { Game, letters_of }
 import ./layout { Phase }
 import ./trouble { Trouble }
 
-pub type Notice = refused | boat_full | out_of_reach(letter: u8)
+pub type Notice = refused | boat_full | out_of_reach(letter: u8) | no_such_letter(letter: u8)
 
 pub fn remark(game: Game, phase: Phase, notice: Notice?) -> Text {
   if notice is some(answer) { return explain(game, answer) }
@@ -30,6 +30,7 @@ fn explain(game: Game, notice: Notice) -> Text {
     :refused if game.boat.size < 2 => "The boat won’t go without a word of at least 2 letters."
     :refused => "{aboard(game)} isn’t in the ferryman’s word list."
     :boat_full => "The boat has only {game.puzzle.seats} seats."
+    :no_such_letter(letter) => "There’s no {Char(letter)} to load on this bank."
     :out_of_reach(letter) => "That {Char(letter)} is on the other bank."
   }
 }

@@ -10,6 +10,6 @@
 .reeds { fill: none; stroke: #4d7f44; stroke-width: 3; stroke-linecap: round; animation: sway 3.4s ease-in-out infinite alternate }
 .heads { stroke: #6b4226; stroke-width: 7 }
 
-@keyframes drift { to { translate: 70px 0 } }
-@keyframes flow { to { translate: 260px 0 } }
-@keyframes sway { from { rotate: -3deg } to { rotate: 4deg } }
+@keyframes drift { to { transform: translateX(70px) } }
+@keyframes flow { to { transform: translateX(260px) } }
+@keyframes sway { from { transform: rotate(-3deg) } to { transform: rotate(4deg) } }

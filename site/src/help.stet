@@ -1,0 +1,31 @@
+// The rules, in a few words.
+import widgets/shortcuts
+import ./keys
+import ./panel { Panel }
+
+pub view Help(on.close) {
+  <Panel title="How to play" on.close={on.close()}>
+    <ol>
+      <li>
+        <b>"Get all twelve letters to the far bank. "</b>
+        "The boat carries them only as a word from the ferryman’s list, which has no names or abbreviations."
+      </li>
+      <li>
+        <b>"Bring a word back every time. "</b>
+        "He won’t row an empty boat, and the shortest words have two letters."
+      </li>
+      <li>
+        <b>"Mind what you leave. "</b>
+        "A bank that’s left alone rearranges itself. If it has every letter of a posted trouble, that thing appears. Repeats count, so BEES needs two Es."
+      </li>
+      <li>
+        <b>"Try for par, "</b>
+        "which is the fewest crossings possible. A mishap costs nothing but your dignity."
+      </li>
+    </ol>
+    <p>
+      "Tap a letter to move it in or out of the boat. On a keyboard, type a word and press Enter."
+    </p>
+    <shortcuts.Sheet class="wide-only" commands={keys.commands}/>
+  </Panel>
+}

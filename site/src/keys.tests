@@ -1,0 +1,79 @@
+import test_tabs { css, open_tab, role, wait }
+import ./player { carry, load, remark, type_word }
+
+with test_tabs
+
+test "Backspace unloads the last letter, and Escape unloads them all" {
+  tab = open_tab("/")
+  type_word(tab, "BEEF")
+  expect remark(tab).starts_with("BEEF is a word")
+  tab.press("backspace")
+  expect remark(tab).starts_with("BEE is a word")
+  tab.press("escape")
+  tab.press("backspace")
+  expect tab.count(css(".aboard")) == 0
+}
+
+test "a letter that isn't on the bank, or is used up, isn't loaded" {
+  tab = open_tab("/")
+  type_word(tab, "FOO")
+  expect remark(tab) == "There’s no O to load on this bank."
+  expect tab.texts(css(".aboard")) == ["F", "O"]
+}
+
+test "the browser's own shortcuts load nothing" {
+  tab = open_tab("/")
+  tab.press("ctrl+f")
+  tab.press("alt+b")
+  tab.press("shift+w")
+  expect tab.texts(css(".aboard")) == ["W"]
+}
+
+test "Enter rows a word that was tapped in, or typed after a press of another button" {
+  tab = open_tab("/")
+  load(tab, "FLOWS")
+  tab.press("enter")
+  wait(2s)
+  carry(tab, "SO")
+  tab.click("Undo")
+  carry(tab, "OF")
+  expect tab.texts(css(".logbook b")) == ["FLOWS", "OF"]
+  tab.press("ctrl+z")
+  expect tab.texts(css(".logbook b")) == ["FLOWS"]
+}
+
+test "Enter rows after a click on the title" {
+  tab = open_tab("/")
+  type_word(tab, "FLOWS")
+  tab.click(css("h1"))
+  tab.press("enter")
+  expect tab.texts(css(".logbook b")) == ["FLOWS"]
+}
+
+test "Enter on a focused tile moves that tile, and doesn't row" {
+  tab = open_tab("/")
+  type_word(tab, "FLOW")
+  tab.press_in("S on the near bank", "enter")
+  expect tab.is_focused("S in the boat") and tab.count(css(".logbook b")) == 0
+}
+
+test "a quick typist needn't wait for the boat, or for a mishap" {
+  tab = open_tab("/")
+  for word in ["BAKER", "FLOWS", "SO", "BOATS"] {
+    type_word(tab, word)
+    tab.press("enter")
+  }
+
+  expect tab.texts(css(".logbook b")) == ["FLOWS", "SO", "BOATS"]
+}
+
+test "keys pressed over the rules don't reach the boat" {
+  tab = open_tab("/")
+  type_word(tab, "OF")
+  tab.click("Rules")
+  expect tab.is_visible(role(:dialog, "How to play"))
+  tab.press("w")
+  tab.press("escape")
+  expect tab.count(role(:dialog)) == 0 and tab.texts(css(".aboard")) == ["F", "O"]
+  expect tab.is_focused("Row across")
+}

@@ -1,0 +1,34 @@
+// The buttons beside the logbook.
+import icons { Icon }
+import ./ferry
+import ./helm
+import ./help { Help }
+
+pub view Tools() {
+  var shows_help = false
+
+  <div class="tools">
+    <Tool label="Undo" icon={icons.undo_2} disabled={not ferry.can_undo} on.use={ferry.undo()}/>
+    <Tool
+      label="Restart"
+      icon={icons.rotate_ccw}
+      disabled={ferry.game.route.is_empty()}
+      on.use={ferry.restart()}
+    />
+    <Tool label="Rules" icon={icons.scroll_text} on.use={@shows_help = true}/>
+  </div>
+  if @shows_help { <Help on.close={@shows_help = false}/> }
+}
+
+view Tool(label: Str, icon: icons.Drawing, on.use, ...button) {
+  <button
+    class="tool"
+    on.click={
+      helm.focus()
+      on.use()
+    }
+    ...
+  >
+    <Icon name={icon}/>{label}
+  </button>
+}
