@@ -27,3 +27,5 @@ button { touch-action: manipulation }
   }
 }
 
+button:where(:not(.primary, .ghost, .plain)) { background-color: #f0e2bf }
+button:not(.primary, .ghost, .plain):hover:enabled { filter: brightness(0.96) }

@@ -1,4 +1,4 @@
-.picker { justify-content: space-between; width: 100%; height: auto; padding: 6px 12px; border-color: var(--paper-edge); background: #fffdf6; text-align: start }
+.picker { justify-content: space-between; width: 100%; height: auto; padding: 6px 12px; text-align: start }
 .picker span { display: grid }
 small { font-size: 0.78rem; font-weight: 400; color: #6b5842 }
 b { font: 700 1.15rem/1.2 var(--font-heading) }

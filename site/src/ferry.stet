@@ -5,6 +5,7 @@ import ./layout { Phase }
 import ./progress { Progress }
 import ./remarks { Notice }
 import ./rivers { River }
+import ./solver { solve }
 import ./trip { Trip }
 
 pub const crossing_time = 1100ms
@@ -52,6 +53,24 @@ pub fn load_letter(letter: u8) {
   }
 
   pick(tile)
+}
+
+pub fn load_word(word: Str) {
+  moor()
+  _ = @trip.game.load_word(word)
+}
+
+// The first hint describes the next word of a shortest route, and asking again loads it.
+pub fn hint() {
+  if @game.is_won() { return }
+  if @notice is some(:hint(word, _)) {
+    load_word(copy word)
+    return
+  }
+
+  moor()
+  route = solve(@game.puzzle, @game.position) else panic("every crossing can be rowed back")
+  @notice = :hint(route[0], @game.route.size + route.size)
 }
 
 pub fn unload_last() {

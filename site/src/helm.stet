@@ -25,7 +25,7 @@ pub view Helm() {
   live is_ready = ferry.is_adrift or ferry.is_celebrating or ferry.game.word() is not none
 
   <div class="helm" class.alarm={ferry.is_adrift}>
-    <p role="status" class.notice={ferry.notice is not none}>
+    <p role="status" class.notice={ferry.notice is some(notice) and notice is not :hint(_, _)}>
       {remark(ferry.game, ferry.phase, ferry.notice)}
     </p>
     <button id="row" class="primary" class.ready={@is_ready} autofocus on.click={press()}>

@@ -26,6 +26,15 @@ pub view Help(on.close) {
     <p>
       "Tap a letter to move it in or out of the boat. On a keyboard, type a word and press Enter."
     </p>
+    <p>
+      "Stuck? "
+      <b>"Words"</b>
+      " lists what this bank can spell, "
+      <b>"Lookout"</b>
+      " marks the posted letters that you’re about to leave, and "
+      <b>"Hint"</b>
+      " finds the best way on."
+    </p>
     <shortcuts.Sheet class="wide-only" commands={keys.commands}/>
   </Panel>
 }

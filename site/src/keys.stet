@@ -3,12 +3,13 @@ import widgets/shortcuts { Command }
 import ./ferry
 import ./helm
 
-pub type Shortcut = unload_last | unload_all | undo
+pub type Shortcut = unload_last | unload_all | undo | hint
 
 pub const commands: List<Command<Shortcut>> = [
   Command { id: :unload_last, label: "Unload the last letter", keys: "backspace" },
   Command { id: :unload_all, label: "Empty the boat", keys: "escape" },
   Command { id: :undo, label: "Undo", keys: "mod+z" },
+  Command { id: :hint, label: "Hint", keys: "?" },
 ]
 
 var listener = shortcuts.Listener()
@@ -33,6 +34,7 @@ fn run(shortcut: Shortcut) {
     :unload_last => ferry.unload_last()
     :unload_all => ferry.empty_boat()
     :undo => ferry.undo()
+    :hint => ferry.hint()
   }
 }
 

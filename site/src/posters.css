@@ -19,4 +19,7 @@ ul { display: flex; flex-wrap: wrap; justify-content: center; gap: 10px; margin:
 .portrait { --motion: paused; display: block; overflow: visible }
 .poster:hover .portrait { --motion: running }
 b { font: 700 1.3rem var(--font-heading); letter-spacing: 0.06em }
+p { margin: 10px 0 0; color: var(--paper); font-size: 0.82rem; text-align: center }
+.spotted { color: var(--alarm); text-decoration: underline 3px; text-underline-offset: 3px }
+.threat { background: #f9cdb8; box-shadow: 0 0 0 3px #f0705a }
 .loose { background: #f4b9a4; transition: background 0.3s 1.1s }

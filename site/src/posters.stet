@@ -1,20 +1,48 @@
 // The troubles that are posted for this river.
+import storage
 import ./ferry
 import ./mishap { Figure }
+import ./plot { Plot }
 import ./trouble { Trouble }
+
+// A lookout marks the letters of each trouble that the ferryman is about to leave behind.
+live lookout = storage.slot("lookout", false)
+pub live has_lookout = @lookout.value
+
+pub fn toggle_lookout() { @lookout.set(not @has_lookout) }
 
 pub view Posters() {
   <section aria-labelledby="posted">
     <h2 id="posted">"Never leave behind"</h2>
     <ul>
-      for trouble in ferry.game.puzzle.troubles {
-        <li class="poster" class.loose={ferry.phase is :adrift(loose) and loose.has(trouble)}>
-          <Portrait trouble={trouble}/>
-          <b>{trouble.word}</b>
-        </li>
-      }
+      for trouble in ferry.game.puzzle.troubles { <Poster trouble={trouble}/> }
     </ul>
+    if @has_lookout {
+      <p>"Red letters are the ones that you’d leave on this bank."</p>
+    }
   </section>
+}
+
+view Poster(trouble: Trouble) {
+  live plot = Plot.of(ferry.game.puzzle, ferry.game.here, trouble)
+  live is_watched = @has_lookout and not ferry.game.is_won()
+  live is_threat = @is_watched and @plot.missing() == 0
+
+  <li
+    class="poster"
+    class.threat={@is_threat}
+    class.loose={ferry.phase is :adrift(loose) and loose.has(trouble)}
+    aria-label={
+      if @is_threat { "{trouble.word}, which would be left behind" } else { "{trouble.word}" }
+    }
+  >
+    <Portrait trouble={trouble}/>
+    <b>
+      for i, slot in @plot.slots key i {
+        <span class.spotted={@is_watched and slot is not none}>{Char(trouble.word[i])}</span>
+      }
+    </b>
+  </li>
 }
 
 pub view Portrait(trouble: Trouble) {

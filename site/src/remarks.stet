@@ -3,7 +3,12 @@ import ./game { Game, letters_of }
 import ./layout { Phase }
 import ./trouble { Trouble }
 
-pub type Notice = refused | boat_full | out_of_reach(letter: u8) | no_such_letter(letter: u8)
+pub type Notice =
+  | refused
+  | boat_full
+  | out_of_reach(letter: u8)
+  | no_such_letter(letter: u8)
+  | hint(word: Text, fewest: Int)
 
 pub fn remark(game: Game, phase: Phase, notice: Notice?) -> Text {
   if notice is some(answer) { return explain(game, answer) }
@@ -31,6 +36,7 @@ fn explain(game: Game, notice: Notice) -> Text {
     :refused => "{aboard(game)} isn’t in the ferryman’s word list."
     :boat_full => "The boat has only {game.puzzle.seats} seats."
     :no_such_letter(letter) => "There’s no {Char(letter)} to load on this bank."
+    :hint(word, fewest) => "You can finish in {fewest}. Try {word.size} letters, starting with {Char(word[0])}, or ask again to load them."
     :out_of_reach(letter) => "That {Char(letter)} is on the other bank."
   }
 }

@@ -3,9 +3,12 @@ import icons { Icon }
 import ./ferry
 import ./helm
 import ./help { Help }
+import ./phrasebook { Phrasebook }
+import ./posters
 
 pub view Tools() {
   var shows_help = false
+  var shows_words = false
 
   <div class="tools">
     <Tool label="Undo" icon={icons.undo_2} disabled={not ferry.can_undo} on.use={ferry.undo()}/>
@@ -15,8 +18,22 @@ pub view Tools() {
       disabled={ferry.game.route.is_empty()}
       on.use={ferry.restart()}
     />
+    <Tool label="Hint" icon={icons.lightbulb} disabled={ferry.game.is_won()} on.use={ferry.hint()}/>
+    <Tool
+      label="Words"
+      icon={icons.book_open}
+      disabled={ferry.game.is_won()}
+      on.use={@shows_words = true}
+    />
+    <Tool
+      label="Lookout"
+      icon={icons.binoculars}
+      aria-pressed={posters.has_lookout}
+      on.use={posters.toggle_lookout()}
+    />
     <Tool label="Rules" icon={icons.scroll_text} on.use={@shows_help = true}/>
   </div>
+  if @shows_words { <Phrasebook on.close={@shows_words = false}/> }
   if @shows_help { <Help on.close={@shows_help = false}/> }
 }
 

@@ -1,0 +1,57 @@
+// The three kinds of help: hints, the list of words and the lookout.
+import test_tabs { css, open_tab, wait }
+import ./player { carry, remark, type_word }
+
+with test_tabs
+
+test "a hint describes a word, and a second one loads it in place of what was aboard" {
+  tab = open_tab("/")
+  type_word(tab, "WO")
+  tab.click("Hint")
+  expect remark(tab)
+    == "You can finish in 7. Try 3 letters, starting with A, or ask again to load them."
+  tab.press("?")
+  expect remark(tab).starts_with("AFT is a word")
+}
+
+test "hints count the crossings already made, and finish in as many as they promised" {
+  set_time_limit(120s)
+  tab = open_tab("/")
+  carry(tab, "FLOWS FOWLS")
+  for _ in 0..7 {
+    tab.click("Hint")
+    expect remark(tab).starts_with("You can finish in 9.")
+    tab.click("Hint")
+    tab.press("enter")
+    wait(2s)
+  }
+
+  expect tab.is_visible("Across in 9") and tab.is_disabled("Hint")
+}
+
+test "the list has just this bank's words, counting those aboard, and loads the one that's picked" {
+  tab = open_tab("/")
+  carry(tab, "FLOW")
+  type_word(tab, "OF")
+  tab.click("Words")
+  expect tab.texts(css(".words button")) == ["FLOW", "FOWL", "WOLF", "LOW", "OWL", "LO", "OF", "OW"]
+  expect tab.texts(css("dialog h3")) == ["4 letters", "3 letters", "2 letters"]
+  tab.click("OWL")
+  tab.press("enter")
+  expect tab.texts(css(".logbook b")) == ["FLOW", "OWL"]
+}
+
+test "the lookout marks what would be left behind, counting repeats, and only when asked to" {
+  tab = open_tab("/")
+  tab.click("Choose a river")
+  tab.click(css("#river-3"))
+  expect tab.count(css(".spotted")) == 0 and tab.count(css(".threat")) == 0
+  tab.click("Lookout")
+  tab.reload()
+  expect tab.texts(css(".threat")) == ["GOAT", "BEES"]
+
+  // ORANGE SORBET has two Os and two Es.
+  type_word(tab, "ORE")
+  expect tab.texts(css(".threat")) == ["GOAT"]
+  expect tab.texts(css(".spotted")).join("") == "GOATBES"
+}
