@@ -1,11 +1,11 @@
 // The state of play, and everything that the player can do to it.
 import storage
 import ./game { Tile }
+import ./hints { best_route }
 import ./layout { Phase }
 import ./progress { Progress }
 import ./remarks { Notice }
 import ./rivers { River }
-import ./solver { solve }
 import ./trip { Trip }
 
 pub const crossing_time = 1100ms
@@ -69,7 +69,7 @@ pub fn hint() {
   }
 
   moor()
-  route = solve(@game.puzzle, @game.position) else panic("every crossing can be rowed back")
+  route = best_route(@game.puzzle, @game.position)
   @notice = :hint(route[0], @game.route.size + route.size)
 }
 

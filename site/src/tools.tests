@@ -9,13 +9,12 @@ test "a hint describes a word, and a second one loads it in place of what was ab
   type_word(tab, "WO")
   tab.click("Hint")
   expect remark(tab)
-    == "You can finish in 7. Try 3 letters, starting with A, or ask again to load them."
+    == "You can finish in 7. Try 5 letters, starting with A, or ask again to load them."
   tab.press("?")
-  expect remark(tab).starts_with("AFT is a word")
+  expect remark(tab).starts_with("ABLER is a word")
 }
 
 test "hints count the crossings already made, and finish in as many as they promised" {
-  set_time_limit(120s)
   tab = open_tab("/")
   carry(tab, "FLOWS FOWLS")
   for _ in 0..7 {
