@@ -48,3 +48,33 @@ h1 {
 }
 
 h1 strong { color: var(--alarm) }
+
+/* On a narrow screen everything is in one column, and the logbook is below the fold. */
+@media (max-width: 899px) {
+  main {
+    grid-template:
+      "header header" auto
+      "picker score" auto
+      "posted posted" auto
+      "river river" clamp(400px, 100svh - 278px, 124vw)
+      "footer footer" auto
+      "tools tools" auto
+      "log log" auto
+      / minmax(0, 1fr) auto;
+    align-content: start;
+    gap: 6px;
+    height: auto;
+    min-height: 100dvh;
+    padding: 0 max(8px, 50vw - 320px) 16px;
+  }
+
+  /* The top of the picture is only sky, so it can slide under the posters. */
+  .river { margin: -30px -8px -4px }
+  header, .posted { width: auto; justify-self: stretch }
+  header { padding: 8px 0 0 }
+  h1 { padding: 0; background: none; box-shadow: none; font-size: 1.25rem }
+  aside { display: contents }
+
+  /* The main button takes the focus often, and the page would jump if it were out of sight. */
+  footer { position: sticky; bottom: 6px }
+}

@@ -79,3 +79,16 @@ test "loading the next word needn't wait for the boat" {
   wait(2s)
   expect picture(tab) == "K||FLOWERBASET"
 }
+
+test "the busiest river fits a small phone, with its tiles and the main button in sight" {
+  tab = open_tab("/")
+  tab.resize(360, 640)
+  tab.click("Choose a river")
+  tab.click(css("#river-10"))
+  expect not tab.overflows_horizontally(css("html"))
+  helm = tab.bounding_box(css(".helm"))
+  expect helm.y + helm.height <= 640.0
+  for box in tab.bounding_boxes(css(".tile")) + tab.bounding_boxes(css(".poster")) {
+    expect box.x >= 0.0 and box.x + box.width <= 360.0 and not box.overlaps(helm)
+  }
+}

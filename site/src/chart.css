@@ -12,3 +12,7 @@ b { font: 700 1.15rem/1.2 var(--font-heading) }
 .troubles { display: flex; align-items: center; justify-content: center; gap: 2px; width: 100%; height: 48px }
 .troubles span { flex: 0 1 48px; min-width: 0 }
 .total { margin: 0 0 10px }
+
+@media (max-width: 899px) {
+  .picker { position: relative; grid-area: picker; padding-block: 3px; background: var(--paper) }
+}

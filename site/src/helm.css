@@ -2,8 +2,8 @@
   display: flex;
   align-items: center;
   gap: 12px;
-  height: 76px;
-  padding: 0 12px 0 18px;
+  min-height: 76px;
+  padding: 4px 12px 4px 18px;
   border-radius: 14px;
   background: var(--paper);
   box-shadow: var(--lift);
@@ -19,3 +19,9 @@ button { flex: none; min-width: 9.2em; height: 52px; font-size: 1.02rem; font-we
 button:not(.ready) { background: #eadcba; color: #5e4c38 }
 
 @keyframes tell { from { opacity: 0 } }
+
+@media (max-width: 520px) {
+  .helm { gap: 8px; min-height: 72px; padding: 4px 8px 4px 12px }
+  p { font-size: 0.92rem; line-height: 1.14 }
+  button { flex-direction: column; gap: 0; min-width: 6.6em; height: 56px; padding: 0 6px; font-size: 0.9rem }
+}

@@ -8,7 +8,7 @@ pub view Help(on.close) {
     <ol>
       <li>
         <b>"Get all twelve letters to the far bank. "</b>
-        "The boat carries them only as a word from the ferryman’s list, which has no names or abbreviations."
+        "The boat carries them only as a word from the ferryman’s list, spelled in the order that they sit."
       </li>
       <li>
         <b>"Bring a word back every time. "</b>

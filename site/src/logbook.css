@@ -10,3 +10,11 @@ li:last-child { border-bottom: 1px solid var(--paper-edge) }
 .back { flex-direction: row-reverse; color: #8a5430 }
 .blank { color: var(--paper-edge) }
 b { font: 700 1.1rem var(--font-heading); letter-spacing: 0.1em }
+
+@media (max-width: 899px) {
+  .score, .logbook { position: relative; border-radius: 10px; background: var(--paper) }
+  .score { grid-area: score; align-items: center; gap: 18px; padding: 0 16px }
+  dd { font-size: 1.35rem }
+  dt { line-height: 1.1 }
+  .logbook { grid-area: log; padding: 10px 14px }
+}

@@ -23,3 +23,14 @@ p { margin: 10px 0 0; color: var(--paper); font-size: 0.82rem; text-align: cente
 .spotted { color: var(--alarm); text-decoration: underline 3px; text-underline-offset: 3px }
 .threat { background: #f9cdb8; box-shadow: 0 0 0 3px #f0705a }
 .loose { background: #f4b9a4; transition: background 0.3s 1.1s }
+
+@media (max-width: 899px) {
+  section { display: flex; align-items: center; gap: 8px; padding: 6px 8px }
+  h2 { flex: none; width: 3.4em; margin: 0; font-size: 0.8rem; line-height: 1.05 }
+  ul { flex: 1; flex-wrap: nowrap; gap: 5px }
+  .poster, .poster:only-child { flex: 0 1 76px; min-width: 0; padding: 3px 0 0 }
+  .poster .portrait { width: 30px }
+  b { font-size: 0.92rem; letter-spacing: 0.02em }
+  .spotted { text-decoration-thickness: 2px; text-underline-offset: 1px }
+  p { display: none }
+}

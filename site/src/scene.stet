@@ -34,6 +34,7 @@ pub view Scene() {
     <Scenery/>
     if @loose is some(trouble) { <Gloom trouble={trouble}/> }
     <Boat at={@arranged.boat} seats={ferry.game.puzzle.seats} mood={@mood}/>
+    if ferry.game.route.is_empty() { <Signpost/> }
     for hollow in @arranged.hollows key (hollow.x, hollow.y) {
       <rect class="hollow" x={hollow.x - 25} y={hollow.y - 24} width="50" height="50" rx="9"/>
     }
@@ -55,6 +56,16 @@ pub view Scene() {
       />
     }
   </svg>
+}
+
+// Until the first crossing, the far bank is empty and has room to say what the game is.
+view Signpost() {
+  <g class="signpost" transform="translate({layout.middle} 150)">
+    <path d="M -150 60 v 56 M 150 60 v 56"/>
+    <rect x="-214" width="428" height="92" rx="8"/>
+    <text y="39">"Bring all twelve letters over here."</text>
+    <text y="70" class="warning">"Never leave a bank able to spell trouble."</text>
+  </g>
 }
 
 fn label(tile: Tile) -> Text {
