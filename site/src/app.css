@@ -42,11 +42,13 @@ h1 {
   background: var(--paper);
   box-shadow: var(--lift);
   color: var(--ink);
-  font-size: 1.7rem;
+  font-size: 1.6rem;
   line-height: 1.08;
   text-align: center;
 }
 
+header button { position: absolute; right: 2px; bottom: 16px; background: none }
+h1 span { display: inline-block; white-space: pre }
 h1 strong { color: var(--alarm) }
 
 /* On a narrow screen everything is in one column, and the logbook is below the fold. */
@@ -73,6 +75,7 @@ h1 strong { color: var(--alarm) }
   header, .posted { width: auto; justify-self: stretch }
   header { padding: 8px 0 0 }
   h1 { padding: 0; background: none; box-shadow: none; font-size: 1.25rem }
+  header button { right: 0; bottom: -6px }
   aside { display: contents }
 
   /* The main button takes the focus often, and the page would jump if it were out of sight. */

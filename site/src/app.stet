@@ -1,4 +1,5 @@
 // A word game about a ferryman. README.md has a map of the files.
+import icons { Icon }
 import ./chart { RiverPicker }
 import ./ferry
 import ./helm { Helm }
@@ -6,6 +7,7 @@ import ./keys
 import ./logbook { Logbook, Score }
 import ./posters { Posters }
 import ./scene { Scene }
+import ./sound
 import ./tools { Tools }
 import ./victory { Victory }
 
@@ -16,7 +18,15 @@ view Page() {
       if ferry.is_celebrating { <Victory/> }
     </div>
     <header>
-      <h1>"Never Leave " <strong>"WOLF"</strong> " Alone"</h1>
+      <h1><span>"Never Leave "</span><span><strong>"WOLF"</strong> " Alone"</span></h1>
+      <button
+        class="ghost icon"
+        aria-label="Mute"
+        aria-pressed={sound.is_muted}
+        on.click={sound.toggle()}
+      >
+        <Icon name={if sound.is_muted { icons.volume_x } else { icons.volume_2 }}/>
+      </button>
     </header>
     <div class="posted"><Posters/></div>
     <footer><Helm/></footer>

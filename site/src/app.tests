@@ -92,3 +92,11 @@ test "the busiest river fits a small phone, with its tiles and the main button i
     expect box.x >= 0.0 and box.x + box.width <= 360.0 and not box.overlaps(helm)
   }
 }
+
+test "muting is remembered" {
+  tab = open_tab("/")
+  expect tab.attribute("Mute", "aria-pressed") == "false"
+  tab.click("Mute")
+  tab.reload()
+  expect tab.attribute("Mute", "aria-pressed") == "true"
+}

@@ -6,6 +6,7 @@ import ./layout { Phase }
 import ./progress { Progress }
 import ./remarks { Notice }
 import ./rivers { River }
+import ./sound
 import ./trip { Trip }
 
 pub const crossing_time = 1100ms
@@ -36,11 +37,13 @@ pub fn pick(tile: Tile) {
   if was_adrift { return }
 
   if @game.boat.has(tile) {
-    @trip.game.unload(tile)
+    unload(tile)
   } else if @game.there.has(tile) {
-    @notice = :out_of_reach(@game.puzzle.cargo[tile])
-  } else if not @trip.game.load(tile) {
-    @notice = :boat_full
+    refuse(:out_of_reach(@game.puzzle.cargo[tile]))
+  } else if @trip.game.load(tile) {
+    sound.knock(@game.boat.size)
+  } else {
+    refuse(:boat_full)
   }
 }
 
@@ -48,7 +51,7 @@ pub fn load_letter(letter: u8) {
   if @game.is_won() { return }
   moor()
   tile = @game.tile_with(letter) else {
-    @notice = :no_such_letter(letter)
+    refuse(:no_such_letter(letter))
     return
   }
 
@@ -75,7 +78,12 @@ pub fn hint() {
 
 pub fn unload_last() {
   moor()
-  if @game.boat.last() is some(tile) { @trip.game.unload(tile) }
+  if @game.boat.last() is some(tile) { unload(tile) }
+}
+
+fn unload(tile: Tile) {
+  @trip.game.unload(tile)
+  sound.knock(0)
 }
 
 pub fn empty_boat() {
@@ -88,7 +96,7 @@ pub fn row() {
   @notice = none
   cargo = copy @game.boat
   match @trip.row() {
-    :not_a_word => @notice = :refused
+    :not_a_word => refuse(:refused)
     :trouble(troubles) => set_off(:adrift(troubles))
     :landed => {
       set_off(:crossing(cargo))
@@ -120,8 +128,19 @@ action set_off(voyage: Phase) {
   restart if running
 
   @phase = voyage
+  sound.oars()
   await sleep(crossing_time)
-  if @phase is :crossing(_) { @phase = :moored }
+  if @phase is :adrift(troubles) {
+    sound.outcry(troubles[0])
+  } else {
+    @phase = :moored
+    if @game.is_won() { sound.fanfare() }
+  }
+}
+
+fn refuse(reason: Notice) {
+  @notice = reason
+  sound.refusal()
 }
 
 // Cuts short whatever is playing out, so that a quick player never has to wait for it.
