@@ -4,7 +4,7 @@ main {
     "header river  side" auto
     "posted river  side" minmax(0, 1fr)
     "posted footer side" auto
-    / minmax(220px, 1fr) minmax(0, 640px) minmax(220px, 1fr);
+    / minmax(220px, 1fr) minmax(0, max(640px, 74vh)) minmax(220px, 1fr);
   gap: 0 20px;
   height: 100dvh;
   padding: 0 20px 16px;

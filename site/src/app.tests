@@ -100,3 +100,11 @@ test "muting is remembered" {
   tab.reload()
   expect tab.attribute("Mute", "aria-pressed") == "true"
 }
+
+test "clicking and reloading at random breaks nothing" {
+  set_time_limit(120s)
+  tab = open_tab("/")
+  carry(tab, "FLOWS SO")
+  tab.run_random_steps(120)
+  expect tab.count(css(".tile")) == 12
+}

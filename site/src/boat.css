@@ -1,4 +1,5 @@
-.boat { transition: translate var(--crossing) ease-in-out }
+.boat { transition: translate 0.35s ease-in-out }
+.rowing, .alarmed { transition-duration: var(--crossing) }
 .wake { fill: #e2f6f2; opacity: 0.35; transform-box: fill-box; transform-origin: center; animation: lap 2.6s ease-in-out infinite alternate }
 .seat { fill: rgb(255 255 255 / 0.14); stroke: rgb(255 255 255 / 0.7); stroke-width: 2; stroke-dasharray: 6 6 }
 .plank { stroke: #6b3e22; stroke-width: 2 }

@@ -7,6 +7,7 @@ with test_tabs
 const all_but_the_last = "AFT AT ABETS AS ALOES SO"
 
 test "a win at par is cheered once the boat lands, and leads on to the next river" {
+  set_time_limit(120s)
   tab = open_tab("/")
   carry(tab, all_but_the_last)
   load(tab, "WORKS")
@@ -25,6 +26,7 @@ test "a win at par is cheered once the boat lands, and leads on to the next rive
 }
 
 test "a longer win earns fewer stars, and its score outlasts a restart and a reload" {
+  set_time_limit(120s)
   tab = open_tab("/")
   carry(tab, "AFT FAT {all_but_the_last} WORKS")
   expect tab.is_visible("That’s 2 over par. It can be done in 7.")

@@ -21,6 +21,9 @@ pub live game = @trip.game
 pub var phase = Phase.moored
 pub live is_adrift = @phase is :adrift(_)
 pub live is_under_way = set_off.running
+
+// Nothing gives a mishap away until the boat has gone far enough for the trouble to appear.
+pub live is_in_trouble = @is_adrift and not @is_under_way
 pub live can_undo = @trip.history.can_undo() or @is_adrift
 
 // The game is won as the last boatload sets off, but nobody cheers until it lands.

@@ -13,7 +13,7 @@ path { stroke-linecap: round; stroke-linejoin: round }
 @keyframes flicker { to { transform: scale(0.92, 1.08) skewX(-6deg) } }
 @keyframes rise { to { translate: 8px -70px; opacity: 0 } }
 @keyframes haunt { to { translate: 0 -14px; rotate: 5deg; opacity: 0.75 } }
-@keyframes rain { to { stroke-dashoffset: -30 } }
+@keyframes rain { from { transform: translate(7px, -29px) } }
 @keyframes strike { 45% { opacity: 1 } 60%, 95% { opacity: 0 } }
 @keyframes waft { from { translate: -10px 0 } to { translate: 14px 0 } }
 @keyframes glint { to { opacity: 0.2 } }

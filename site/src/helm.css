@@ -12,15 +12,10 @@
 p { flex: 1; margin: 0; font: 1.08rem/1.25 var(--font-heading) }
 .notice, .alarm p { color: var(--alarm) }
 
-/* The story waits for the trouble to appear. */
-.alarm p { animation: tell 0.3s 1.1s backwards }
-
 button { flex: none; min-width: 9.2em; height: 52px; font-size: 1.02rem; font-weight: 700 }
 button:not(.ready) { background: #eadcba; color: #5e4c38 }
 
-@keyframes tell { from { opacity: 0 } }
-
-@media (max-width: 520px) {
+@media (max-width: 520px), (min-width: 900px) and (max-width: 1100px) {
   .helm { gap: 8px; min-height: 72px; padding: 4px 8px 4px 12px }
   p { font-size: 0.92rem; line-height: 1.14 }
   button { flex-direction: column; gap: 0; min-width: 6.6em; height: 56px; padding: 0 6px; font-size: 0.9rem }

@@ -11,7 +11,7 @@ table Order  | label: Str   | icon: icons.Drawing {
   next_river | "Next river" | icons.arrow_right
 }
 
-live order: Order = if ferry.is_adrift {
+live order: Order = if ferry.is_in_trouble {
   :try_again
 } else if ferry.game.is_won() {
   :next_river
@@ -22,11 +22,11 @@ live order: Order = if ferry.is_adrift {
 }
 
 pub view Helm() {
-  live is_ready = ferry.is_adrift or ferry.is_celebrating or ferry.game.word() is not none
+  live is_ready = not ferry.is_under_way and (ferry.game.is_won() or ferry.game.word() is not none)
 
-  <div class="helm" class.alarm={ferry.is_adrift}>
+  <div class="helm" class.alarm={ferry.is_in_trouble}>
     <p role="status" class.notice={ferry.notice is some(notice) and notice is not :hint(_, _)}>
-      {remark(ferry.game, ferry.phase, ferry.notice)}
+      {remark(ferry.game, ferry.phase, ferry.is_under_way, ferry.notice)}
     </p>
     <button id="row" class="primary" class.ready={@is_ready} autofocus on.click={press()}>
       <Icon name={@order.icon}/>{@order.label}

@@ -24,12 +24,14 @@ test "the far bank makes trouble too, and trying again puts everything back" {
   expect tab.is_visible("Row back")
 }
 
-test "a double click doesn't skip the mishap" {
+test "a mishap isn't given away early, and a double click doesn't skip it" {
   tab = open_tab("/")
   load(tab, "BAKER")
   row(tab)
   row(tab)
+  expect remark(tab) == "Rowing BAKER to the far bank…" and not tab.is_visible("Try again")
   wait(2s)
+  expect tab.is_visible("Try again")
   expect tab.count(css(".apparition")) == 1
 }
 
@@ -40,4 +42,16 @@ test "tapping a tile ends a mishap, and loads nothing" {
   tab.click("W on the near bank")
   wait(2s)
   expect picture(tab) == "||FLOWERBASKET" and tab.count(css(".apparition")) == 0
+}
+
+test "when a bank can make several troubles, the first appears and the rest are named" {
+  tab = open_tab("/")
+  tab.click("Choose a river")
+  tab.click(css("#river-10"))
+  carry(tab, "BED")
+  expect tab.name_of(css(".apparition")) == "WOLF appears"
+  expect remark(tab).ends_with("You left FIRE, CROW and ICE there too.")
+
+  // BED took one of the two Es, so there's no EEL.
+  expect tab.texts(css(".loose")) == ["WOLF", "FIRE", "CROW", "ICE"]
 }

@@ -22,7 +22,7 @@ b { font: 700 1.3rem var(--font-heading); letter-spacing: 0.06em }
 p { margin: 10px 0 0; color: var(--paper); font-size: 0.82rem; text-align: center }
 .spotted { color: var(--alarm); text-decoration: underline 3px; text-underline-offset: 3px }
 .threat { background: #f9cdb8; box-shadow: 0 0 0 3px #f0705a }
-.loose { background: #f4b9a4; transition: background 0.3s 1.1s }
+.loose { background: #f4b9a4; transition: background 0.3s }
 
 @media (max-width: 899px) {
   section { display: flex; align-items: center; gap: 8px; padding: 6px 8px }

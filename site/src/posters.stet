@@ -31,7 +31,7 @@ view Poster(trouble: Trouble) {
   <li
     class="poster"
     class.threat={@is_threat}
-    class.loose={ferry.phase is :adrift(loose) and loose.has(trouble)}
+    class.loose={ferry.is_in_trouble and ferry.phase is :adrift(loose) and loose.has(trouble)}
     aria-label={
       if @is_threat { "{trouble.word}, which would be left behind" } else { "{trouble.word}" }
     }

@@ -1,6 +1,7 @@
 // What the page says about the state of play.
-import ./game { Game, letters_of }
+import ./game { Game, Tile, letters_of }
 import ./layout { Phase }
+import ./puzzle { Side }
 import ./trouble { Trouble }
 
 pub type Notice =
@@ -10,11 +11,12 @@ pub type Notice =
   | no_such_letter(letter: u8)
   | hint(word: Text, fewest: Int)
 
-pub fn remark(game: Game, phase: Phase, notice: Notice?) -> Text {
+pub fn remark(game: Game, phase: Phase, is_under_way: Bool, notice: Notice?) -> Text {
   if notice is some(answer) { return explain(game, answer) }
   match phase {
     :moored => prompt(game)
-    :crossing(_) => "Rowing {game.route.last() else ""} to the {game.side().name} bank…"
+    :crossing(cargo) => rowing(game, cargo, game.side())
+    :adrift(_) if is_under_way => rowing(game, game.boat, game.side().other)
     :adrift(troubles) => mishap(troubles)
   }
 }
@@ -22,7 +24,7 @@ pub fn remark(game: Game, phase: Phase, notice: Notice?) -> Text {
 fn prompt(game: Game) -> Text {
   if game.is_won() { return "All twelve letters are safely across." }
   if game.word() is some(word) { return "{word} is a word. Is what’s left behind safe?" }
-  if not game.boat.is_empty() { return "{aboard(game)} isn’t a word so far." }
+  if not game.boat.is_empty() { return "{spelled(game, game.boat)} isn’t a word so far." }
   if game.side() == :far {
     return "He can’t row back empty. Load a word for the return trip."
   }
@@ -30,10 +32,14 @@ fn prompt(game: Game) -> Text {
   "Tap or type a word of up to {game.puzzle.seats} letters to load the boat."
 }
 
+fn rowing(game: Game, cargo: [Tile], to: Side) -> Text {
+  "Rowing {spelled(game, cargo)} to the {to.name} bank…"
+}
+
 fn explain(game: Game, notice: Notice) -> Text {
   match notice {
     :refused if game.boat.size < 2 => "The boat won’t go without a word of at least 2 letters."
-    :refused => "{aboard(game)} isn’t in the ferryman’s word list."
+    :refused => "{spelled(game, game.boat)} isn’t in the ferryman’s word list."
     :boat_full => "The boat has only {game.puzzle.seats} seats."
     :no_such_letter(letter) => "There’s no {Char(letter)} to load on this bank."
     :hint(word, fewest) => "You can finish in {fewest}. Try {word.size} letters, starting with {Char(word[0])}, or ask again to load them."
@@ -44,7 +50,12 @@ fn explain(game: Game, notice: Notice) -> Text {
 fn mishap(troubles: [Trouble]) -> Text {
   told = "You left {troubles[0].word} alone! {troubles[0].story}"
   others = troubles[1..].map(trouble => trouble.word)
-  if others.is_empty() { told } else { "{told} You left {others.join(" and ")} there too." }
+  if others.is_empty() { told } else { "{told} You left {listed(others)} there too." }
 }
 
-fn aboard(game: Game) -> Text { letters_of(game.puzzle, game.boat).utf8_lossy() }
+fn listed(words: [Str]) -> Text {
+  last = words.size - 1
+  if last == 0 { "{words[0]}" } else { "{words[..last].join(", ")} and {words[last]}" }
+}
+
+fn spelled(game: Game, tiles: [Tile]) -> Text { letters_of(game.puzzle, tiles).utf8_lossy() }

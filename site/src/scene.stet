@@ -32,9 +32,9 @@ pub view Scene() {
     aria-label="The river"
   >
     <Scenery/>
+    if ferry.game.route.is_empty() { <Signpost/> }
     if @loose is some(trouble) { <Gloom trouble={trouble}/> }
     <Boat at={@arranged.boat} seats={ferry.game.puzzle.seats} mood={@mood}/>
-    if ferry.game.route.is_empty() { <Signpost/> }
     for hollow in @arranged.hollows key (hollow.x, hollow.y) {
       <rect class="hollow" x={hollow.x - 25} y={hollow.y - 24} width="50" height="50" rx="9"/>
     }

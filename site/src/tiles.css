@@ -3,6 +3,9 @@
 .edge { fill: #c59f66; transition: fill 0.3s }
 text { font: 700 37px var(--font-heading); text-anchor: middle; fill: var(--ink) }
 
+/* Boarding is quick, so that a typist's last letter is seated before Enter sends the boat off. */
+.aboard { transition-duration: 0.16s }
+
 .resting, .aboard { cursor: pointer }
 .body { transition: translate 0.12s }
 .tile:focus-visible .face { stroke: var(--ink); stroke-width: 4 }
