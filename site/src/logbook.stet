@@ -16,7 +16,7 @@ pub view Score() {
 pub view Logbook() {
   live route = ferry.game.route
 
-  <ol class="logbook" aria-label="Crossings so far">
+  <ol class="logbook" aria-label="Crossings so far" follow={@route.size}>
     for i in 0..max(@route.size, ferry.river.par) {
       is_outward = i % 2 == 0
       <li class.back={not is_outward} class.blank={i >= @route.size} aria-hidden={i >= @route.size}>

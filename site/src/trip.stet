@@ -28,6 +28,4 @@ pub fn Trip.undo(edit self) {
   @game.unload_all()
 }
 
-pub fn Trip.restart(edit self) {
-  @history.change(edit @game, game => game = Game(game.puzzle))
-}
+pub fn Trip.restart(edit self) { @history.record(replace(edit @game, Game(@river.puzzle()))) }
