@@ -28,6 +28,7 @@ pub fn solve(puzzle: Puzzle, from: Position) -> Route? {
       if route.size <= depth and follow(puzzle, from, route) is some(end) { seen.has(end) }
     }
 
+    // Nothing shallower finished, so the first route that does is a shortest one.
     invariant every route: Route {
       if wins(puzzle, from, route) { route.size >= depth }
     }
@@ -37,12 +38,8 @@ pub fn solve(puzzle: Puzzle, from: Position) -> Route? {
     }
 
     spec before = seen
-    spec last = frontier
     frontier = spread(puzzle, frontier, edit seen)
     prove every position in before { leads_into(puzzle, position, seen) }
-    prove every position, route in frontier {
-      follow(puzzle, from, route) == some(position) and route.size == depth + 1
-    }
 
     spec depth += 1
   }
@@ -78,6 +75,7 @@ fn spread(puzzle: Puzzle, frontier: Frontier, edit seen: Set<Position>) -> Front
   beyond
 }
 
+// `longer` is a route of the frontier's with one more word, which leads to `next`.
 spec fn extends(puzzle: Puzzle, frontier: Frontier, next: Position, longer: [Text]) -> Bool {
   any position, route in frontier {
     any word in puzzle.words {

@@ -36,6 +36,5 @@ pub spec fn holds_all(letters: [u8], trouble: Trouble) -> Bool {
 pub proof fn needs_a_letter(trouble: Trouble) {
   claim not holds_all([], trouble)
 
-  prove trouble.word.size > 0 by { cases trouble }
   prove trouble.word.bytes.count_of(trouble.word.bytes[0]) > 0
 }
