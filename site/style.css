@@ -19,6 +19,9 @@ html, body { background: var(--grass); color: var(--ink) }
 /* The button under the picture is pressed again and again, and a phone mustn't take that for a zoom. */
 button { touch-action: manipulation }
 
+button:where(:not(.primary, .ghost, .plain)) { background-color: #f0e2bf }
+button:not(.primary, .ghost, .plain):hover:enabled { filter: brightness(0.96) }
+
 @media (prefers-reduced-motion: reduce) {
   *, ::before, ::after {
     animation-duration: 1ms !important;
@@ -26,6 +29,3 @@ button { touch-action: manipulation }
     transition-duration: 1ms !important;
   }
 }
-
-button:where(:not(.primary, .ghost, .plain)) { background-color: #f0e2bf }
-button:not(.primary, .ghost, .plain):hover:enabled { filter: brightness(0.96) }

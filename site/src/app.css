@@ -71,7 +71,7 @@ h1 strong { color: var(--alarm) }
   }
 
   /* The top of the picture is only sky, so it can slide under the posters. */
-  .river { margin: -30px -8px -4px }
+  .river { margin: -16px -8px -4px }
   header, .posted { width: auto; justify-self: stretch }
   header { padding: 8px 0 0 }
   h1 { padding: 0; background: none; box-shadow: none; font-size: 1.25rem }

@@ -53,6 +53,8 @@ test "each river keeps its own crossings, which can still be undone after a relo
   tab.click(css("#river-1"))
   tab.click("Undo")
   expect tab.texts(css(".logbook b")) == ["FLOWS"]
+  tab.reload()
+  expect tab.texts(css(".logbook b")) == ["FLOWS"]
 }
 
 test "changing rivers in the middle of a mishap leaves it behind" {

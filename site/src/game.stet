@@ -34,6 +34,8 @@ pub type Game {
     @position.here.count_of(letter)
       == letters_of(@puzzle, @here).count_of(letter) + letters_of(@puzzle, @boat).count_of(letter)
   }
+  // The rules don't change in the middle of a game.
+  claim every method { @puzzle == (old self).puzzle }
 
 pub fn letters_of(puzzle: Puzzle, tiles: [Tile]) -> List<u8> {
   tiles.map(tile => puzzle.cargo[tile])

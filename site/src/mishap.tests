@@ -1,7 +1,13 @@
-import test_tabs { css, open_tab, wait }
-import ./player { carry, load, picture, remark, row }
+import test_tabs { BrowserTab, css, open_tab, wait }
+import ./player { carry, load, picture, place, remark, row }
 
 with test_tabs
+
+// The trouble's feet are at the top edge of the row that has its W, which is tile 3.
+fn stands_on_its_word(tab: BrowserTab) -> Bool {
+  (y, _) = place(tab, css("#tile-3"))
+  tab.attribute(css(".apparition"), "transform") == "translate(300 {y - 28})"
+}
 
 test "leaving WOLF's letters behind lines them up, and brings the wolf" {
   tab = open_tab("/")
@@ -10,6 +16,7 @@ test "leaving WOLF's letters behind lines them up, and brings the wolf" {
   expect tab.name_of(css(".apparition")) == "WOLF appears"
   expect remark(tab).starts_with("You left WOLF alone! A wolf gets up")
   expect picture(tab) == "|BAKER|TSEWOLF"
+  expect stands_on_its_word(tab)
   expect tab.texts(css(".loose")) == ["WOLF"]
 }
 
@@ -19,6 +26,7 @@ test "the far bank makes trouble too, and trying again puts everything back" {
   before_mishap = picture(tab)
   carry(tab, "AT")
   expect tab.name_of(css(".apparition")) == "WOLF appears"
+  expect stands_on_its_word(tab)
   tab.click("Try again")
   expect picture(tab) == before_mishap and tab.count(css(".apparition")) == 0
   expect tab.is_visible("Row back")
