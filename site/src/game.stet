@@ -38,6 +38,9 @@ pub type Game {
   claim every method { @puzzle == (old self).puzzle }
 
 pub fn letters_of(puzzle: Puzzle, tiles: [Tile]) -> List<u8> {
+  claim result.size == tiles.size
+  claim every i, tile in tiles { result[i] == puzzle.cargo[tile] }
+
   tiles.map(tile => puzzle.cargo[tile])
 }
 
@@ -99,8 +102,18 @@ pub fn Game.unload_all(edit self) {
 
 // Empties the boat, and loads this word. Returns false if only part of it could be loaded.
 pub fn Game.load_word(edit self, word: Str) -> Bool {
+  claim if result { letters_of(@puzzle, @boat) == word.bytes }
+  claim if old (can_spell(@position.here, word) and word.size <= @puzzle.seats and not @is_won()) {
+    result
+  }
+
+  claim @there == old @there and @route == old @route
+
   @unload_all()
-  for letter in word.bytes {
+  for at, letter in word.bytes {
+    invariant letters_of(@puzzle, @boat) == word.bytes[..at]
+    invariant @puzzle == old @puzzle and @there == old @there and @route == old @route
+
     tile = @tile_with(letter) else return false
     if not @load(tile) { return false }
   }
@@ -110,11 +123,23 @@ pub fn Game.load_word(edit self, word: Str) -> Bool {
 
 // Returns the first tile on the ferryman's bank that has this letter.
 pub fn Game.tile_with(self, letter: u8) -> Tile? {
+  claim (result is none) == not letters_of(@puzzle, @here).has(letter)
+  claim if result is some(tile) { @here.has(tile) and @puzzle.cargo[tile] == letter }
+
   @here.filter(tile => @puzzle.cargo[tile] == letter).min()
 }
 
 // Returns the words that the ferryman could load where he is, whether or not they're safe.
 pub fn Game.choices(self) -> List<Text> {
+  claim every word: Text {
+    result.has(word)
+      == (@puzzle.words.has(word) and every letter: u8 {
+        word.bytes.count_of(letter)
+          <= letters_of(@puzzle, @here).count_of(letter)
+            + letters_of(@puzzle, @boat).count_of(letter)
+      })
+  }
+
   @puzzle.words.filter(word => can_spell(@position.here, word))
 }
 
@@ -140,6 +165,8 @@ pub fn Game.row(edit self) -> Outcome {
       and @here == before.there + before.boat
       and @there == before.here
       and @route.size == before.route.size + 1
+      and @route[..before.route.size] == before.route
+      and @route[before.route.size].bytes == letters_of(before.puzzle, before.boat)
   } else {
     identical(self, before)
   }

@@ -16,16 +16,15 @@ pub type Puzzle {
   pub readonly cargo: Cargo,
   pub readonly seats: Int,
   pub readonly troubles: List<Trouble>,
-  // These are the words of the built-in list that the cargo can spell and the boat can hold.
   pub readonly words: List<Text>,
 }
+  // Its words are those of the built-in list that the cargo can spell and the boat can hold.
+  claim every word: Text {
+    @words.has(word) == (dictionary().has(word) and word.size <= @seats and can_spell(@cargo, word))
+  }
 
 pub fn Puzzle.new(cargo: Cargo, seats: Int, troubles: [Trouble]) -> Puzzle {
   claim result.cargo == cargo and result.seats == seats and result.troubles == troubles
-  claim every word: Text {
-    result.words.has(word)
-      == (dictionary().has(word) and word.size <= seats and can_spell(cargo, word))
-  }
 
   words = dictionary().filter(word => word.size <= seats and can_spell(cargo, word))
   Puzzle { cargo, seats, troubles: troubles.list(), words }
