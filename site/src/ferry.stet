@@ -15,8 +15,8 @@ live saved = storage.slot("progress", Progress {})
 pub live progress = @saved.value
 
 var trip = Trip.resume(@progress.current(), @progress.route(@progress.current()))
-pub live river = @trip.river
-pub live game = @trip.game
+pub live river = @trip.attempt.river
+pub live game = @trip.attempt.game
 
 pub var phase = Phase.moored
 pub live is_adrift = @phase is :adrift(_)
@@ -43,7 +43,7 @@ pub fn pick(tile: Tile) {
     unload(tile)
   } else if @game.there.has(tile) {
     refuse(:out_of_reach(@game.puzzle.cargo[tile]))
-  } else if @trip.game.load(tile) {
+  } else if @trip.attempt.load(tile) {
     sound.knock(@game.boat.size)
   } else {
     refuse(:boat_full)
@@ -63,7 +63,7 @@ pub fn load_letter(letter: u8) {
 
 pub fn load_word(word: Str) {
   moor()
-  _ = @trip.game.load_word(word)
+  _ = @trip.attempt.load_word(word)
 }
 
 // The first hint describes the next word of a shortest route, and asking again loads it.
@@ -85,13 +85,13 @@ pub fn unload_last() {
 }
 
 fn unload(tile: Tile) {
-  @trip.game.unload(tile)
+  @trip.attempt.unload(tile)
   sound.knock(0)
 }
 
 pub fn empty_boat() {
   moor()
-  @trip.game.unload_all()
+  @trip.attempt.unload_all()
 }
 
 pub fn row() {
@@ -149,7 +149,7 @@ fn refuse(reason: Notice) {
 // Cuts short whatever is playing out, so that a quick player never has to wait for it.
 fn moor() {
   set_off.stop()
-  if @is_adrift { @trip.game.unload_all() }
+  if @is_adrift { @trip.attempt.unload_all() }
   @phase = :moored
   @notice = none
 }

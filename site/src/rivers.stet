@@ -19,6 +19,9 @@ pub table River | title: Str      | cargo: Str      | seats: Int | par: Int | tr
 }
 
 pub fn River.puzzle(self) -> Puzzle {
+  claim result.seats == @seats and result.troubles == @troubles
+  claim result.cargo == @cargo.bytes.filter(letter => letter != ' ')
+
   Puzzle(@cargo.bytes.filter(letter => letter != ' '), @seats, @troubles)
 }
 

@@ -1,31 +1,42 @@
-// One attempt at a river, with the earlier states that Undo goes back to.
+// An attempt at a river, with the earlier states that Undo goes back to.
 import extra/undo { History }
-import ./game { Game, Outcome }
+import ./attempt { Attempt }
+import ./game { Outcome }
 import ./rivers { River }
 
-pub data Trip { river: River, game: Game, history: History<Game> }
+pub data Trip { attempt: Attempt, history: History<Attempt> }
 
 // A saved route is played again by the rules, and is followed only for as long as they allow it.
 pub fn Trip.resume(river: River, route: [Text]) -> Trip {
-  var trip = Trip { river, game: Game(river.puzzle()), history: History<Game>.new() }
-  for word in route {
-    if not trip.game.load_word(word) or trip.row() != :landed { break }
+  spec played = result.attempt.game.route
+  claim result.attempt.river == river and result.attempt.game.boat.is_empty()
+  claim played.size <= route.size and played == route[..played.size]
+
+  var trip = Trip { attempt: Attempt(river), history: History<Attempt>.new() }
+  for at, word in route {
+    invariant trip.attempt.river == river and trip.attempt.game.route == route[..at]
+
+    if not trip.attempt.load_word(word) or trip.row() != :landed { break }
   }
 
-  trip.game.unload_all()
+  trip.attempt.unload_all()
   trip
 }
 
 pub fn Trip.row(edit self) -> Outcome {
-  before = copy @game
-  outcome = @game.row()
+  before = copy @attempt
+  outcome = @attempt.row()
   if outcome == :landed { @history.record(before) }
   outcome
 }
 
 pub fn Trip.undo(edit self) {
-  @history.undo(edit @game)
-  @game.unload_all()
+  @history.undo(edit @attempt)
+  @attempt.unload_all()
 }
 
-pub fn Trip.restart(edit self) { @history.record(replace(edit @game, Game(@river.puzzle()))) }
+pub fn Trip.restart(edit self) {
+  claim @attempt.river == old @attempt.river and @attempt.game.route.is_empty()
+
+  @history.record(replace(edit @attempt, Attempt(@attempt.river)))
+}
