@@ -11,7 +11,7 @@ import ./trip { Trip }
 
 pub const crossing_time = 1100ms
 
-live saved = storage.slot("progress", Progress {})
+live saved = storage.slot("progress", Progress())
 pub live progress = @saved.value
 
 var trip = Trip.resume(@progress.current(), @progress.route(@progress.current()))
@@ -155,6 +155,6 @@ fn moor() {
 }
 
 fn save() {
-  (place, route, is_won) = (@river, copy @game.route, @game.is_won())
-  @saved.change(it => it.record(place, route, is_won))
+  attempt = copy @trip.attempt
+  @saved.change(it => it.record(attempt))
 }

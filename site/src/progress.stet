@@ -1,14 +1,21 @@
 // What's kept between visits. Rivers are saved by name, so they can be added to or reordered.
 import json { Json }
+import ./attempt { Attempt }
 import ./rivers { River }
 
-pub data Progress {
+pub type Progress {
   river: Text = "",
   routes: Map<Text, List<Text>> = Map(),
   bests: Map<Text, Int> = Map(),
 }
+  // A best score is never lost, and never gets worse.
+  claim every method {
+    every name, best in (old self).bests { @bests.get(name) is some(now) and now <= best }
+  }
 
-Progress is Json
+pub Progress is Json
+
+pub fn Progress.new() -> Progress { Progress {} }
 
 pub fn Progress.current(self) -> River { River.from_name(@river) else River.all[0] }
 
@@ -16,19 +23,37 @@ pub fn Progress.route(self, river: River) -> List<Text> { @routes.get(river.name
 
 pub fn Progress.best(self, river: River) -> Int? { @bests.get(river.name) }
 
-pub fn Progress.record(edit self, river: River, route: [Text], is_won: Bool) {
-  // A best score is never lost, and never gets worse.
-  claim every name, best in old @bests { @bests.get(name) is some(now) and now <= best }
-  claim if is_won {
-    @best(river) is some(best) and best <= route.size
+pub fn Progress.record(edit self, attempt: Attempt) {
+  spec river = attempt.river
+  spec game = attempt.game
+  claim @current() == river and @route(river) == game.route
+
+  // A win sets the best unless an earlier one was shorter, and nothing else does.
+  claim if not game.is_won() {
+    @best(river) == (old self).best(river)
+  } else if (old self).best(river) is some(best) and best < game.route.size {
+    @best(river) == best
   } else {
-    @bests == old @bests
+    @best(river) == game.route.size
   }
 
-  @river = river.name
-  @routes[river.name] = route.list()
-  if is_won {
-    @bests[river.name] = min(route.size, @best(river) else route.size)
+  // What's saved under any other name is left alone, even if no river has that name now.
+  claim every name: Text {
+    name == river.name
+      or (@routes.get(name) == (old @routes).get(name)
+        and @bests.get(name) == (old @bests).get(name))
+  }
+
+  claim every other: River {
+    other == river
+      or (@route(other) == (old self).route(other) and @best(other) == (old self).best(other))
+  }
+
+  (name, crossings) = (attempt.river.name, attempt.game.route.size)
+  @river = name
+  @routes[name] = attempt.game.route
+  if attempt.game.is_won() {
+    @bests[name] = min(crossings, @best(attempt.river) else crossings)
   }
 }
 
@@ -36,9 +61,15 @@ pub const most_stars = 3
 
 // A return trip and the crossing after it cost two, so two stars allow for one such detour.
 pub fn stars_for(crossings: Int, par: Int) -> Int {
+  claim (result == 3) == (crossings <= par)
+  claim (result == 2) == (par < crossings <= par + 2)
+  claim (result == 1) == (par + 2 < crossings)
+
   if crossings <= par { most_stars } else if crossings - 2 <= par { 2 } else { 1 }
 }
 
 pub fn Progress.stars(self, river: River) -> Int {
+  claim if @best(river) is some(best) { result == stars_for(best, river.par) } else { result == 0 }
+
   @best(river).map(best => stars_for(best, river.par)) else 0
 }

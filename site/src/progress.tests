@@ -1,11 +1,28 @@
+import ./trip { Trip }
+
 expect [7, 9, 11, 41].map(crossings => stars_for(crossings, 7)) == [3, 2, 1, 1]
 
-test "only a win sets a best, and a worse win doesn't replace it" {
-  var progress = Progress {}
-  progress.record(:tinder_creek, ["A", "B"], false)
-  expect progress.best(:tinder_creek) is none and progress.stars(:tinder_creek) == 0
-  progress.record(:tinder_creek, List.filled(9, Text("A")), true)
-  progress.record(:tinder_creek, List.filled(11, Text("A")), true)
-  expect progress.best(:tinder_creek) == 9 and progress.best(:wolfs_ford) is none
+// Wins Wolf's Ford, after rowing one word there and back this many times.
+fn win_after(detours: Int) -> Attempt {
+  route = "AFT AFT ".repeat(detours) + "AFT AT ABETS AS ALOES SO WORKS"
+  Trip.resume(:wolfs_ford, route.words().map(word => Text(word))).attempt
+}
+
+test "only a win sets a best, and only a better win replaces it" {
+  var progress = Progress()
+  progress.record(Trip.resume(:wolfs_ford, ["FLOWS", "SO"]).attempt)
+  expect progress.best(:wolfs_ford) is none and progress.stars(:wolfs_ford) == 0
+  progress.record(win_after(1))
+  progress.record(win_after(2))
+  expect progress.best(:wolfs_ford) == 9 and progress.best(:tinder_creek) is none
+  progress.record(win_after(0))
+  expect progress.best(:wolfs_ford) == 7 and progress.stars(:wolfs_ford) == 3
+}
+
+test "moving on to another river keeps the last one's route and best" {
+  var progress = Progress()
+  progress.record(win_after(1))
+  progress.record(Attempt(:tinder_creek))
   expect progress.current() == :tinder_creek
+  expect progress.route(:wolfs_ford).size == 9 and progress.best(:wolfs_ford) == 9
 }
