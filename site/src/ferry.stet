@@ -1,7 +1,7 @@
 // The state of play, and everything that the player can do to it.
 import storage
 import ./game { Tile }
-import ./hints { best_route }
+import ./hints { way_on }
 import ./layout { Phase }
 import ./progress { Progress }
 import ./remarks { Notice }
@@ -75,7 +75,7 @@ pub fn hint() {
   }
 
   moor()
-  route = best_route(@game.puzzle, @game.position)
+  route = way_on(@game, @river.par) else panic("this river can't be crossed in par")
   @notice = :hint(route[0], @game.route.size + route.size)
 }
 

@@ -1,5 +1,4 @@
 import random
-import ./game { Game }
 import ./rivers { River }
 import ./solver { solve }
 
@@ -11,7 +10,7 @@ fn expect_to_win(take game: Game, route: Route) {
 test "from the start of each river, the hints make par" {
   for river in River.all {
     game = Game(river.puzzle())
-    route = best_route(game.puzzle, game.position)
+    route = way_on(game, river.par) else panic("there's no hint")
     expect route.size == river.par
     expect_to_win(game, route)
   }
@@ -26,8 +25,19 @@ test "wherever a player has wandered, the hints need no more crossings than the 
     expect game.load_word(words[rng.below(words.size)])
     if game.row() != :landed or game.route.size % 3 != 0 { continue }
 
-    route = best_route(game.puzzle, game.position)
+    route = way_on(game, river.par) else panic("there's no hint")
     expect solve(game.puzzle, game.position).map(best => best.size) == route.size
     expect_to_win(game, route)
   }
+}
+
+test "the search gives up on a cargo that can't be got across" {
+  // No word here has a Q.
+  expect way_on(Game(Puzzle("ATATATATATAQ".bytes.list(), 5, [])), 21) is none
+}
+
+test "the search takes as many crossings as it's allowed, and no more" {
+  game = Game(River.last_crossing.puzzle())
+  expect way_on(game, 8) is none
+  expect way_on(game, 9).map(route => route.size) == 9
 }

@@ -1,6 +1,6 @@
 // A puzzle, and what one crossing does to the two banks. Here a letter is just a letter, so one O
 // is as good as another. The game and the solver both move by these rules.
-import ./spelling { can_spell, dictionary, without }
+import ./spelling { can_spell, dictionary, shortest_word, without }
 import ./trouble { Trouble, brewing, holds_all }
 
 pub const letter_count = 12
@@ -22,6 +22,7 @@ pub type Puzzle {
   claim every word: Text {
     @words.has(word) == (dictionary().has(word) and word.size <= @seats and can_spell(@cargo, word))
   }
+  claim every word in @words { shortest_word <= word.size <= @seats }
 
 pub fn Puzzle.new(cargo: Cargo, seats: Int, troubles: [Trouble]) -> Puzzle {
   claim result.cargo == cargo and result.seats == seats and result.troubles == troubles
@@ -32,6 +33,7 @@ pub fn Puzzle.new(cargo: Cargo, seats: Int, troubles: [Trouble]) -> Puzzle {
 
 // The ferryman is on `side` with the letters in `here`, and those in `there` are unattended.
 pub data Position { side: Side, here: List<u8>, there: List<u8> }
+  where here.size + there.size == letter_count
 
 pub fn Position.is_finished(self) -> Bool { @side == :far and @there.is_empty() }
 
@@ -41,6 +43,8 @@ pub fn Puzzle.start(self) -> Position { Position { side: :near, here: @cargo.sor
 // Returns where carrying the word across leads. That's none if the ferryman's bank can't spell it,
 // or if what he'd leave behind would make trouble.
 pub fn Puzzle.cross(self, from: Position, word: Str) -> Position? {
+  claim never panics
+  claim terminates
   claim (result is none)
     == (not can_spell(from.here, word)
       or any trouble in @troubles { holds_all(without(from.here, word), trouble) })
@@ -49,6 +53,10 @@ pub fn Puzzle.cross(self, from: Position, word: Str) -> Position? {
       to.there.count_of(letter) == from.here.count_of(letter) - word.bytes.count_of(letter)
         and to.here.count_of(letter) == from.there.count_of(letter) + word.bytes.count_of(letter)
     }
+  }
+
+  claim if result is some(to) {
+    to.there.size == from.here.size - word.size and to.here.size == from.there.size + word.size
   }
 
   if not can_spell(from.here, word) { return none }
@@ -66,4 +74,25 @@ pub spec fn follow(puzzle: Puzzle, from: Position, route: [Text]) -> Position? {
 
 pub spec fn wins(puzzle: Puzzle, from: Position, route: [Text]) -> Bool {
   follow(puzzle, from, route) is some(end) and end.is_finished()
+}
+
+// `follow` takes a route from its end, and this takes it from its start.
+pub proof fn follow_first(puzzle: Puzzle, from: Position, word: Text, rest: [Text]) {
+  claim follow(puzzle, from, [word] + rest)
+    == if puzzle.words.has(word) and puzzle.cross(from, word) is some(next) {
+      follow(puzzle, next, rest)
+    } else {
+      none
+    }
+
+  if rest.size > 0 { follow_first(puzzle, from, word, rest[..rest.size - 1]) }
+}
+
+// Each crossing changes the ferryman's side.
+pub proof fn sides_alternate(puzzle: Puzzle, from: Position, route: [Text]) {
+  claim if follow(puzzle, from, route) is some(end) {
+    (end.side == from.side) == (route.size % 2 == 0)
+  }
+
+  if route.size > 0 { sides_alternate(puzzle, from, route[..route.size - 1]) }
 }

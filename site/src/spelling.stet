@@ -2,8 +2,17 @@
 
 const word_file: [u8] = embed "words.txt"
 
+pub const shortest_word = 2
+
 // The words are in capitals, shortest first, and then in alphabetical order.
-pub fn dictionary() -> List<Text> { word_file.words().map(word => word.utf8_lossy()) }
+pub fn dictionary() -> List<Text> {
+  // The hints count on this to know how few letters can come back.
+  claim every word in result { word.size >= shortest_word }
+
+  words = word_file.words().map(word => word.utf8_lossy())
+  if words.any(word => word.size < shortest_word) { panic("words.txt has a word that's too short") }
+  words
+}
 
 // A letter that the word repeats has to be in the heap that many times.
 pub fn can_spell(letters: [u8], word: [u8]) -> Bool {
@@ -24,8 +33,16 @@ pub fn without(letters: [u8], word: [u8]) -> List<u8> {
     result.count_of(letter) == max(letters.count_of(letter) - word.count_of(letter), 0)
   }
 
+  claim if can_spell(letters, word) { result.size == letters.size - word.size }
+
   var left = letters.list()
-  for letter in word {
+  for done, letter in word {
+    invariant every other: u8 {
+      left.count_of(other) == max(letters.count_of(other) - word[..done].count_of(other), 0)
+    }
+
+    invariant if can_spell(letters, word) { left.size == letters.size - done }
+
     if left.find(letter) is some(at) { left.remove(at) }
   }
 
