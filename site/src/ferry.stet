@@ -75,7 +75,7 @@ pub fn hint() {
   }
 
   moor()
-  route = way_on(@game, @river.par) else panic("this river can't be crossed in par")
+  route = way_on(@trip.attempt) else panic("this river can't be crossed in par")
   @notice = :hint(route[0], @game.route.size + route.size)
 }
 

@@ -1,8 +1,10 @@
 // Finds a shortest route while the player waits. The solver visits every position, which takes a
 // browser more than a second, so this goes straight for the goal and skips what can't get there in
 // time.
+import ./attempt { Attempt }
 import ./game { Game }
 import ./puzzle { Position, Puzzle, Side, follow, follow_first, sides_alternate, wins }
+import ./rowing_back { never_stranded, retraced }
 import ./solver { Route }
 import ./spelling { shortest_word }
 
@@ -10,20 +12,28 @@ import ./spelling { shortest_word }
 type DeadEnds = Map<Position, Int>
 
 // Returns a shortest way to finish this game. At worst that's to row every word back, and make par.
-pub fn way_on(game: Game, par: Int) -> Route? {
+pub fn way_on(attempt: Attempt) -> Route? {
+  spec game = attempt.game
   claim if result is some(route) {
     wins(game.puzzle, game.position, route)
       and needs_over(game.puzzle, game.position, route.size - 1)
   }
 
+  // There's always a hint, unless the river can't be crossed in par even from the start.
+  claim if result is none and game.route.size + attempt.river.par <= Size.max_items() {
+    needs_over(game.puzzle, game.puzzle.start(), attempt.river.par)
+  }
+
   claim terminates
 
-  best_route(game.puzzle, game.position, game.route.size + par)
+  proof is_within_reach(attempt.game, attempt.river.par)
+  most = attempt.game.route.size + attempt.river.par
+  best_route(attempt.game.puzzle, attempt.game.position, most)
 }
 
 // Returns a shortest way to finish from this position, or none if that takes more than `most`.
 fn best_route(puzzle: Puzzle, from: Position, most: Int) -> Route? {
-  require puzzle.seats > shortest_word
+  proved require puzzle.seats > shortest_word
   claim if result is some(route) {
     wins(puzzle, from, route) and route.size <= most and needs_over(puzzle, from, route.size - 1)
   } else {
@@ -42,7 +52,7 @@ fn best_route(puzzle: Puzzle, from: Position, most: Int) -> Route? {
     if search(puzzle, from, allowed, edit dead_ends) is some(route) { return route }
 
     // One more crossing would end on the near bank.
-    prove every route: [Text] {
+    prove every route: Route {
       if wins(puzzle, from, route) { route.size != allowed + 1 }
     } by {
       sides_alternate(puzzle, from, route)
@@ -117,7 +127,7 @@ fn fewest_conceivable(puzzle: Puzzle, side: Side, left: Int) -> Int {
 
 // No route of this many crossings or fewer finishes from this position.
 pub spec fn needs_over(puzzle: Puzzle, from: Position, crossings: Int) -> Bool {
-  every route: [Text] {
+  every route: Route {
     if wins(puzzle, from, route) { route.size > crossings }
   }
 }
@@ -174,7 +184,7 @@ proof fn none_is_shorter(puzzle: Puzzle, from: Position) {
   require puzzle.seats > shortest_word
   claim needs_over(puzzle, from, lower_bound(puzzle, from.side, left_to_carry(from)) - 1)
 
-  prove every route: [Text] {
+  prove every route: Route {
     if wins(puzzle, from, route) {
       route.size >= lower_bound(puzzle, from.side, left_to_carry(from))
     }
@@ -202,10 +212,26 @@ proof fn no_first_word(puzzle: Puzzle, from: Position, allowed: Int) {
     every word in puzzle.words { is_no_use(puzzle, from, word, allowed) }
   claim needs_over(puzzle, from, allowed)
 
-  prove every route: [Text] {
+  prove every route: Route {
     if wins(puzzle, from, route) { route.size > allowed }
   } by {
     follow_first(puzzle, from, route[0], route[1..])
     prove [route[0]] + route[1..] == route
+  }
+}
+
+proof fn is_within_reach(game: Game, par: Int) {
+  claim if game.route.size + par <= Size.max_items()
+      and needs_over(game.puzzle, game.position, game.route.size + par) {
+    needs_over(game.puzzle, game.puzzle.start(), par)
+  }
+
+  if game.route.size + par <= Size.max_items()
+      and needs_over(game.puzzle, game.position, game.route.size + par) {
+    prove every route: Route {
+      if wins(game.puzzle, game.puzzle.start(), route) { route.size > par }
+    } by {
+      never_stranded(game, route)
+    }
   }
 }

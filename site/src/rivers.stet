@@ -19,10 +19,16 @@ pub table River | title: Str      | cargo: Str      | seats: Int | par: Int | tr
 }
 
 pub fn River.puzzle(self) -> Puzzle {
-  claim result.seats == @seats and result.troubles == @troubles
-  claim result.cargo == @cargo.bytes.filter(letter => letter != ' ')
+  claim @describes(result)
 
   Puzzle(@cargo.bytes.filter(letter => letter != ' '), @seats, @troubles)
+}
+
+// A puzzle's words follow from its cargo and its seats.
+pub spec fn River.describes(self, puzzle: Puzzle) -> Bool {
+  puzzle.cargo == @cargo.bytes.filter(letter => letter != ' ')
+    and puzzle.seats == @seats
+    and puzzle.troubles == @troubles
 }
 
 // The cargo is two words, and each has a row of its own on the bank.
