@@ -101,8 +101,6 @@ fn search(puzzle: Puzzle, from: Position, allowed: Int, edit dead_ends: DeadEnds
     }
   }
 
-  prove every word in words { is_no_use(puzzle, from, word, allowed) }
-  prove every word in puzzle.words { is_no_use(puzzle, from, word, allowed) }
   proof no_first_word(puzzle, from, allowed)
   dead_ends[from] = allowed
   none
@@ -155,12 +153,7 @@ spec fn lower_bound(puzzle: Puzzle, side: Side, left: Int) -> Int {
   }
 }
 
-proof fn round_trips_grow(fewer: Int, more: Int, gain: Int) {
-  require fewer <= more, gain > 0
-  claim 0 <= round_trips(fewer, gain) <= round_trips(more, gain)
-  claim round_trips(fewer + gain, gain) <= round_trips(more, gain) + 1
-}
-
+// No route beats the bound, since a word fits the seats and has at least two letters.
 proof fn bound_holds(puzzle: Puzzle, from: Position, route: [Text]) {
   require puzzle.seats > shortest_word, wins(puzzle, from, route)
   claim route.size >= lower_bound(puzzle, from.side, left_to_carry(from))
@@ -168,15 +161,7 @@ proof fn bound_holds(puzzle: Puzzle, from: Position, route: [Text]) {
   if route.size > 0 {
     follow_first(puzzle, from, route[0], route[1..])
     prove [route[0]] + route[1..] == route
-    if puzzle.cross(from, route[0]) is some(next) {
-      bound_holds(puzzle, next, route[1..])
-      gain = puzzle.seats - shortest_word
-      if from.side == :near {
-        round_trips_grow(left_to_carry(from) - puzzle.seats, left_to_carry(next), gain)
-      } else {
-        round_trips_grow(left_to_carry(from) - gain, left_to_carry(next) - puzzle.seats, gain)
-      }
-    }
+    if puzzle.cross(from, route[0]) is some(next) { bound_holds(puzzle, next, route[1..]) }
   }
 }
 
@@ -199,14 +184,10 @@ proof fn too_little_is_carried(puzzle: Puzzle, from: Position, word: Str, left: 
   require left <= left_to_carry(from) + (if from.side == :near { -word.size } else { word.size })
   claim is_no_use(puzzle, from, word, allowed)
 
-  if puzzle.cross(from, word) is some(next) {
-    none_is_shorter(puzzle, next)
-    gain = puzzle.seats - shortest_word
-    round_trips_grow(left, left_to_carry(next), gain)
-    round_trips_grow(left - puzzle.seats, left_to_carry(next) - puzzle.seats, gain)
-  }
+  if puzzle.cross(from, word) is some(next) { none_is_shorter(puzzle, next) }
 }
 
+// An unfinished position needs a first word, so if none is of use, it's a dead end.
 proof fn no_first_word(puzzle: Puzzle, from: Position, allowed: Int) {
   require not from.is_finished(),
     every word in puzzle.words { is_no_use(puzzle, from, word, allowed) }
@@ -216,10 +197,10 @@ proof fn no_first_word(puzzle: Puzzle, from: Position, allowed: Int) {
     if wins(puzzle, from, route) { route.size > allowed }
   } by {
     follow_first(puzzle, from, route[0], route[1..])
-    prove [route[0]] + route[1..] == route
   }
 }
 
+// Rowing back and then making par is always a way to finish, if a list can hold that route.
 proof fn is_within_reach(game: Game, par: Int) {
   claim if game.route.size + par <= Size.max_items()
       and needs_over(game.puzzle, game.position, game.route.size + par) {

@@ -54,6 +54,7 @@ spec fn is_safe(puzzle: Puzzle, position: Position) -> Bool {
 proof fn left_safe(puzzle: Puzzle, route: [Text]) {
   claim if follow(puzzle, puzzle.start(), route) is some(end) { is_safe(puzzle, end) }
 
+  // At the start, the far bank is empty.
   prove every trouble: Trouble { not holds_all([], trouble) } by { needs_a_letter(trouble) }
 }
 

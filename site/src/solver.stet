@@ -64,9 +64,7 @@ fn spread(puzzle: Puzzle, frontier: Frontier, edit seen: Set<Position>) -> Front
 
   var beyond = Frontier()
   for position, route in frontier {
-    spec before = seen
     for at, word in puzzle.words {
-      invariant every earlier in before { seen.has(earlier) }
       invariant every i in 0..at {
         if puzzle.cross(position, puzzle.words[i]) is some(next) { seen.has(next) }
       }

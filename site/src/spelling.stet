@@ -43,6 +43,12 @@ pub fn without(letters: [u8], word: [u8]) -> List<u8> {
 
     invariant if can_spell(letters, word) { left.size == letters.size - done }
 
+    // The word has this letter once more than it has been taken so far, so one is left to take.
+    prove word[..done].count_of(letter) < word.count_of(letter) by {
+      prove word == word[..done] + [letter] + word[done + 1..]
+    }
+
+    prove if can_spell(letters, word) { left.count_of(letter) > 0 }
     if left.find(letter) is some(at) { left.remove(at) }
   }
 
