@@ -1,5 +1,6 @@
 import test_tabs { BrowserTab, css, open_tab, wait }
-import ./player { carry, load, picture, place, remark, row }
+import ./player { carry, choose_river, load, picture, place, remark, row, spelled_by }
+import ./rivers { River }
 
 with test_tabs
 
@@ -62,4 +63,53 @@ test "when a bank can make several troubles, the first appears and the rest are 
 
   // BED took one of the two Es, so there's no EEL.
   expect tab.texts(css(".loose")) == ["WOLF", "FIRE", "CROW", "ICE"]
+}
+
+// For each trouble: a river, a first word that leaves just that trouble behind, a moving part that
+// only its drawing has, and how its story starts. Only the wolf is the first on its river's list.
+table staging(trouble: Trouble) -> (Int, Str, Str, Str) {
+  :wolf  => (2, "RIDGE", "howl", "A wolf")
+  :fire  => (2, "WOODS", "flicker", "The grass goes up in flames")
+  :goat  => (4, "RHYME", "butt", "A goat")
+  :bees  => (3, "TANGO", "buzz", "A swarm")
+  :bear  => (11, "ELMS", "stamp", "A bear")
+  :crow  => (5, "TAPE", "flap", "A crow")
+  :ghost => (7, "WINE", "haunt", "A ghost")
+  :storm => (4, "GRAVY", "bolt", "Thunder")
+  :rat   => (9, "SING", "nibble", "A rat")
+  :fog   => (6, "WHALE", "wisp", "Fog")
+  :ice   => (12, "WELL", "glint", "The bank freezes")
+  :eel   => (8, "TIARA", "wriggle", "An electric eel")
+}
+
+// The troubles whose drawings are inside this element.
+fn drawn_in(tab: BrowserTab, selector: Str) -> List<Trouble> {
+  Trouble.all.filter(trouble => tab.count(css("{selector} .{staging(trouble).2}")) > 0)
+}
+
+test "each trouble appears as itself, and acts out its own mishap" {
+  set_time_limit(120s)
+  trouble = Trouble.all[each(0..Trouble.all.size)]
+  (river, word, _, story) = staging(trouble)
+  tab = open_tab("/")
+  choose_river(tab, river)
+  expect tab.count(css(".scene.mishap-none")) == 1
+  carry(tab, word)
+  expect tab.name_of(css(".apparition")) == "{trouble.word} appears"
+  expect drawn_in(tab, ".apparition") == [trouble]
+  expect spelled_by(tab, "troubling") == trouble.word
+  expect remark(tab).starts_with("You left {trouble.word} alone! {story}")
+  expect tab.texts(css(".loose")) == [trouble.word] and drawn_in(tab, ".loose") == [trouble]
+
+  // These two classes choose the light, and what befalls the other letters.
+  expect tab.count(css(".scene.mishap-{trouble.name} .gloom-{trouble.name}")) == 1
+}
+
+test "the chart pictures each river's own troubles" {
+  set_time_limit(120s)
+  tab = open_tab("/")
+  tab.click("Choose a river")
+  for i, river in River.all {
+    expect drawn_in(tab, "#river-{i + 1}") == Trouble.all.filter(it => river.troubles.has(it))
+  }
 }

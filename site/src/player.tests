@@ -49,3 +49,17 @@ pub fn picture(tab: BrowserTab) -> Text {
     .map(((top, bottom)) => drawn.filter(it => top <= it.0.0 < bottom).map(it => it.1).join(""))
     .join("|")
 }
+
+pub fn choose_river(tab: BrowserTab, number: Int) {
+  tab.click("Choose a river")
+  tab.click(css("#river-{number}"))
+}
+
+// Reads some tiles' letters from left to right.
+pub fn spelled_by(tab: BrowserTab, pose: Str) -> Text {
+  tiles()
+    .filter(number => tab.count(css("#tile-{number}.{pose}")) == 1)
+    .sorted_by(number => place(tab, tile(number)).1)
+    .map(number => tab.texts(tile(number))[0])
+    .join("")
+}
