@@ -1,10 +1,11 @@
 // Winning, changing rivers, and coming back later.
 import test_tabs { css, open_tab, role, wait }
-import ./player { carry, load, picture, remark, row }
+import ./player { carry, choose_river, load, picture, remark, row }
 
 with test_tabs
 
 const all_but_the_last = "AFT AT ABETS AS ALOES SO"
+const honey_mouth_in_11 = "ABLE BE BEER BE BEES ALB ACHE AH BALM ALB BLAH"
 
 test "a win at par is cheered once the boat lands, and leads on to the next river" {
   set_time_limit(120s)
@@ -30,6 +31,7 @@ test "a longer win earns fewer stars, and its score outlasts a restart and a rel
   tab = open_tab("/")
   carry(tab, "AFT FAT {all_but_the_last} WORKS")
   expect tab.is_visible("That’s 2 over par. It can be done in 7.")
+  expect tab.name_of(css(".victory .stars")) == "2 of 3 stars"
   tab.click("Try for par")
   tab.reload()
   expect picture(tab) == "||FLOWERBASKET"
@@ -38,6 +40,28 @@ test "a longer win earns fewer stars, and its score outlasts a restart and a rel
   expect tab.name_of(css("#river-1 .stars")) == "2 of 3 stars"
   expect tab.texts(css("#river-11 small")) == ["4 seats · par 11"]
   expect tab.is_visible("You have 2 of 36 stars.")
+}
+
+test "a win is judged by its own river's par, and by this game and not the best" {
+  set_time_limit(120s)
+  tab = open_tab("/")
+  choose_river(tab, 11)
+  carry(tab, honey_mouth_in_11)
+  expect tab.is_visible("That’s par. Nobody could do it in fewer.")
+  expect tab.count(css(".victory .earned")) == 3 and tab.count(css(".score .over")) == 0
+
+  tab.click("Cross it again")
+  expect picture(tab) == "||MARBLECHEESE"
+  (detours, stars) = each((1, 2), (2, 1))
+  carry(tab, "ABLE ABLE ".repeat(detours) + honey_mouth_in_11)
+  expect tab.is_visible("Across in {11 + 2 * detours}") and tab.count(css(".score .over")) == 1
+  expect tab.is_visible("That’s {2 * detours} over par. It can be done in 11.")
+  expect tab.name_of(css(".victory .stars")) == "{stars} of 3 stars"
+  expect tab.count(css(".victory .earned")) == stars
+
+  tab.click("Choose a river")
+  expect tab.texts(css("#river-11 small")) == ["4 seats · par 11 · best 11"]
+  expect tab.count(css("#river-11 .earned")) == 3 and tab.is_visible("You have 3 of 36 stars.")
 }
 
 test "each river keeps its own crossings, which can still be undone after a reload" {

@@ -17,3 +17,28 @@ test "one tile can't fill two slots" {
   expect Plot.of(sorbet, [9, 5, 6], :bees).slots == [9, 5, none, 6]
   expect Plot.of(sorbet, [9, 10, 5, 6], :bees).missing() == 0
 }
+
+test "whatever a bank holds, a plot lacks just the letters that the bank is short of" {
+  set_time_limit(120s)
+  puzzle = River.all[each(0..River.all.size)].puzzle()
+  for members in 0..4096 {
+    bank: List<Tile> = [0, 1, 2, 3, 4, 5, 6, 7, 8, 9, 10, 11]
+    held = bank.filter(tile => (members >> tile) % 2 == 1)
+    for trouble in puzzle.troubles {
+      plot = Plot.of(puzzle, held, trouble)
+      var spare = copy held, lacking = 0
+      expect plot.slots.size == trouble.word.size
+      for i, letter in trouble.word.bytes {
+        if plot.slots[i] is some(tile) {
+          expect puzzle.cargo[tile] == letter and spare.has(tile)
+          spare.retain(other => other != tile)
+        } else {
+          expect spare.all(tile => puzzle.cargo[tile] != letter)
+          lacking += 1
+        }
+      }
+
+      expect plot.missing() == lacking
+    }
+  }
+}

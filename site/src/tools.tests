@@ -54,3 +54,22 @@ test "the lookout marks what would be left behind, counting repeats, and only wh
   expect tab.texts(css(".threat")) == ["GOAT"]
   expect tab.texts(css(".spotted")).join("") == "GOATBES"
 }
+
+test "on a return trip, the lookout reads the far bank, and it rests once the game is won" {
+  set_time_limit(120s)
+  tab = open_tab("/")
+  tab.click("Lookout")
+  carry(tab, "FLOWS")
+
+  // The near bank has none of WOLF's letters, and the far one has them all.
+  expect tab.name_of(css(".threat")) == "WOLF, which would be left behind"
+  type_word(tab, "SO")
+  expect tab.count(css(".threat")) == 0 and tab.texts(css(".spotted")) == ["W", "L", "F"]
+  tab.press("enter")
+  wait(2s)
+  expect tab.texts(css(".spotted")) == ["O"]
+
+  tab.click("Restart")
+  carry(tab, "AFT AT ABETS AS ALOES SO WORKS")
+  expect tab.is_visible("Across in 7") and tab.count(css(".spotted")) == 0
+}
