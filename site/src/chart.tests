@@ -117,3 +117,39 @@ test "two tabs on different rivers don't erase each other's crossings" {
   second.click(css("#river-7"))
   expect second.texts(css(".logbook b")) == ["FROG"]
 }
+
+test "saved bests are each judged by their own par, and their stars are added up" {
+  tab = open_tab("/")
+  tab.store(
+    :local,
+    "progress",
+    `{"river":"tinder_creek","routes":{},"bests":{"wolfs_ford":11,"candle_brook":11,"honey_mouth":11,"gone":7}}`,
+  )
+  tab.reload()
+  expect picture(tab) == "||FIREWOODLOGS"
+  tab.click("Choose a river")
+  expect [1, 2, 7, 11].map(number => tab.count(css("#river-{number} .earned"))) == [1, 0, 2, 3]
+  expect tab.is_visible("You have 6 of 36 stars.")
+}
+
+test "a save that can't be read starts a new game, which is saved" {
+  tab = open_tab("/")
+  tab.store(:local, "progress", each(`{"river":"tinder_cr`, `{"routes":{"wolfs_ford":7}}`, "null"))
+  tab.reload()
+  expect picture(tab) == "||FLOWERBASKET"
+  carry(tab, "FLOWS")
+  tab.reload()
+  expect tab.texts(css(".logbook b")) == ["FLOWS"]
+}
+
+test "a worse win in one tab doesn't replace a better one from another" {
+  set_time_limit(120s)
+  (first, second) = (open_tab("/"), open_tab("/"))
+  carry(first, "AFT FAT {all_but_the_last}")
+  carry(second, "{all_but_the_last} WORKS")
+  carry(first, "WORKS")
+  expect first.is_visible("Across in 9") and second.is_visible("Across in 7")
+  first.reload()
+  first.click("Choose a river")
+  expect first.texts(css("#river-1 small")) == ["5 seats · par 7 · best 7"]
+}

@@ -44,6 +44,16 @@ test "a mishap isn't given away early, and a double click doesn't skip it" {
   expect tab.count(css(".apparition")) == 1
 }
 
+test "a mishap on a return trip isn't given away early either" {
+  tab = open_tab("/")
+  carry(tab, "FLOWS SO BOATS")
+  load(tab, "AT")
+  row(tab)
+  expect remark(tab) == "Rowing AT to the near bank…" and tab.count(css(".loose")) == 0
+  wait(2s)
+  expect tab.texts(css(".loose")) == ["WOLF"]
+}
+
 test "tapping a tile ends a mishap, and loads nothing" {
   tab = open_tab("/")
   load(tab, "BAKER")

@@ -18,3 +18,7 @@ test "every posted trouble is one that the cargo can spell" {
 test "every trouble is posted somewhere" {
   for trouble in Trouble.all { expect River.all.any(river => river.troubles.has(trouble)) }
 }
+
+test "each river leads to the next, and the last to the first" {
+  expect River.all.map(river => river.next()) == River.all[1..] + [River.wolfs_ford]
+}

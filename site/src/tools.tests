@@ -73,3 +73,12 @@ test "on a return trip, the lookout reads the far bank, and it rests once the ga
   carry(tab, "AFT AT ABETS AS ALOES SO WORKS")
   expect tab.is_visible("Across in 7") and tab.count(css(".spotted")) == 0
 }
+
+test "a hint ends a mishap, and is for the bank as it was" {
+  tab = open_tab("/")
+  carry(tab, "BAKER")
+  expect tab.count(css(".apparition")) == 1
+  tab.click("Hint")
+  expect tab.count(css(".apparition")) == 0 and tab.count(css(".aboard")) == 0
+  expect remark(tab).starts_with("You can finish in 7.")
+}
