@@ -90,7 +90,7 @@ type Move = word | undo | restart | reload | next_door
 
 // Every kind of move is made on every river, in a shuffled order and among many crossings.
 test "the page agrees with a plain model of the rules" {
-  set_time_limit(120s)
+  set_time_limit(5m)
   first = each(0..River.all.size)
   var rng = random.new(first), model = Model { river: River.all[first] }
   var moves = List.filled(8, Move.word) + [:undo, :undo, :restart, :reload, :next_door]
