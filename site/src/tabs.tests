@@ -1,6 +1,9 @@
 // Two tabs on one river.
-import test_tabs { css, open_tab }
-import ./player { carry }
+import json
+import random
+import test_tabs { BrowserTab, css, open_tab }
+import ./player { carry, choose_river }
+import ./progress { Progress }
 
 with test_tabs
 
@@ -10,4 +13,65 @@ test "Undo in a tab that was left open takes back one crossing, and not the othe
   idle.press("ctrl+z")
   playing.reload()
   expect playing.texts(css(".logbook b")) == ["FLOWS", "SO"]
+}
+
+// Every game here is some of this route, so a tab's log says which word comes next.
+const way_across: List<Text> = ["AFT", "AT", "ABETS", "AS", "ALOES", "SO", "WORKS"]
+
+fn shown(tab: BrowserTab) -> List<Text> { tab.texts(css(".logbook b")) }
+
+fn saved(tab: BrowserTab) -> List<Text> {
+  text = tab.stored(:local, "progress") else return []
+  json.decode<Progress>(text).route(:wolfs_ford)
+}
+
+// Saves a game without telling the tabs, as happens to one that the browser has frozen.
+fn save_unheard(tab: BrowserTab, route: List<Text>) {
+  tab.store(
+    :local,
+    "progress",
+    `{"routes":{"wolfs_ford":` + json.encode(route) + "}}",
+    is_heard: false,
+  )
+}
+
+type Move = word | undo | restart | next_door
+
+fn make(tab: BrowserTab, move: Move) {
+  match move {
+    :word => carry(tab, way_across[shown(tab).size])
+    :undo => tab.press("ctrl+z")
+    :restart => tab.click("Restart")
+    :next_door => for number in [2, 1] { choose_river(tab, number) }
+  }
+}
+
+test "whichever tab moves, both show the one game, and it's the one that's saved" {
+  set_time_limit(120s)
+  var rng = random.new(each(0..3))
+  var moves = List.filled(6, Move.word) + [:undo, :undo, :restart, :next_door]
+  rng.shuffle(edit moves)
+
+  tabs = [open_tab("/"), open_tab("/")]
+  for move in moves {
+    (tab, before) = (tabs[rng.below(2)], saved(tabs[0]))
+    if move == :restart and shown(tab).is_empty() { continue }
+    make(tab, move)
+    expect shown(tabs[0]) == saved(tab) and shown(tabs[1]) == saved(tab)
+    if move == :word { expect saved(tab) == way_across[..before.size + 1] }
+    if move == :next_door { expect saved(tab) == before }
+  }
+}
+
+test "no move saves over a game that its tab hasn't shown, and the tab then plays on from that" {
+  set_time_limit(120s)
+  move = Move.all[each(0..Move.all.size)]
+  newer = way_across[..each(0, 4)].list()
+  tab = open_tab("/")
+  carry(tab, "AFT AT")
+  save_unheard(tab, newer)
+  make(tab, move)
+  expect saved(tab) == newer and shown(tab) == newer
+  make(tab, :word)
+  expect saved(tab) == way_across[..newer.size + 1]
 }
