@@ -145,10 +145,11 @@ test "a save that can't be read starts a new game, which is saved" {
 test "a worse win in one tab doesn't replace a better one from another" {
   set_time_limit(120s)
   (first, second) = (open_tab("/"), open_tab("/"))
-  carry(first, "AFT FAT {all_but_the_last}")
   carry(second, "{all_but_the_last} WORKS")
-  carry(first, "WORKS")
-  expect first.is_visible("Across in 9") and second.is_visible("Across in 7")
+  expect second.is_visible("Across in 7")
+  first.click("Restart")
+  carry(first, "AFT FAT {all_but_the_last} WORKS")
+  expect first.is_visible("Across in 9")
   first.reload()
   first.click("Choose a river")
   expect first.texts(css("#river-1 small")) == ["5 seats · par 7 · best 7"]

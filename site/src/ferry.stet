@@ -11,7 +11,7 @@ import ./trip { Trip }
 
 pub const crossing_time = 1100ms
 
-live saved = storage.slot("progress", Progress())
+live saved = storage.slot("progress", Progress(), on.outside_change: catch_up())
 pub live progress = @saved.value
 
 var trip = Trip.resume(@progress.current(), @progress.route(@progress.current()))
@@ -156,5 +156,15 @@ fn moor() {
 
 fn save() {
   attempt = copy @trip.attempt
-  @saved.change(it => it.record(attempt))
+  known = @progress.route(@river)
+  @saved.change(it => it.record(attempt, known))
+  catch_up()
+}
+
+// A river has one game, so if another tab has moved it on, this one plays on from there.
+fn catch_up() {
+  route = @progress.route(@river)
+  if @saved.is_unreadable or route == @game.route { return }
+  moor()
+  @trip = Trip.resume(@river, route)
 }

@@ -23,10 +23,15 @@ pub fn Progress.route(self, river: River) -> List<Text> { @routes.get(river.name
 
 pub fn Progress.best(self, river: River) -> Int? { @bests.get(river.name) }
 
-pub fn Progress.record(edit self, attempt: Attempt) {
+// `known` is the river's saved route as the player's tab last heard of it.
+pub fn Progress.record(edit self, attempt: Attempt, known: [Text]) {
   spec river = attempt.river
   spec game = attempt.game
-  claim @current() == river and @route(river) == game.route
+  spec earlier = (old self).route(river)
+  claim @current() == river
+
+  // The game is saved, unless that would erase one that its tab has never heard of.
+  claim @route(river) == if earlier == known { game.route } else { earlier }
 
   // A win sets the best unless an earlier one was shorter, and nothing else does.
   claim if not game.is_won() {
@@ -51,7 +56,7 @@ pub fn Progress.record(edit self, attempt: Attempt) {
 
   (name, crossings) = (attempt.river.name, attempt.game.route.size)
   @river = name
-  @routes[name] = attempt.game.route
+  if @route(attempt.river) == known { @routes[name] = attempt.game.route }
   if attempt.game.is_won() {
     @bests[name] = min(crossings, @best(attempt.river) else crossings)
   }

@@ -8,21 +8,25 @@ fn win_after(detours: Int) -> Attempt {
   Trip.resume(:wolfs_ford, route.words().map(word => Text(word))).attempt
 }
 
+fn save(edit progress: Progress, attempt: Attempt) {
+  progress.record(attempt, progress.route(attempt.river))
+}
+
 test "only a win sets a best, and only a better win replaces it" {
   var progress = Progress()
-  progress.record(Trip.resume(:wolfs_ford, ["FLOWS", "SO"]).attempt)
+  save(edit progress, Trip.resume(:wolfs_ford, ["FLOWS", "SO"]).attempt)
   expect progress.best(:wolfs_ford) is none and progress.stars(:wolfs_ford) == 0
-  progress.record(win_after(1))
-  progress.record(win_after(2))
+  save(edit progress, win_after(1))
+  save(edit progress, win_after(2))
   expect progress.best(:wolfs_ford) == 9 and progress.best(:tinder_creek) is none
-  progress.record(win_after(0))
+  save(edit progress, win_after(0))
   expect progress.best(:wolfs_ford) == 7 and progress.stars(:wolfs_ford) == 3
 }
 
 test "moving on to another river keeps the last one's route and best" {
   var progress = Progress()
-  progress.record(win_after(1))
-  progress.record(Attempt(:tinder_creek))
+  save(edit progress, win_after(1))
+  save(edit progress, Attempt(:tinder_creek))
   expect progress.current() == :tinder_creek
   expect progress.route(:wolfs_ford).size == 9 and progress.best(:wolfs_ford) == 9
 }

@@ -2,7 +2,7 @@
 import json
 import random
 import test_tabs { BrowserTab, css, open_tab }
-import ./player { carry, choose_river }
+import ./player { carry, choose_river, picture, type_word }
 import ./progress { Progress }
 
 with test_tabs
@@ -74,4 +74,27 @@ test "no move saves over a game that its tab hasn't shown, and the tab then play
   expect saved(tab) == newer and shown(tab) == newer
   make(tab, :word)
   expect saved(tab) == way_across[..newer.size + 1]
+}
+
+test "a save on another river leaves this tab's boat, and its Undo, alone" {
+  (first, second) = (open_tab("/"), open_tab("/"))
+  carry(first, "AFT")
+  first.click("Restart")
+  type_word(first, "OF")
+  choose_river(second, 7)
+  carry(second, "FROG")
+  expect picture(first) == "|OF|LWERBASKET"
+  first.click("Undo")
+  expect shown(first) == ["AFT"]
+}
+
+test "a game goes on when it can't be saved, or its save is spoiled" {
+  tab = open_tab("/")
+  carry(tab, "AFT")
+  if each(true, false) { tab.set_storage_full(true) } else { tab.store(:local, "progress", "\{") }
+  carry(tab, "AT ABETS AS")
+  expect shown(tab) == way_across[..4]
+  tab.set_storage_full(false)
+  carry(tab, "ALOES")
+  expect saved(tab) == way_across[..5]
 }
