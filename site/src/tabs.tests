@@ -98,3 +98,19 @@ test "a game goes on when it can't be saved, or its save is spoiled" {
   carry(tab, "ALOES")
   expect saved(tab) == way_across[..5]
 }
+
+test "a tab that missed a save keeps that save's bests and rivers, and its own win counts" {
+  set_time_limit(120s)
+  tab = open_tab("/")
+  carry(tab, way_across[..6].join(" "))
+  tab.store(
+    :local,
+    "progress",
+    `{"routes":{"candle_brook":["FROG"]},"bests":{"wolfs_ford":9,"tinder_creek":7}}`,
+    is_heard: false,
+  )
+  carry(tab, "WORKS")
+  kept = json.decode<Progress>(tab.stored(:local, "progress") else panic("nothing is saved"))
+  expect kept.route(:candle_brook) == ["FROG"]
+  expect kept.best(:tinder_creek) == 7 and kept.best(:wolfs_ford) == 7
+}
