@@ -1,5 +1,5 @@
 import test_tabs { BrowserTab, css, open_tab, wait }
-import ./player { carry, choose_river, load, picture, place, remark, row, spelled_by }
+import ./player { carry, choose_river, load, picture, place, remark, row, spelled_by, type_word }
 import ./rivers { River }
 
 with test_tabs
@@ -52,6 +52,16 @@ test "a mishap on a return trip isn't given away early either" {
   expect remark(tab) == "Rowing AT to the near bank…" and tab.count(css(".loose")) == 0
   wait(2s)
   expect tab.texts(css(".loose")) == ["WOLF"]
+}
+
+test "the wolf appears even if the word for the return trip is typed at once" {
+  tab = open_tab("/")
+  type_word(tab, "BAKER")
+  tab.press("enter")
+  wait(500ms)
+  type_word(tab, "BE")
+  wait(2s)
+  expect remark(tab).starts_with("You left WOLF alone!") and picture(tab) == "|BAKER|TSEWOLF"
 }
 
 test "tapping a tile ends a mishap, and loads nothing" {
