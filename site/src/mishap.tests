@@ -64,6 +64,42 @@ test "the wolf appears even if the word for the return trip is typed at once" {
   expect remark(tab).starts_with("You left WOLF alone!") and picture(tab) == "|BAKER|TSEWOLF"
 }
 
+// All that a player might do to get on with the next crossing, believing that this one is safe.
+type Haste = letter | tile | backspace | escape | hint | listed_word | enter
+
+fn hurry(tab: BrowserTab, haste: Haste) {
+  match haste {
+    :letter => tab.press("e")
+    :tile => tab.click(css("#tile-11"))
+    :backspace | :escape | :enter => tab.press(haste.name)
+    :hint => tab.press("?")
+    :listed_word => {
+      tab.click("Words")
+      tab.click(css(".words button", text: "OF"))
+    }
+  }
+}
+
+test "nothing done in haste ends a mishap before it has been seen, and any of it does after" {
+  set_time_limit(120s)
+  haste = Haste.all[each(0..Haste.all.size)]
+  tab = open_tab("/")
+  type_word(tab, "BAKER")
+  tab.press("enter")
+
+  // The wolf appears after 1.1 s, and takes half a second to reach its full size.
+  for pause in [100ms, 900ms, 200ms, 500ms] {
+    wait(pause)
+    hurry(tab, haste)
+    expect tab.count(css(".apparition")) == 1 and picture(tab) == "|BAKER|TSEWOLF"
+  }
+
+  expect remark(tab).starts_with("You left WOLF alone!")
+  wait(300ms)
+  hurry(tab, haste)
+  expect tab.count(css(".apparition")) == 0
+}
+
 test "tapping a tile ends a mishap, and loads nothing" {
   tab = open_tab("/")
   load(tab, "BAKER")
