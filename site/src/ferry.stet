@@ -8,8 +8,12 @@ import ./remarks { Notice }
 import ./rivers { River }
 import ./sound
 import ./trip { Trip }
+import ./trouble { Trouble }
 
 pub const crossing_time = 1100ms
+
+// Long enough for a trouble to reach its full size, and for a typist to stop.
+const entrance_time = 700ms
 
 live saved = storage.slot("progress", Progress(), on.outside_change: catch_up())
 pub live progress = @saved.value
@@ -22,9 +26,13 @@ pub var phase = Phase.moored
 pub live is_adrift = @phase is :adrift(_)
 pub live is_under_way = set_off.running
 
-// Nothing gives a mishap away until the boat has gone far enough for the trouble to appear.
+// A mishap isn't announced until the boat has gone far enough for the trouble to appear.
 pub live is_in_trouble = @is_adrift and not @is_under_way
 pub live can_undo = @trip.history.can_undo() or @is_adrift
+
+// A quick player may start on the next word before knowing of a mishap, which mustn't hide it.
+live is_mishap_unseen = @is_adrift and (@is_under_way or make_entrance.running)
+live can_load = not @game.is_won() and not @is_mishap_unseen
 
 // The game is won as the last boatload sets off, but nobody cheers until it lands.
 pub live is_celebrating = @game.is_won() and @phase == :moored
@@ -34,7 +42,7 @@ pub var notice: Notice? = none
 
 // Moves a tile into the boat, or out of it.
 pub fn pick(tile: Tile) {
-  if @game.is_won() { return }
+  if not @can_load { return }
   was_adrift = @is_adrift
   moor()
   if was_adrift { return }
@@ -51,7 +59,7 @@ pub fn pick(tile: Tile) {
 }
 
 pub fn load_letter(letter: u8) {
-  if @game.is_won() { return }
+  if not @can_load { return }
   moor()
   tile = @game.tile_with(letter) else {
     refuse(:no_such_letter(letter))
@@ -62,13 +70,14 @@ pub fn load_letter(letter: u8) {
 }
 
 pub fn load_word(word: Str) {
+  if not @can_load { return }
   moor()
   _ = @trip.attempt.load_word(word)
 }
 
 // The first hint describes the next word of a shortest route, and asking again loads it.
 pub fn hint() {
-  if @game.is_won() { return }
+  if not @can_load { return }
   if @notice is some(:hint(word, _)) {
     load_word(copy word)
     return
@@ -80,6 +89,7 @@ pub fn hint() {
 }
 
 pub fn unload_last() {
+  if not @can_load { return }
   moor()
   if @game.boat.last() is some(tile) { unload(tile) }
 }
@@ -90,6 +100,7 @@ fn unload(tile: Tile) {
 }
 
 pub fn empty_boat() {
+  if not @can_load { return }
   moor()
   @trip.attempt.unload_all()
 }
@@ -134,11 +145,18 @@ action set_off(voyage: Phase) {
   sound.oars()
   await sleep(crossing_time)
   if @phase is :adrift(troubles) {
-    sound.outcry(troubles[0])
+    make_entrance(troubles[0])
   } else {
     @phase = :moored
     if @game.is_won() { sound.fanfare() }
   }
+}
+
+action make_entrance(trouble: Trouble) {
+  restart if running
+
+  sound.outcry(trouble)
+  await sleep(entrance_time)
 }
 
 fn refuse(reason: Notice) {

@@ -57,9 +57,10 @@ test "Enter on a focused tile moves that tile, and doesn't row" {
   expect tab.is_focused("S in the boat") and tab.count(css(".logbook b")) == 0
 }
 
-test "a quick typist needn't wait for the boat, or for a mishap" {
+test "a quick typist needn't wait for the boat, or dismiss a mishap" {
   tab = open_tab("/")
-  for word in ["BAKER", "FLOWS", "SO", "BOATS"] {
+  carry(tab, "BAKER")
+  for word in ["FLOWS", "SO", "BOATS"] {
     type_word(tab, word)
     tab.press("enter")
   }

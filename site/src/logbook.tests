@@ -43,3 +43,12 @@ test "Restart can itself be undone" {
   tab.click("Undo")
   expect tab.texts(css(".logbook b")) == ["FLOWS", "SO"]
 }
+
+test "Undo doesn't wait for a mishap to appear" {
+  tab = open_tab("/")
+  load(tab, "BAKER")
+  row(tab)
+  tab.click("Undo")
+  carry(tab, "FLOWS")
+  expect tab.texts(css(".logbook b")) == ["FLOWS"]
+}

@@ -104,6 +104,7 @@ test "tapping a tile ends a mishap, and loads nothing" {
   tab = open_tab("/")
   load(tab, "BAKER")
   row(tab)
+  wait(2s)
   tab.click("W on the near bank")
   wait(2s)
   expect picture(tab) == "||FLOWERBASKET" and tab.count(css(".apparition")) == 0
