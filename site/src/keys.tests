@@ -1,4 +1,4 @@
-import test_tabs { css, open_tab, role, wait }
+import test_tabs { BrowserTab, css, open_tab, role, wait }
 import ./player { carry, load, remark, type_word }
 
 with test_tabs
@@ -77,4 +77,25 @@ test "keys pressed over the rules don't reach the boat" {
   tab.press("escape")
   expect tab.count(role(:dialog)) == 0 and tab.texts(css(".aboard")) == ["F", "O"]
   expect tab.is_focused("Row across")
+}
+
+test "holding Enter down rows the last word, and doesn't go on past the win" {
+  set_time_limit(120s)
+  tab = open_tab("/")
+  carry(tab, "AFT AT ABETS AS ALOES SO")
+  type_word(tab, "WORKS")
+  tab.click(css("h1"))
+  hold(tab, "enter")
+  expect tab.is_visible("Across in 7")
+}
+
+// Holds a key for long enough that a crossing and its mishap would both be over.
+fn hold(tab: BrowserTab, key: Str) {
+  tab.key_down(key)
+  for _ in 0..6 {
+    wait(500ms)
+    tab.key_repeat(key)
+  }
+
+  tab.key_up(key)
 }
