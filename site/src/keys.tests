@@ -89,13 +89,30 @@ test "holding Enter down rows the last word, and doesn't go on past the win" {
   expect tab.is_visible("Across in 7")
 }
 
-// Holds a key for long enough that a crossing and its mishap would both be over.
+// Holds a key for long enough that a crossing and its mishap would both be over. It repeats an
+// odd number of times, so that anything it toggles ends up changed.
 fn hold(tab: BrowserTab, key: Str) {
   tab.key_down(key)
-  for _ in 0..6 {
+  for _ in 0..5 {
     wait(500ms)
     tab.key_repeat(key)
   }
 
   tab.key_up(key)
+}
+
+test "a held Enter or Space does what one press does, wherever the focus is" {
+  set_time_limit(120s)
+  key = each("enter", "space")
+  focused = each("#row", "h1", "#tile-11", ".tool[aria-pressed]")
+  (held, pressed) = (open_tab("/"), open_tab("/", browser: "other"))
+  for tab in [held, pressed] {
+    type_word(tab, "BAKE")
+    if focused == "h1" { tab.click(css(focused)) } else { tab.focus(css(focused)) }
+  }
+
+  hold(held, key)
+  pressed.press(key)
+  wait(2s)
+  expect held.screen() == pressed.screen()
 }
