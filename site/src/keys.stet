@@ -22,7 +22,7 @@ pub fn press(event: KeyEvent) {
     ferry.load_letter(letter)
   } else {
     // A click on the scenery leaves nothing focused, and Enter should still row.
-    if event.key == "Enter" and event.target_is_self { helm.press() }
+    if event.key == "Enter" and event.target_is_self and not event.repeat { helm.press() }
     return
   }
 

@@ -19,8 +19,8 @@ pub view LetterTile(
     tabindex={if is_in_reach { 0 } else { -1 }}
     aria-label={label}
     on.click={on.pick(true)}
-    on.keydown.enter.prevent={on.pick(false)}
-    on.keydown.space.prevent={on.pick(false)}
+    on.keydown.enter.prevent={if not event.repeat { on.pick(false) }}
+    on.keydown.space.prevent={if not event.repeat { on.pick(false) }}
   >
     <g class="body">
       <g class="eyes">
