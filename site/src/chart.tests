@@ -81,6 +81,15 @@ test "each river keeps its own crossings, which can still be undone after a relo
   expect tab.texts(css(".logbook b")) == ["FLOWS"]
 }
 
+test "a restart can still be undone after picking the same river from the chart" {
+  tab = open_tab("/")
+  carry(tab, "FLOWS SO")
+  tab.click("Restart")
+  choose_river(tab, 1)
+  tab.press("ctrl+z")
+  expect tab.texts(css(".logbook b")) == ["FLOWS", "SO"]
+}
+
 test "changing rivers in the middle of a mishap leaves it behind" {
   tab = open_tab("/")
   load(tab, "BAKER")
