@@ -82,3 +82,23 @@ test "a hint ends a mishap, and is for the bank as it was" {
   expect tab.count(css(".apparition")) == 0 and tab.count(css(".aboard")) == 0
   expect remark(tab).starts_with("You can finish in 7.")
 }
+
+test "looking at any dialog, and leaving it in any way, changes neither the game nor its Undo" {
+  set_time_limit(120s)
+  tab = open_tab("/")
+  carry(tab, "FLOWS SO")
+  tab.click("Restart")
+  type_word(tab, "OF")
+  before = tab.screen()
+  for dialog in ["Choose a river", "Words", "Rules"] {
+    // Enter presses whatever the dialog opens on.
+    for way_out in ["Close", "escape", "enter"] {
+      tab.click(dialog)
+      if way_out == "Close" { tab.click(way_out) } else { tab.press(way_out) }
+      expect tab.screen() == before
+    }
+  }
+
+  tab.click("Undo")
+  expect tab.texts(css(".logbook b")) == ["FLOWS", "SO"]
+}
