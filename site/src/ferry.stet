@@ -133,8 +133,7 @@ pub fn restart() {
 }
 
 pub fn go_to(destination: River) {
-  moor()
-  @trip = Trip.resume(destination, @progress.route(destination))
+  if destination != @river { resume(destination) }
   save()
 }
 
@@ -181,8 +180,10 @@ fn save() {
 
 // A river has one game, so if another tab has moved it on, this one plays on from there.
 fn catch_up() {
-  route = @progress.route(@river)
-  if @saved.is_unreadable or route == @game.route { return }
+  if not @saved.is_unreadable and @progress.route(@river) != @game.route { resume(@river) }
+}
+
+fn resume(destination: River) {
   moor()
-  @trip = Trip.resume(@river, route)
+  @trip = Trip.resume(destination, @progress.route(destination))
 }
