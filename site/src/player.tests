@@ -1,5 +1,5 @@
 // Plays the page, and reads it back, as a person would.
-import test_tabs { BrowserTab, css, wait }
+import test_tabs { BoundingBox, BrowserTab, css, wait }
 
 fn tile(number: Int) -> Text { css("#tile-{number}") }
 
@@ -62,4 +62,26 @@ pub fn spelled_by(tab: BrowserTab, pose: Str) -> Text {
     .sorted_by(number => place(tab, tile(number)).1)
     .map(number => tab.texts(tile(number))[0])
     .join("")
+}
+
+// Widths and heights, on both sides of each size at which the styles change.
+pub const windows: List<(Int, Int)> = [
+  (320, 568),
+  (360, 640),
+  (844, 390),
+  (899, 700),
+  (900, 340),
+  (932, 430),
+  (1280, 479),
+  (1280, 480),
+  (1280, 560),
+  (1920, 1080),
+]
+
+// Layout is in fractions of a pixel, so a box may stick out by less than one.
+pub fn is_inside(inner: BoundingBox, outer: BoundingBox) -> Bool {
+  inner.x > outer.x - 1.0
+    and inner.y > outer.y - 1.0
+    and inner.x + inner.width < outer.x + outer.width + 1.0
+    and inner.y + inner.height < outer.y + outer.height + 1.0
 }
