@@ -7,6 +7,7 @@ main {
     / minmax(220px, 1fr) minmax(0, max(640px, 74vh)) minmax(220px, 1fr);
   gap: 0 20px;
   height: 100dvh;
+  min-height: 340px;
   padding: 0 20px 16px;
   overflow: clip;
 }

@@ -15,7 +15,8 @@ ul { display: flex; flex-wrap: wrap; justify-content: center; gap: 10px; margin:
 
 .poster:nth-child(even) { rotate: 1.5deg }
 .poster:only-child { width: 68% }
-.poster .portrait { width: 76% }
+/* Three rows of portraits share the height that the title and the words leave. */
+.poster .portrait { width: min(76%, (100dvh - 370px) / 3) }
 .portrait { --motion: paused; display: block; overflow: visible }
 .poster:hover .portrait { --motion: running }
 b { font: 700 1.3rem var(--font-heading); letter-spacing: 0.06em }
@@ -24,13 +25,18 @@ p { margin: 10px 0 0; color: var(--paper); font-size: 0.82rem; text-align: cente
 .threat { background: #f9cdb8; box-shadow: 0 0 0 3px #f0705a }
 .loose { background: #f4b9a4; transition: background 0.3s }
 
-@media (max-width: 899px) {
-  section { display: flex; align-items: center; gap: 8px; padding: 6px 8px }
-  h2 { flex: none; width: 3.4em; margin: 0; font-size: 0.8rem; line-height: 1.05 }
-  ul { flex: 1; flex-wrap: nowrap; gap: 5px }
-  .poster, .poster:only-child { flex: 0 1 76px; min-width: 0; padding: 3px 0 0 }
+@media (max-width: 899px), (max-height: 479px) {
+  .poster { padding: 3px 0 0 }
   .poster .portrait { width: 30px }
+  ul { gap: 5px }
   b { font-size: 0.92rem; letter-spacing: 0.02em }
   .spotted { text-decoration-thickness: 2px; text-underline-offset: 1px }
   p { display: none }
+}
+
+@media (max-width: 899px) {
+  section { display: flex; align-items: center; gap: 8px; padding: 6px 8px }
+  h2 { flex: none; width: 3.4em; margin: 0; font-size: 0.8rem; line-height: 1.05 }
+  ul { flex: 1; flex-wrap: nowrap }
+  .poster, .poster:only-child { flex: 0 1 76px }
 }
