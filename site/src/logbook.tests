@@ -1,5 +1,5 @@
 import test_tabs { css, open_tab, wait }
-import ./player { carry, load, picture, row }
+import ./player { carry, choose_river, is_inside, load, picture, row }
 
 with test_tabs
 
@@ -51,4 +51,12 @@ test "Undo doesn't wait for a mishap to appear" {
   tab.click("Undo")
   carry(tab, "FLOWS")
   expect tab.texts(css(".logbook b")) == ["FLOWS"]
+}
+
+test "the first crossing is in sight on a small laptop, where par's eleven lines don't fit" {
+  tab = open_tab("/")
+  tab.resize(1280, 560)
+  choose_river(tab, 11)
+  carry(tab, "ABLE")
+  expect is_inside(tab.bounding_box(css(".logbook b")), tab.bounding_box(css(".logbook")))
 }
