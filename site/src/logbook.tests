@@ -1,5 +1,5 @@
-import test_tabs { css, open_tab, wait }
-import ./player { carry, choose_river, is_inside, load, picture, row }
+import test_tabs { BrowserTab, css, open_tab, wait }
+import ./player { carry, choose_river, is_inside, load, picture, row, windows }
 
 with test_tabs
 
@@ -59,4 +59,22 @@ test "the first crossing is in sight on a small laptop, where par's eleven lines
   choose_river(tab, 11)
   carry(tab, "ABLE")
   expect is_inside(tab.bounding_box(css(".logbook b")), tab.bounding_box(css(".logbook")))
+}
+
+test "in every window, the log shows the latest crossing, under par or over it, and after Undo" {
+  set_time_limit(120s)
+  (width, height) = windows[each(0..windows.size)]
+  tab = open_tab("/")
+  tab.resize(width, height)
+  carry(tab, "OF")
+  expect shows_latest(tab)
+  carry(tab, "OF ".repeat(8))
+  expect shows_latest(tab)
+  tab.click("Undo")
+  expect shows_latest(tab)
+}
+
+fn shows_latest(tab: BrowserTab) -> Bool {
+  latest = tab.bounding_boxes(css(".logbook b")).last() else return false
+  is_inside(latest, tab.bounding_box(css(".logbook")))
 }
