@@ -16,13 +16,20 @@ pub view Score() {
 pub view Logbook() {
   live route = ferry.game.route
 
-  <ol class="logbook" aria-label="Crossings so far" follow={@route.size}>
-    for i in 0..max(@route.size, ferry.river.par) {
-      is_outward = i % 2 == 0
-      <li class.back={not is_outward} class.blank={i >= @route.size} aria-hidden={i >= @route.size}>
-        <Icon name={if is_outward { icons.arrow_up } else { icons.arrow_down }}/>
-        if @route.get(i) is some(word) { <b>{word}</b> }
-      </li>
-    }
-  </ol>
+  <div class="logbook" follow={@route.size}>
+    <ol aria-label="Crossings so far">
+      for i, word in @route key i { <Line crossing={i}><b>{word}</b></Line> }
+    </ol>
+    <ol class="blanks" aria-hidden="true">
+      for i in @route.size..ferry.river.par { <Line crossing={i}/> }
+    </ol>
+  </div>
+}
+
+view Line(crossing: Int, children: view()) {
+  live is_outward = crossing % 2 == 0
+
+  <li class.back={not @is_outward}>
+    <Icon name={if @is_outward { icons.arrow_up } else { icons.arrow_down }}/>children()
+  </li>
 }
