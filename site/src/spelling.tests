@@ -16,6 +16,12 @@ test "the list has words of two to five capitals, in order and once each" {
   }
 }
 
+test "the list is the whole of its file" {
+  written = word_file.utf8_lossy().lines().filter(line => not line.is_empty())
+  is_whole = dictionary().join(" ") == written.join(" ")
+  expect is_whole
+}
+
 test "everyday words are in the list" {
   expect dictionary().has(each("OF", "BIG", "FROM", "OWLS", "BAKED"))
 }
