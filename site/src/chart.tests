@@ -163,3 +163,36 @@ test "a worse win in one tab doesn't replace a better one from another" {
   first.click("Choose a river")
   expect first.texts(css("#river-1 small")) == ["5 seats · par 7 · best 7"]
 }
+
+const impossible_bests = `{"river":"wolfs_ford","routes":{"candle_brook":["FROG"]},"bests":{"wolfs_ford":3,"tinder_creek":9,"clover_reach":7,"candle_brook":-3}}`
+
+test "a saved best that's under par isn't shown and earns no stars, and all else is kept" {
+  tab = open_tab("/")
+  tab.store(:local, "progress", impossible_bests)
+  tab.reload()
+  tab.click("Choose a river")
+  expect [1, 2, 3, 7].flat_map(number => tab.texts(css("#river-{number} small"))) == [
+    "5 seats · par 7",
+    "5 seats · par 7 · best 9",
+    "5 seats · par 7 · best 7",
+    "4 seats · par 9",
+  ]
+  expect [1, 2, 3, 7].map(number => tab.count(css("#river-{number} .earned"))) == [0, 2, 3, 0]
+  expect tab.is_visible("You have 5 of 36 stars.")
+  tab.click(css("#river-7"))
+  expect tab.texts(css(".logbook b")) == ["FROG"]
+}
+
+test "the next win replaces a best that's under par, even if it's over par itself" {
+  set_time_limit(120s)
+  tab = open_tab("/")
+  tab.store(:local, "progress", impossible_bests)
+  tab.reload()
+  carry(tab, "FLOWS FLOWS {all_but_the_last} WORKS")
+  for _ in 0..2 {
+    tab.click("Choose a river")
+    expect tab.texts(css("#river-1 small")) == ["5 seats · par 7 · best 9"]
+    expect tab.count(css("#river-1 .earned")) == 2 and tab.is_visible("You have 7 of 36 stars.")
+    tab.reload()
+  }
+}
