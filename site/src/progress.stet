@@ -21,7 +21,13 @@ pub fn Progress.current(self) -> River { River.from_name(@river) else River.all[
 
 pub fn Progress.route(self, river: River) -> List<Text> { @routes.get(river.name) else [] }
 
-pub fn Progress.best(self, river: River) -> Int? { @bests.get(river.name) }
+pub fn Progress.best(self, river: River) -> Int? {
+  // No best is under par, whatever has been saved, and any other that's saved is given as it is.
+  claim if result is some(best) { best >= river.par and @bests.get(river.name) == best }
+  claim if @bests.get(river.name) is some(saved) and saved >= river.par { result == saved }
+
+  @bests.get(river.name)
+}
 
 // `known` is the river's saved route as the player's tab last heard of it.
 pub fn Progress.record(edit self, attempt: Attempt, known: [Text]) {
