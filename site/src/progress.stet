@@ -8,12 +8,19 @@ pub type Progress {
   routes: Map<Text, List<Text>> = Map(),
   bests: Map<Text, Int> = Map(),
 }
-  // A best score is never lost, and never gets worse.
+  // Unless it's under par, a best score is never lost, never gets worse, and never goes under par.
   claim every method {
-    every name, best in (old self).bests { @bests.get(name) is some(now) and now <= best }
+    every name, best in (old self).bests {
+      is_under_par(name, best)
+        or (@bests.get(name) is some(now) and now <= best and not is_under_par(name, now))
+    }
   }
 
 pub Progress is Json
+
+spec fn is_under_par(name: Text, crossings: Int) -> Bool {
+  any river: River { river.name == name and crossings < river.par }
+}
 
 pub fn Progress.new() -> Progress { Progress {} }
 
@@ -21,12 +28,14 @@ pub fn Progress.current(self) -> River { River.from_name(@river) else River.all[
 
 pub fn Progress.route(self, river: River) -> List<Text> { @routes.get(river.name) else [] }
 
+// Par is the fewest crossings possible, so a saved best that's under it is no score.
 pub fn Progress.best(self, river: River) -> Int? {
   // No best is under par, whatever has been saved, and any other that's saved is given as it is.
   claim if result is some(best) { best >= river.par and @bests.get(river.name) == best }
   claim if @bests.get(river.name) is some(saved) and saved >= river.par { result == saved }
 
-  @bests.get(river.name)
+  crossings = try @bests.get(river.name)
+  if crossings < river.par { none } else { crossings }
 }
 
 // `known` is the river's saved route as the player's tab last heard of it.
@@ -39,8 +48,9 @@ pub fn Progress.record(edit self, attempt: Attempt, known: [Text]) {
   // The game is saved, unless that would erase one that its tab has never heard of.
   claim @route(river) == if earlier == known { game.route } else { earlier }
 
-  // A win sets the best unless an earlier one was shorter, and nothing else does.
-  claim if not game.is_won() {
+  // A win sets the best unless an earlier one was shorter, and nothing else does. That no win is
+  // under par is only tested, so this says that one would leave the best alone.
+  claim if not game.is_won() or game.route.size < river.par {
     @best(river) == (old self).best(river)
   } else if (old self).best(river) is some(best) and best < game.route.size {
     @best(river) == best
@@ -63,7 +73,7 @@ pub fn Progress.record(edit self, attempt: Attempt, known: [Text]) {
   (name, crossings) = (attempt.river.name, attempt.game.route.size)
   @river = name
   if @route(attempt.river) == known { @routes[name] = attempt.game.route }
-  if attempt.game.is_won() {
+  if attempt.game.is_won() and crossings >= attempt.river.par {
     @bests[name] = min(crossings, @best(attempt.river) else crossings)
   }
 }
