@@ -107,7 +107,7 @@ pub fn Game.load_word(edit self, word: Str) -> Bool {
     result
   }
 
-  claim @there == old @there and @route == old @route
+  claim @there == old @there and @route == old @route and @position == old @position
 
   @unload_all()
   for at, letter in word.bytes {
@@ -157,6 +157,12 @@ pub fn Game.row(edit self) -> Outcome {
   claim if result is :trouble(troubles) {
     every trouble: Trouble {
       troubles.has(trouble) == (before.puzzle.troubles.has(trouble) and holds_all(left, trouble))
+    }
+  }
+
+  claim every word in before.puzzle.words {
+    if word.bytes == letters_of(before.puzzle, before.boat) {
+      (result == :landed) == (before.puzzle.cross(before.position, word) is not none)
     }
   }
 

@@ -2,20 +2,31 @@
 import extra/undo { History }
 import ./attempt { Attempt }
 import ./game { Outcome }
+import ./puzzle { follow }
 import ./rivers { River }
 
 pub data Trip { attempt: Attempt, history: History<Attempt> }
 
 // A saved route is played again by the rules, and is followed only for as long as they allow it.
 pub fn Trip.resume(river: River, route: [Text]) -> Trip {
-  spec played = result.attempt.game.route
-  claim result.attempt.river == river and result.attempt.game.boat.is_empty()
+  spec game = result.attempt.game
+  spec played = game.route
+  claim result.attempt.river == river and game.boat.is_empty()
   claim played.size <= route.size and played == route[..played.size]
+
+  // However long the route is, it's cut short only by a win, or by a word that the rules refuse.
+  claim played.size == route.size
+    or game.is_won()
+    or follow(game.puzzle, game.puzzle.start(), route[..played.size + 1]) is none
 
   var trip = Trip { attempt: Attempt(river), history: History<Attempt>.new() }
   for at, word in route {
     invariant trip.attempt.river == river and trip.attempt.game.route == route[..at]
 
+    spec before = trip.attempt.game
+    prove route[..at + 1][..at] == route[..at]
+    prove follow(before.puzzle, before.puzzle.start(), route[..at + 1])
+      == if before.puzzle.words.has(word) { before.puzzle.cross(before.position, word) } else { none }
     if not trip.attempt.load_word(word) or trip.row() != :landed { break }
   }
 
