@@ -4,7 +4,7 @@ import ./rivers { River }
 
 pub type Attempt { pub readonly river: River, pub readonly game: Game }
   // The game is always its own river's puzzle.
-  claim @river.describes(@game.puzzle)
+  claim @river.describes(@game.puzzle) and @game.puzzle == @river.puzzle()
   claim every method { @river == (old self).river }
 
 pub fn Attempt.new(river: River) -> Attempt {

@@ -1,5 +1,5 @@
 // A puzzle in play: where each tile is, and the words that have crossed so far.
-import ./puzzle { Position, Puzzle, Side, follow, letter_count }
+import ./puzzle { Position, Puzzle, Side, follow, letter_count, wins }
 import ./solver { solve }
 import ./spelling { can_spell }
 import ./trouble { Trouble, brewing, holds_all, needs_a_letter }
@@ -34,6 +34,9 @@ pub type Game {
     @position.here.count_of(letter)
       == letters_of(@puzzle, @here).count_of(letter) + letters_of(@puzzle, @boat).count_of(letter)
   }
+  // Nothing is loaded or rowed after a win.
+  claim if @position.is_finished() { @boat.is_empty() }
+  claim every size in 0..@route.size { not wins(@puzzle, @puzzle.start(), @route[..size]) }
   // The rules don't change in the middle of a game.
   claim every method { @puzzle == (old self).puzzle }
 

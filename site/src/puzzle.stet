@@ -88,6 +88,14 @@ pub proof fn follow_first(puzzle: Puzzle, from: Position, word: Text, rest: [Tex
   if rest.size > 0 { follow_first(puzzle, from, word, rest[..rest.size - 1]) }
 }
 
+// If a route is allowed, then so are its first words.
+pub proof fn follow_part(puzzle: Puzzle, from: Position, route: [Text], size: Int) {
+  require 0 <= size <= route.size
+  claim if follow(puzzle, from, route) is not none { follow(puzzle, from, route[..size]) is not none }
+
+  if size < route.size { follow_part(puzzle, from, route[..route.size - 1], size) }
+}
+
 // Each crossing changes the ferryman's side.
 pub proof fn sides_alternate(puzzle: Puzzle, from: Position, route: [Text]) {
   claim if follow(puzzle, from, route) is some(end) {

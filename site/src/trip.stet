@@ -2,7 +2,7 @@
 import extra/undo { History }
 import ./attempt { Attempt }
 import ./game { Outcome }
-import ./puzzle { follow }
+import ./puzzle { follow, follow_part }
 import ./rivers { River }
 
 pub data Trip { attempt: Attempt, history: History<Attempt> }
@@ -32,6 +32,21 @@ pub fn Trip.resume(river: River, route: [Text]) -> Trip {
 
   trip.attempt.unload_all()
   trip
+}
+
+// Any game that can be played comes back from its saved route with every crossing.
+pub proof fn comes_back_whole(attempt: Attempt) {
+  spec game = attempt.game
+  claim if Trip.resume(attempt.river, game.route) returns trip {
+    trip.attempt.game.route == game.route and trip.attempt.game.position == game.position
+  }
+
+  if Trip.resume(attempt.river, game.route) returns trip {
+    resumed = trip.attempt.game
+    if resumed.route.size < game.route.size {
+      follow_part(game.puzzle, game.puzzle.start(), game.route, resumed.route.size + 1)
+    }
+  }
 }
 
 pub fn Trip.row(edit self) -> Outcome {
