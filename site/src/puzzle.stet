@@ -91,7 +91,9 @@ pub proof fn follow_first(puzzle: Puzzle, from: Position, word: Text, rest: [Tex
 // If a route is allowed, then so are its first words.
 pub proof fn follow_part(puzzle: Puzzle, from: Position, route: [Text], size: Int) {
   require 0 <= size <= route.size
-  claim if follow(puzzle, from, route) is not none { follow(puzzle, from, route[..size]) is not none }
+  claim if follow(puzzle, from, route) is not none {
+    follow(puzzle, from, route[..size]) is not none
+  }
 
   if size < route.size { follow_part(puzzle, from, route[..route.size - 1], size) }
 }

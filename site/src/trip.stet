@@ -23,10 +23,15 @@ pub fn Trip.resume(river: River, route: [Text]) -> Trip {
   for at, word in route {
     invariant trip.attempt.river == river and trip.attempt.game.route == route[..at]
 
+    // The rules allow one more word of the route just if it's listed, and can cross from here.
     spec before = trip.attempt.game
-    prove route[..at + 1][..at] == route[..at]
     prove follow(before.puzzle, before.puzzle.start(), route[..at + 1])
-      == if before.puzzle.words.has(word) { before.puzzle.cross(before.position, word) } else { none }
+      == if before.puzzle.words.has(word) {
+        before.puzzle.cross(before.position, word)
+      } else {
+        none
+      }
+
     if not trip.attempt.load_word(word) or trip.row() != :landed { break }
   }
 
