@@ -7,13 +7,16 @@ with test_tabs
 
 fn crossings(tab: BrowserTab) -> Text { tab.texts(css(".score dd"))[0] }
 
-test "25 crossings come back after a reload" {
+test "25 crossings come back after a reload, and can all be undone" {
   set_time_limit(120s)
   tab = open_tab("/")
   carry(tab, "FLOWS ".repeat(25))
   tab.reload()
   expect crossings(tab) == "25" and tab.is_visible("Row back")
   expect picture(tab).starts_with("FLOWS||")
+
+  for _ in 0..25 { tab.click("Undo") }
+  expect crossings(tab) == "0" and picture(tab) == "||FLOWERBASKET" and tab.is_disabled("Undo")
 }
 
 // Three words are each rowed over and back in turn, so a crossing that's lost or moved shows.

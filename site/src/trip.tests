@@ -36,3 +36,30 @@ test "Undo goes back through each crossing and restart, on the same river" (
   // What's saved of a trip brings all of it back.
   expect Trip.resume(river, route).attempt.game.route == route
 }
+
+// Generated steps never get near the limit, so these go up to it and past it.
+test "Undo remembers the last 1,000 steps, whether they were replayed, rowed or restarts" {
+  set_time_limit(120s)
+  (replayed, steps) = each((0, 1000), (1000, 1000), (600, 1001), (1200, 1200), (100, 1200))
+  var route = List.filled(replayed, Text("FLOWS"))
+  var earlier = List.filled_by(replayed, size => route[..size].list())
+  var trip = Trip.resume(:wolfs_ford, route)
+  for step in replayed..steps {
+    earlier.push(route)
+    if step % 300 == 299 {
+      trip.restart()
+      route = []
+    } else {
+      expect trip.attempt.load_word("FLOWS") and trip.row() == :landed
+      route.push("FLOWS")
+    }
+  }
+
+  for last in reverse earlier[steps - 1000..] {
+    expect trip.history.can_undo()
+    trip.undo()
+    expect trip.attempt.game.route == last
+  }
+
+  expect not trip.history.can_undo()
+}
