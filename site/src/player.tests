@@ -64,10 +64,12 @@ pub fn spelled_by(tab: BrowserTab, pose: Str) -> Text {
     .join("")
 }
 
-// Widths and heights, on both sides of each size at which the styles change.
+// Widths and heights: small phones both ways up, and short, narrow and large windows.
 pub const windows: List<(Int, Int)> = [
   (320, 568),
   (360, 640),
+  (375, 553),
+  (667, 375),
   (844, 390),
   (899, 700),
   (900, 340),

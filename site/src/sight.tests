@@ -1,6 +1,9 @@
 // The puzzle is in comparing one bank with the other, so the whole game has to be in sight at once.
+import json
 import test_tabs { BoundingBox, BrowserTab, css, open_tab, wait }
-import ./player { carry, choose_river, is_inside, load, picture, row }
+import ./player { carry, choose_river, is_inside, load, picture, row, windows }
+import ./rivers { River }
+import ./trouble { Trouble }
 
 with test_tabs
 
@@ -18,17 +21,18 @@ fn expect_in_sight(tab: BrowserTab, size: (Int, Int)) {
   covers = tab.bounding_boxes(css(panels))
   pieces = tab.bounding_boxes(css(".tile, .boat, .apparition"))
   expect pieces.size >= 13
-  for piece in pieces {
-    expect is_inside(piece, window)
-    expect covers.filter(cover => cover.overlaps(piece)) == []
-  }
+  hidden = pieces.filter(it => not is_inside(it, window) or covers.any(cover => cover.overlaps(it)))
+  expect hidden.map(piece => (size, piece)) == []
 
   // Each of these is on a panel of its own, and under no other. The title shows that nothing has
   // scrolled.
-  for label in tab.bounding_boxes(css("h1, .poster b, .helm p, #row, .victory > *")) {
-    expect is_inside(label, window)
-    expect covers.filter(cover => cover.overlaps(label)).map(it => is_inside(label, it)) == [true]
-  }
+  labels = tab.bounding_boxes(css("h1, .poster b, .helm p, #row, .victory > *"))
+  unclear = labels.filter(label => {
+    panel = covers.filter(cover => cover.overlaps(label))
+    not (is_inside(label, window) and panel.size == 1 and is_inside(label, panel[0]))
+  })
+
+  expect unclear.map(label => (size, label)) == []
 
   if small_phones.has(size) {
     for face in tab.bounding_boxes(css(".tile:not(.fleeing) .face")) { expect face.width >= 22.0 }
@@ -77,4 +81,80 @@ test "a small phone shows the busiest river's five posters, with the lookout on"
   expect tab.texts(css(".poster b")) == ["WOLF", "FIRE", "CROW", "ICE", "EEL"]
   words = tab.bounding_boxes(css(".poster b"))
   for i, poster in tab.bounding_boxes(css(".poster")) { expect is_inside(words[i], poster) }
+}
+
+// Opens a saved game of all but the last word, and rows that. A mishap's animations never end, so
+// motion is turned off, and everything is measured where it stands.
+fn open_after(river: River, words: Str) -> BrowserTab {
+  route = words.words().map(word => Text(word))
+  routes = json.encode(Map.of([river], it => (Text(it.name), route[..route.size - 1].list())))
+  tab = open_tab("/")
+  tab.set_reduced_motion(true)
+  tab.store(:local, "lookout", "true")
+  tab.store(:local, "progress", `{"river":"` + river.name + `","routes":` + routes + "}")
+  tab.reload()
+  carry(tab, route[route.size - 1])
+  tab
+}
+
+// The first word that brings the longest remark on each river, and sends the most tiles running.
+const worst_starts = "AS DO NO YE BE EH IN PA AN BE EH LO"
+
+test "in every window, each river is in sight in its worst mishap, and at rest" {
+  set_time_limit(5m)
+  i = each(0..River.all.size)
+  tab = open_after(River.all[i], worst_starts.words().list()[i])
+  expect tab.count(css(".apparition")) == 1
+  for size in windows { expect_in_sight(tab, size) }
+  tab.press("escape")
+  for size in windows { expect_in_sight(tab, size) }
+}
+
+// A way to leave each trouble on the far bank, where it stands against the top of the picture.
+table on_far_bank(trouble: Trouble) -> (River, Str) {
+  :wolf  => (:bedlam_rapids, "CORE OR BELOW BE BRIEF BE")
+  :fire  => (:tinder_creek, "FEW WE OILER LO")
+  :goat  => (:clover_reach, "ABET AT GOAT BE")
+  :bees  => (:clover_reach, "ABS AS TEASE AT")
+  :bear  => (:rookery_bend, "AWE AW ABORT TO")
+  :crow  => (:rookery_bend, "BRO OR COWER BE")
+  :ghost => (:shiver_water, "AGES AS MOTHS ME")
+  :storm => (:shiver_water, "AHEM AH SHORT EH")
+  :rat   => (:rookery_bend, "TEARY YE")
+  :fog   => (:misty_narrows, "HOE EH GIFT IT")
+  :ice   => (:misty_narrows, "COG GO AGILE GAL")
+  :eel   => (:bilge_channel, "ELATE AT")
+}
+
+test "in every window, each trouble is in sight on the far bank" {
+  set_time_limit(5m)
+  trouble = Trouble.all[each(0..Trouble.all.size)]
+  (river, words) = on_far_bank(trouble)
+  tab = open_after(river, words)
+  expect tab.name_of(css(".apparition")) == "{trouble.word} appears"
+  for size in windows { expect_in_sight(tab, size) }
+}
+
+test "in every window, the victory card leaves the tiles and the boat in sight" {
+  set_time_limit(120s)
+  tab = open_after(:wolfs_ford, each("", "OF OF ") + "AFT AT ABETS AS ALOES SO WORKS")
+  expect tab.count(css(".victory")) == 1
+  for size in windows { expect_in_sight(tab, size) }
+}
+
+// These are on both sides of each size at which the styles change.
+test "the whole game is in sight in the windows in between" {
+  set_time_limit(5m)
+  (river, words) = each(
+    (River.bedlam_rapids, "BE"),
+    on_far_bank(:wolf),
+    (River.wolfs_ford, "AFT AT ABETS AS ALOES SO WORKS"),
+  )
+  tab = open_after(river, words)
+  for width in [320, 359, 360, 520, 521, 559, 560, 639, 640, 899, 900, 1101] {
+    for height in [340, 400, 479, 480, 559, 560, 639, 640, 677, 678, 900] {
+      // No phone is as small as this both ways.
+      if width >= 560 or height >= 480 { expect_in_sight(tab, (width, height)) }
+    }
+  }
 }
