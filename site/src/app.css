@@ -15,7 +15,7 @@ main {
 /* The picture comes first, and spreads under everything else. */
 main > * { position: relative }
 
-.river { grid-area: river }
+.river { grid-area: river; container-type: size }
 header { grid-area: header; padding: 16px 0 14px }
 footer { grid-area: footer }
 .posted { grid-area: posted; align-self: start }
@@ -81,4 +81,29 @@ h1 strong { color: var(--alarm) }
 
   /* The main button takes the focus often, and the page would jump if it were out of sight. */
   footer { position: sticky; bottom: 6px }
+}
+
+/* Where that column is too tall, the picture gets what the rest leave of the first screen. */
+@media (max-width: 899px) and (max-height: 639px) {
+  main { grid-template-rows: auto auto auto minmax(0, 1fr) auto auto auto }
+  main::before { content: ""; grid-area: header / 1 / footer; height: max(100svh - 6px, 440px) }
+  .river { margin-top: -12px }
+}
+
+/* On a phone that's on its side, the picture has the whole height, and the column is beside it. */
+@media (min-width: 560px) and (max-width: 899px) and (max-height: 559px) {
+  main {
+    grid-template:
+      "river header header" auto
+      "river picker score" auto
+      "river posted posted" auto
+      "river footer footer" auto
+      "river tools tools" auto
+      "river log log" 1fr
+      / minmax(0, 1fr) clamp(174px, 30vw, 270px) 7.9rem;
+    padding: 0 8px;
+  }
+
+  main::before { content: none }
+  .river { position: sticky; top: 0; height: 100svh; margin: 0 }
 }

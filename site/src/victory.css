@@ -18,4 +18,15 @@
 h2 { margin: 0; font: 700 1.8rem var(--font-heading) }
 p { margin: 0 0 6px }
 
+/* The card has to fit below the boat, in the bottom two fifths of the picture. */
+@container (max-height: 439px) {
+  .victory { bottom: 6px }
+}
+
+@container (max-height: 414px) {
+  .victory { --star-size: 1.3rem; display: flex; flex-wrap: wrap; justify-content: center; align-items: center; gap: 2px 10px; padding: 6px }
+  h2 { font-size: 1.2rem }
+  p { width: 100%; margin: 0; font-size: 0.82rem }
+}
+
 @keyframes raise { from { translate: 0 30px; opacity: 0 } }
