@@ -1,0 +1,142 @@
+#!/usr/bin/env python3
+"""Checks that the title and the mute button stand out from whatever is behind them.
+
+A page test can't read the screen's colors, so this plays the built site in Chromium, and compares
+pictures of it with and without their ink.
+"""
+import contextlib, functools, http.server, json, os, shutil, subprocess, sys, tempfile, threading
+
+WINDOWS = [(844, 390), (360, 640)]
+
+# A river, and a first word that brings the trouble.
+MISHAPS = {"wolf": ("wolfs_ford", "BAKER")}
+
+# The least contrast for each part, as WCAG asks for text and for an icon.
+PARTS = {"h1 span:first-child": 4.5, "h1 strong": 4.5, "header button svg": 3.0}
+
+# The ink is the pixel that changes most when it's hidden, and it's judged against the worst pixel
+# behind it.
+CONTRAST = """async (selector, inked, bare) => {
+  const box = document.querySelector(selector).getBoundingClientRect();
+  const brightness = async png => {
+    const picture = await createImageBitmap(new Blob([Uint8Array.from(atob(png), c => c.charCodeAt())]));
+    const canvas = new OffscreenCanvas(picture.width, picture.height).getContext("2d");
+    canvas.drawImage(picture, 0, 0);
+    const area = [box.x, box.y, box.width, box.height].map(n => n * devicePixelRatio);
+    const bytes = canvas.getImageData(...area).data;
+    const linear = n => n <= 10 ? n / 3294.6 : ((n / 255 + 0.055) / 1.055) ** 2.4;
+    return Array.from({ length: bytes.length / 4 }, (_, i) => 0.05 +
+      0.2126 * linear(bytes[4 * i]) + 0.7152 * linear(bytes[4 * i + 1]) + 0.0722 * linear(bytes[4 * i + 2]));
+  };
+  const [front, back] = [await brightness(inked), await brightness(bare)];
+  const change = i => Math.abs(front[i] - back[i]);
+  const ink = front[front.reduce((best, _, i) => change(i) > change(best) ? i : best, 0)];
+  return back.reduce((least, it) => Math.min(least, Math.max(it / ink, ink / it)), Infinity);
+}"""
+
+
+class Tab:
+    """Speaks Chromium's DevTools protocol, over the pipes that it was started with."""
+
+    def __init__(self, browser):
+        self.browser, self.unread, self.count, self.session = browser, b"", 0, {}
+        target = self.send("Target.createTarget", url="about:blank")
+        self.session = self.send("Target.attachToTarget", flatten=True, **target)
+        self.send("Page.enable")
+
+    def receive(self, is_wanted):
+        while True:
+            while b"\0" not in self.unread:
+                self.unread += self.browser.stdout.read1() or sys.exit("Chromium has gone")
+            text, self.unread = self.unread.split(b"\0", 1)
+            if is_wanted(message := json.loads(text)):
+                return message
+
+    def send(self, method, **params):
+        self.count += 1
+        message = {"id": self.count, "method": method, "params": params, **self.session}
+        self.browser.stdin.write(json.dumps(message).encode() + b"\0")
+        self.browser.stdin.flush()
+        reply = self.receive(lambda it: it.get("id") == self.count)
+        return reply["result"] if "result" in reply else sys.exit(f"{method}: {reply}")
+
+    def call(self, function, *arguments):
+        code = f"({function})(...{json.dumps(arguments)})"
+        reply = self.send("Runtime.evaluate", expression=code, awaitPromise=True)
+        return sys.exit(str(reply)) if "exceptionDetails" in reply else reply["result"].get("value")
+
+    def visit(self, address):
+        self.send("Page.navigate", url=address)
+        self.receive(lambda it: it.get("method") == "Page.loadEventFired")
+
+    def wait_for(self, selector):
+        self.call("""async selector => {
+          for (let tries = 0; !document.querySelector(selector); tries++) {
+            if (tries == 600) throw new Error("there's no " + selector);
+            await new Promise(done => setTimeout(done, 50));
+          }
+        }""", selector)
+
+
+@contextlib.contextmanager
+def open_tab():
+    chromium = os.environ.get("CHROME_PATH") or shutil.which("chromium") or sys.exit("no Chromium")
+    # Chromium's own sandbox can't start as root.
+    flags = ["--headless", "--remote-debugging-pipe"] + ["--no-sandbox"] * (os.geteuid() == 0)
+    with tempfile.TemporaryDirectory(ignore_cleanup_errors=True) as profile, subprocess.Popen(
+        ["sh", "-c", 'exec "$@" 3<&0 4>&1 >/dev/null 2>&1', "sh", chromium, *flags, f"--user-data-dir={profile}"],
+        stdin=subprocess.PIPE, stdout=subprocess.PIPE,
+    ) as browser:
+        try:
+            yield Tab(browser)
+        finally:
+            browser.terminate()
+
+
+class Site(http.server.SimpleHTTPRequestHandler):
+    def log_message(self, *_):
+        pass
+
+
+def stage(tab, address, trouble):
+    river, word = MISHAPS[trouble]
+    tab.visit(address)
+    tab.call("saved => localStorage.setItem('progress', saved)", json.dumps({"river": river}))
+    tab.visit(address)
+    tab.wait_for("#row:focus")
+    for key in word:
+        tab.send("Input.dispatchKeyEvent", type="keyDown", key=key)
+    tab.call("() => document.querySelector('#row').click()")
+    tab.wait_for(f".scene.mishap-{trouble}")
+    tab.call("() => document.querySelector('.gloom')?.getAnimations().forEach(it => it.finish())")
+
+
+def contrasts(tab, width, height):
+    tab.send("Emulation.setDeviceMetricsOverride", width=width, height=height, deviceScaleFactor=2, mobile=False)
+    pictures = []
+    for visibility in ["hidden", ""]:
+        tab.call("""(parts, visibility) => {
+          for (const part of document.querySelectorAll(parts)) part.style.visibility = visibility;
+        }""", "h1 span, header button svg", visibility)
+        top = {"x": 0, "y": 0, "width": width, "height": 110, "scale": 1}
+        pictures.append(tab.send("Page.captureScreenshot", clip=top)["data"])
+    bare, inked = pictures
+    return {part: tab.call(CONTRAST, part, inked, bare) for part in PARTS}
+
+
+def main():
+    handler = functools.partial(Site, directory=os.environ["SITE"])
+    server = http.server.ThreadingHTTPServer(("127.0.0.1", int(os.environ["PORT"])), handler)
+    threading.Thread(target=server.serve_forever, daemon=True).start()
+    faults = []
+    with open_tab() as tab:
+        for trouble in MISHAPS:
+            stage(tab, os.environ["URL"], trouble)
+            for width, height in WINDOWS:
+                for part, contrast in contrasts(tab, width, height).items():
+                    if contrast < PARTS[part]:
+                        faults.append(f"{trouble} at {width}x{height}: {part} has a contrast of {contrast:.1f}")
+    sys.exit("\n".join(faults) or None)
+
+
+main()
