@@ -6,10 +6,24 @@ pictures of it with and without their ink.
 """
 import contextlib, functools, http.server, json, os, shutil, subprocess, sys, tempfile, threading
 
-WINDOWS = [(844, 390), (360, 640)]
+WINDOWS = [(844, 390), (667, 375), (375, 553), (320, 568), (360, 640), (899, 700), (1280, 800)]
 
 # A river, and a first word that brings the trouble.
-MISHAPS = {"wolf": ("wolfs_ford", "BAKER")}
+MISHAPS = {
+    "none": ("wolfs_ford", ""),
+    "wolf": ("wolfs_ford", "BAKER"),
+    "fire": ("tinder_creek", "WOODS"),
+    "goat": ("shiver_water", "RHYME"),
+    "bees": ("clover_reach", "TANGO"),
+    "bear": ("honey_mouth", "ELMS"),
+    "crow": ("rookery_bend", "TAPE"),
+    "ghost": ("candle_brook", "WINE"),
+    "storm": ("shiver_water", "GRAVY"),
+    "rat": ("thunder_sound", "SING"),
+    "fog": ("misty_narrows", "WHALE"),
+    "ice": ("last_crossing", "WELL"),
+    "eel": ("bilge_channel", "TIARA"),
+}
 
 # The least contrast for each part, as WCAG asks for text and for an icon.
 PARTS = {"h1 span:first-child": 4.5, "h1 strong": 4.5, "header button svg": 3.0}
