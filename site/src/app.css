@@ -74,9 +74,11 @@ h1 strong { color: var(--alarm) }
   /* The top of the picture is only sky, so it can slide under the posters. */
   .river { margin: -16px -8px -4px }
   header, .posted { width: auto; justify-self: stretch }
-  header { padding: 8px 0 0 }
+
+  /* A mishap darkens the sky, so the title and the mute button have paper behind them. */
+  header { margin: 3px 0 -3px; padding: 5px 0 3px; border-radius: 10px; background: var(--paper) }
   h1 { padding: 0; background: none; box-shadow: none; font-size: 1.25rem }
-  header button { right: 0; bottom: -6px }
+  header button { right: 0; bottom: -3px }
   aside { display: contents }
 
   /* The main button takes the focus often, and the page would jump if it were out of sight. */
