@@ -140,12 +140,12 @@ def contrasts(tab, width, height):
 
 def main():
     handler = functools.partial(Site, directory=os.environ["SITE"])
-    server = http.server.ThreadingHTTPServer(("127.0.0.1", int(os.environ["PORT"])), handler)
+    server = http.server.ThreadingHTTPServer(("127.0.0.1", 0), handler)
     threading.Thread(target=server.serve_forever, daemon=True).start()
     faults = []
     with open_tab() as tab:
         for trouble in MISHAPS:
-            stage(tab, os.environ["URL"], trouble)
+            stage(tab, f"http://127.0.0.1:{server.server_port}/", trouble)
             for width, height in WINDOWS:
                 for part, contrast in contrasts(tab, width, height).items():
                     if contrast < PARTS[part]:
