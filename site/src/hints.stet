@@ -32,7 +32,7 @@ pub fn way_on(attempt: Attempt) -> Route? {
 }
 
 // Returns a shortest way to finish from this position, or none if that takes more than `most`.
-fn best_route(puzzle: Puzzle, from: Position, most: Int) -> Route? {
+pub fn best_route(puzzle: Puzzle, from: Position, most: Int) -> Route? {
   proved require puzzle.seats > shortest_word
   claim if result is some(route) {
     wins(puzzle, from, route) and route.size <= most and needs_over(puzzle, from, route.size - 1)
@@ -111,7 +111,7 @@ fn left_to_carry(position: Position) -> Int {
 }
 
 // The crossings that it would take if every load out were full, and every load back were shortest.
-fn fewest_conceivable(puzzle: Puzzle, side: Side, left: Int) -> Int {
+pub fn fewest_conceivable(puzzle: Puzzle, side: Side, left: Int) -> Int {
   proved require puzzle.seats > shortest_word
   claim result == lower_bound(puzzle, side, left)
   decreases Int(side)

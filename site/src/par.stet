@@ -1,0 +1,27 @@
+// Works out the par of a river that wasn't solved in advance.
+import ./hints { best_route, fewest_conceivable, needs_over }
+import ./puzzle { Puzzle, letter_count, wins }
+import ./solver { Route, solve }
+import ./spelling { shortest_word }
+
+// The puzzle can be won in this many crossings, and in no fewer.
+pub spec fn is_par(puzzle: Puzzle, crossings: Int) -> Bool {
+  needs_over(puzzle, puzzle.start(), crossings - 1)
+    and not needs_over(puzzle, puzzle.start(), crossings)
+}
+
+pub spec fn is_impassable(puzzle: Puzzle) -> Bool {
+  every route: Route { not wins(puzzle, puzzle.start(), route) }
+}
+
+// Returns the fewest crossings possible, or none if the puzzle can't be won.
+pub fn par_of(puzzle: Puzzle) -> Int? {
+  proved require puzzle.seats > shortest_word
+  claim if result is some(par) { is_par(puzzle, par) } else { is_impassable(puzzle) }
+
+  // The solver is slowest where there are most words. Those are the puzzles that can be won with
+  // hardly a seat to spare, and the hints' search finds such a route at once.
+  ideal = fewest_conceivable(puzzle, :near, letter_count)
+  if best_route(puzzle, puzzle.start(), ideal) is some(route) { return route.size }
+  solve(puzzle, puzzle.start()).map(route => route.size)
+}
