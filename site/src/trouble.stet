@@ -16,6 +16,15 @@ pub table Trouble | word: Str | story: Str {
   eel             | "EEL"     | "An electric eel wriggles ashore and gives everyone a shock."
 }
 
+const by_word: List<Trouble> = Trouble.all.sorted_by(trouble => trouble.word)
+
+// Returns each of these troubles once, in alphabetical order.
+pub fn alphabetical(troubles: [Trouble]) -> List<Trouble> {
+  claim every trouble: Trouble { result.has(trouble) == troubles.has(trouble) }
+
+  by_word.filter(trouble => troubles.has(trouble))
+}
+
 // Returns the posted troubles that a bank with these letters would make if it were left alone.
 pub fn brewing(posted: [Trouble], letters: [u8]) -> List<Trouble> {
   claim every trouble: Trouble {

@@ -1,0 +1,97 @@
+// A player's plan for a river, and the rules that the form, a link and a save are all read by.
+import ./puzzle { Cargo, letter_count }
+import ./spelling { can_spell }
+import ./trouble { Trouble, alphabetical, brewing, holds_all }
+
+pub const fewest_seats = 4
+pub const most_seats = 5
+pub const most_troubles = 5
+const shortest_row = 4
+
+type Seats = Int where fewest_seats <= it <= most_seats
+type RowSize = Int where shortest_row <= it <= letter_count - shortest_row
+
+// A river as someone wrote it down, which may be wrong in any way.
+pub data Entries { letters: Text = "", seats: Int = 0, troubles: List<Text> = [] }
+
+pub type Fault =
+  | not_a_letter(Char)
+  | wrong_count(letters: Int)
+  | wrong_seats
+  | spells_no_trouble
+  | unknown_trouble(word: Text)
+  | unspellable(Trouble)
+  | no_trouble
+  | too_many_troubles(picked: Int)
+
+pub type Plan {
+  pub readonly cargo: Cargo,
+  pub readonly first_row_size: RowSize,
+  pub readonly seats: Seats,
+  pub readonly troubles: List<Trouble>,
+}
+  claim every letter in @cargo { letter is 'A'..='Z' }
+  claim 1 <= @troubles.size <= most_troubles
+  claim every trouble in @troubles { holds_all(@cargo, trouble) }
+
+pub fn Plan.read(entries: Entries) -> Plan fails Fault {
+  claim if succeeds {
+    result.cargo == letters_in(entries.letters) and result.seats == entries.seats
+  }
+
+  for character in entries.letters.chars {
+    if character is not 'A'..='Z' | 'a'..='z' | ' ' { fail Fault.not_a_letter(character) }
+  }
+
+  letters = letters_in(entries.letters)
+  cargo = Cargo.of(letters) else fail Fault.wrong_count(letters.size)
+  seats = Seats.of(entries.seats) else fail Fault.wrong_seats
+  if offered(entries.letters).is_empty() { fail Fault.spells_no_trouble }
+
+  var picked = List<Trouble>()
+  for word in entries.troubles {
+    trouble = Trouble.all.first_where(it => it.word.equals_no_case_ascii(word))
+      else fail Fault.unknown_trouble(word)
+    if not can_spell(cargo, trouble.word) { fail Fault.unspellable(trouble) }
+    picked.push(trouble)
+  }
+
+  troubles = alphabetical(picked)
+  if troubles.is_empty() { fail Fault.no_trouble }
+  if troubles.size > most_troubles { fail Fault.too_many_troubles(troubles.size) }
+  Plan { cargo, first_row_size: first_row_in(entries.letters), seats, troubles }
+}
+
+// The troubles that what's been typed can spell.
+pub fn offered(typed: Str) -> List<Trouble> {
+  alphabetical(brewing(Trouble.all, letters_in(typed)))
+}
+
+fn letters_in(typed: Str) -> List<u8> { typed.bytes.upper_ascii().filter(letter => letter != ' ') }
+
+fn first_row_in(typed: Str) -> RowSize {
+  if typed.words().list() is [first, _] and RowSize.of(first.size) is some(size) { return size }
+  letter_count / 2
+}
+
+pub fn Plan.title(self) -> Text {
+  (@cargo[..@first_row_size] + [' '] + @cargo[@first_row_size..]).utf8_lossy()
+}
+
+pub fn Plan.entries(self) -> Entries {
+  Entries { letters: @title(), seats: @seats, troubles: @troubles.map(it => Text(it.word)) }
+}
+
+pub fn Fault.reason(self) -> Text {
+  match self {
+    :not_a_letter(character) => "“{character}” isn’t a letter from A to Z."
+    :wrong_count(letters) => "A river needs {letter_count} letters, and this has {letters}."
+    :wrong_seats => "The boat needs {fewest_seats} seats or {most_seats}."
+    :spells_no_trouble => "These letters can’t spell any trouble."
+    :unknown_trouble(word) => "“{word}” isn’t one of the twelve troubles."
+    :unspellable(trouble) => "These letters can’t spell {trouble.word}."
+    :no_trouble => "A river needs at least one trouble."
+    :too_many_troubles(picked) =>
+      "A river can have up to {most_troubles} troubles, and this has {picked}."
+  }
+}
