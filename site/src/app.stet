@@ -14,7 +14,7 @@ import ./victory { Victory }
 view Page() {
   <main class="light" on.keydown={keys.press(event)}>
     <div class="river">
-      <Scene key={ferry.river}/>
+      <Scene key={ferry.river.name()}/>
       if ferry.is_celebrating { <Victory/> }
     </div>
     <header>

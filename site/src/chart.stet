@@ -5,7 +5,7 @@ import ./helm
 import ./panel { Panel }
 import ./posters { Portrait }
 import ./progress { most_stars }
-import ./rivers { River }
+import ./rivers { Classic, River }
 import ./stars { Stars }
 
 pub view RiverPicker() {
@@ -13,7 +13,13 @@ pub view RiverPicker() {
 
   <button class="picker" aria-label="Choose a river" on.click={@is_open = true}>
     <span>
-      <small>"River {ferry.river.number()} of {River.all.size}"</small><b>{ferry.river.title}</b>
+      <small>
+        match ferry.river {
+          :classic(classic) => "River {classic.number()} of {Classic.all.size}"
+          :own(_, _) => "My river"
+        }
+      </small>
+      <b>{ferry.river.title()}</b>
     </span>
     <Icon name={icons.map}/>
   </button>
@@ -23,16 +29,18 @@ pub view RiverPicker() {
 }
 
 view Chart(on.close) {
-  live earned = River.all.sum(river => ferry.progress.stars(river))
+  live earned = Classic.all.sum(classic => ferry.progress.stars(:classic(classic)))
 
   <Panel title="Rivers" is_wide={true} on.close={on.close()}>
-    <p class="total">"You have {@earned} of {River.all.size * most_stars} stars."</p>
+    <p class="total">"You have {@earned} of {Classic.all.size * most_stars} stars."</p>
     <div class="rivers">
-      for river in River.all {
+      for classic in Classic.all {
         <RiverCard
-          river={river}
+          river={:classic(classic)}
+          label="{classic.number()}. {classic.title}"
+          id="river-{classic.number()}"
           on.choose={
-            ferry.go_to(river)
+            _ = ferry.go_to(:classic(classic))
             on.close()
             helm.focus_after_dialog()
           }
@@ -42,21 +50,21 @@ view Chart(on.close) {
   </Panel>
 }
 
-view RiverCard(river: River, on.choose) {
+view RiverCard(river: River, label: Str, on.choose, ...button) {
   live best = ferry.progress.best(river).map(crossings => " · best {crossings}") else ""
 
   <button
     class="plain river-card"
-    id="river-{river.number()}"
     aria-current={river == ferry.river}
     autofocus={river == ferry.river}
     on.click={on.choose()}
+    ...
   >
-    <b>"{river.number()}. {river.title}"</b>
+    <b>{label}</b>
     <span class="troubles">
-      for trouble in river.troubles { <span><Portrait trouble={trouble}/></span> }
+      for trouble in river.troubles() { <span><Portrait trouble={trouble}/></span> }
     </span>
-    <small>"{river.seats} seats · par {river.par}{@best}"</small>
+    <small>"{river.seats()} seats · par {river.par()}{@best}"</small>
     <Stars count={ferry.progress.stars(river)}/>
   </button>
 }

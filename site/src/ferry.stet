@@ -1,5 +1,6 @@
 // The state of play, and everything that the player can do to it.
 import storage
+import ./attempt { Attempt }
 import ./game { Tile }
 import ./hints { way_on }
 import ./layout { Phase }
@@ -18,7 +19,7 @@ const entrance_time = 700ms
 live saved = storage.slot("progress", Progress(), on.outside_change: catch_up())
 pub live progress = @saved.value
 
-var trip = Trip.resume(@progress.current(), @progress.route(@progress.current()))
+var trip = trip_on(Attempt.open(@progress.current()) else Attempt(:wolfs_ford))
 pub live river = @trip.attempt.river
 pub live game = @trip.attempt.game
 
@@ -132,9 +133,15 @@ pub fn restart() {
   save()
 }
 
-pub fn go_to(destination: River) {
-  if destination != @river { resume(destination) }
+// Returns false if the river can't be crossed.
+pub fn go_to(destination: River) -> Bool {
+  if destination != @river { resume(Attempt.open(destination) else return false) }
   save()
+  true
+}
+
+pub fn go_on() {
+  if @river is :classic(classic) { _ = go_to(:classic(classic.next())) }
 }
 
 action set_off(voyage: Phase) {
@@ -180,10 +187,14 @@ fn save() {
 
 // A river has one game, so if another tab has moved it on, this one plays on from there.
 fn catch_up() {
-  if not @saved.is_unreadable and @progress.route(@river) != @game.route { resume(@river) }
+  if not @saved.is_unreadable and @progress.route(@river) != @game.route {
+    resume(copy @trip.attempt)
+  }
 }
 
-fn resume(destination: River) {
+fn resume(start: Attempt) {
   moor()
-  @trip = Trip.resume(destination, @progress.route(destination))
+  @trip = trip_on(start)
 }
+
+fn trip_on(start: Attempt) -> Trip { Trip.resume(start, @progress.route(start.river)) }

@@ -3,13 +3,14 @@
 import random
 import test_tabs { BrowserTab, css, open_tab, wait }
 import ./player { choose_river, picture, type_word }
+import ./rivers { Classic }
 import ./spelling { dictionary }
 
 with test_tabs
 
 data Model {
-  river: River,
-  routes: Map<River, List<Text>> = Map(),
+  river: Classic,
+  routes: Map<Classic, List<Text>> = Map(),
   // The routes that Undo goes back to.
   earlier: List<List<Text>> = [],
 }
@@ -43,7 +44,7 @@ fn Model.go_on(edit self, route: List<Text>) {
 }
 
 // A river that's opened, or reloaded, can be undone a crossing at a time.
-fn Model.open(edit self, river: River) {
+fn Model.open(edit self, river: Classic) {
   @river = river
   route = @route()
   @earlier = List.filled_by(route.size, size => route[..size].list())
@@ -91,8 +92,8 @@ type Move = word | undo | restart | reload | next_door
 // Every kind of move is made on every river, in a shuffled order and among many crossings.
 test "the page agrees with a plain model of the rules" {
   set_time_limit(5m)
-  first = each(0..River.all.size)
-  var rng = random.new(first), model = Model { river: River.all[first] }
+  first = each(0..Classic.all.size)
+  var rng = random.new(first), model = Model { river: Classic.all[first] }
   var moves = List.filled(8, Move.word) + [:undo, :undo, :restart, :reload, :next_door]
   rng.shuffle(edit moves)
 
@@ -120,9 +121,9 @@ test "the page agrees with a plain model of the rules" {
         tab.reload()
         model.open(model.river)
       }
-      :next_door => for number in [(first + 1) % River.all.size, first] {
+      :next_door => for number in [(first + 1) % Classic.all.size, first] {
         choose_river(tab, number + 1)
-        model.open(River.all[number])
+        model.open(Classic.all[number])
         expect_to_show(tab, model)
       }
     }

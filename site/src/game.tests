@@ -1,4 +1,4 @@
-import ./rivers { River }
+import ./rivers { Classic }
 
 // Loads the word's letters, and rows.
 fn carry(edit game: Game, word: Str) -> Outcome {
@@ -9,7 +9,7 @@ fn carry(edit game: Game, word: Str) -> Outcome {
 fn shown(game: Game, tiles: [Tile]) -> Text { letters_of(game.puzzle, tiles).sorted().utf8_lossy() }
 
 test "a whole game" {
-  var game = Game(River.wolfs_ford.puzzle())
+  var game = Game(Classic.wolfs_ford.puzzle())
   for word in ["AFT", "AT", "ABETS", "AS", "ALOES", "SO", "WORKS"] {
     expect not game.is_won()
     expect carry(edit game, word) == :landed
@@ -20,26 +20,26 @@ test "a whole game" {
 }
 
 test "the boat takes only a listed word, spelled in order" {
-  var game = Game(River.wolfs_ford.puzzle())
+  var game = Game(Classic.wolfs_ford.puzzle())
   expect carry(edit game, each("", "A", "FLWO", "FLOER")) == :not_a_word
   expect game.route.is_empty()
 }
 
 test "the ferryman can't come back empty" {
-  var game = Game(River.wolfs_ford.puzzle())
+  var game = Game(Classic.wolfs_ford.puzzle())
   expect carry(edit game, "FLAKE") == :landed
   expect game.row() == :not_a_word and game.side() == :far
 }
 
 test "every trouble that's left behind is reported, and the boat stays loaded" {
-  var game = Game(River.tinder_creek.puzzle())
+  var game = Game(Classic.tinder_creek.puzzle())
   expect carry(edit game, "DOGS") == :trouble([:wolf, :fire])
   expect shown(game, game.boat) == "DGOS" and game.side() == :near
   expect carry(edit game, "LOGS") == :trouble([:fire])
 }
 
 test "the boat has only so many seats, and takes a tile only once" {
-  var game = Game(River.candle_brook.puzzle())
+  var game = Game(Classic.candle_brook.puzzle())
   expect game.load(0) and not game.load(0)
   expect game.load(1) and game.load(2) and game.load(3) and not game.load(4)
   game.unload(1)

@@ -40,7 +40,7 @@ pub fn press() {
   match @order {
     :row_across | :row_back => ferry.row()
     :try_again => ferry.empty_boat()
-    :next_river => ferry.go_to(ferry.river.next())
+    :next_river => ferry.go_on()
   }
 }
 

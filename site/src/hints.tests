@@ -1,5 +1,5 @@
 import random
-import ./rivers { River }
+import ./rivers { Classic }
 import ./solver { solve }
 
 fn hinted(attempt: Attempt) -> Route { way_on(attempt) else panic("there's no hint") }
@@ -10,7 +10,7 @@ fn expect_to_win(take attempt: Attempt, route: Route) {
 }
 
 test "from the start of each river, the hints make par" {
-  for river in River.all {
+  for river in Classic.all {
     attempt = Attempt(river)
     route = hinted(attempt)
     expect route.size == river.par
@@ -20,7 +20,7 @@ test "from the start of each river, the hints make par" {
 
 test "wherever a player has wandered, the hints need no more crossings than the solver" {
   set_time_limit(120s)
-  river = River.all[each(0..River.all.size)]
+  river = Classic.all[each(0..Classic.all.size)]
   var attempt = Attempt(river), rng = random.new(7)
   while attempt.game.route.size < 12 and not attempt.game.is_won() {
     words = attempt.game.choices()
@@ -40,7 +40,7 @@ test "the search gives up on a cargo that can't be got across" {
 }
 
 test "the search takes as many crossings as it's allowed, and no more" {
-  puzzle = River.last_crossing.puzzle()
+  puzzle = Classic.last_crossing.puzzle()
   expect best_route(puzzle, puzzle.start(), 8) is none
   expect best_route(puzzle, puzzle.start(), 9).map(route => route.size) == 9
 }

@@ -1,4 +1,4 @@
-import ./rivers { River }
+import ./rivers { Classic, River }
 
 const tile_size = 54
 
@@ -12,12 +12,12 @@ fn expect_tidy(layout: Layout) {
   }
 }
 
-test "no tile ever covers another or leaves the picture" (river: River, picks: List<u16>) {
+test "no tile ever covers another or leaves the picture" (river: Classic, picks: List<u16>) {
   var game = Game(river.puzzle())
   for pick in picks {
     words = game.choices()
     expect game.load_word(words[Int(pick) % words.size])
-    expect_tidy(arrange(game, :moored, river.first_row_size()))
+    expect_tidy(arrange(game, :moored, River.classic(river).first_row_size()))
     cargo = copy game.boat
     phase: Phase = if game.row() is :trouble(troubles) {
       :adrift(troubles)
@@ -25,13 +25,13 @@ test "no tile ever covers another or leaves the picture" (river: River, picks: L
       :crossing(cargo)
     }
 
-    expect_tidy(arrange(game, phase, river.first_row_size()))
+    expect_tidy(arrange(game, phase, River.classic(river).first_row_size()))
     if game.is_won() { return }
   }
 }
 
 test "in a mishap, the tiles that make the trouble spell it from left to right" {
-  var game = Game(River.wolfs_ford.puzzle())
+  var game = Game(Classic.wolfs_ford.puzzle())
   expect game.load_word("BAKER")
   spots = arrange(game, :adrift([:wolf]), 6).spots
   tiles = [0, 1, 2, 3, 4, 5, 6, 7, 8, 9, 10, 11].filter(tile => spots[tile].pose == :troubling)

@@ -1,6 +1,6 @@
 import test_tabs { BrowserTab, css, open_tab, wait }
 import ./player { carry, choose_river, load, picture, place, remark, row, spelled_by, type_word }
-import ./rivers { River }
+import ./rivers { Classic }
 
 with test_tabs
 
@@ -166,7 +166,7 @@ test "the chart pictures each river's own troubles" {
   set_time_limit(120s)
   tab = open_tab("/")
   tab.click("Choose a river")
-  for i, river in River.all {
+  for i, river in Classic.all {
     expect drawn_in(tab, "#river-{i + 1}") == Trouble.all.filter(it => river.troubles.has(it))
   }
 }

@@ -1,4 +1,4 @@
-import ./rivers { River }
+import ./rivers { Classic }
 import ./trouble { Trouble }
 
 fn par(cargo: Str, seats: Int, troubles: [Trouble]) -> Int? {
@@ -8,7 +8,7 @@ fn par(cargo: Str, seats: Int, troubles: [Trouble]) -> Int? {
 
 test "the twelve rivers' pars are worked out as they're written" {
   set_time_limit(120s)
-  for river in River.all {
+  for river in Classic.all {
     expect par(river.cargo.replace(" ", ""), river.seats, river.troubles) == river.par
   }
 }

@@ -1,7 +1,7 @@
 // The posters are the only place that says what mustn't be left, so they have to be readable.
 import test_tabs { BoundingBox, css, open_tab }
 import ./player { choose_river, is_inside, windows }
-import ./rivers { River }
+import ./rivers { Classic }
 
 with test_tabs
 
@@ -17,7 +17,7 @@ test "on every river and in every window, each word is on its poster, and each p
   set_time_limit(120s)
   tab = open_tab("/")
   tab.click("Lookout")
-  choose_river(tab, each(1..=River.all.size))
+  choose_river(tab, each(1..=Classic.all.size))
   for (width, height) in windows {
     tab.resize(width, height)
     window = BoundingBox { x: 0.0, y: 0.0, width: F64(width), height: F64(height) }

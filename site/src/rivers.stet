@@ -1,40 +1,106 @@
-// The twelve puzzles. Solving them all would hold up the page, so each one's par is written here,
-// and rivers.tests checks it against the solver.
+// The twelve classic rivers, and the player's own.
+import ./plan { Plan }
 import ./puzzle { Puzzle }
-import ./trouble { Trouble }
+import ./trouble { Trouble, alphabetical }
 
-pub table River | title: Str      | cargo: Str      | seats: Int | par: Int | troubles: List<Trouble> {
-  wolfs_ford    | "Wolf’s Ford"   | "FLOWER BASKET" | 5          | 7        | [:wolf]
-  tinder_creek  | "Tinder Creek"  | "FIREWOOD LOGS" | 5          | 7        | [:wolf, :fire]
-  clover_reach  | "Clover Reach"  | "ORANGE SORBET" | 5          | 7        | [:goat, :bees]
-  shiver_water  | "Shiver Water"  | "MOTHERS GRAVY" | 5          | 7        | [:ghost, :storm, :goat]
-  rookery_bend  | "Rookery Bend"  | "COWBOY CARPET" | 5          | 7        | [:bear, :crow, :rat]
-  misty_narrows | "Misty Narrows" | "GOTHIC WAFFLE" | 5          | 7        | [:wolf, :fog, :ice, :goat]
-  candle_brook  | "Candle Brook"  | "NIGHT FLOWERS" | 4          | 9        | [:wolf, :fire, :ghost]
-  bilge_channel | "Bilge Channel" | "PIRATE BARREL" | 5          | 7        | [:rat, :eel, :bear]
-  thunder_sound | "Thunder Sound" | "FOREIGN STAMP" | 4          | 9        | [:storm, :fog, :rat, :fire]
-  bedlam_rapids | "Bedlam Rapids" | "FRIED COWBELL" | 5          | 7        | [:wolf, :fire, :crow, :ice, :eel]
-  honey_mouth   | "Honey Mouth"   | "MARBLE CHEESE" | 4          | 11       | [:bees, :bear, :eel]
-  last_crossing | "Last Crossing" | "COFFEE WILLOW" | 5          | 9        | [:wolf, :ice, :eel]
+// Solving these would hold up the page, so each one's par is written here, and rivers.tests checks
+// it against the solver.
+pub table Classic | title: Str      | cargo: Str      | seats: Int | par: Int | troubles: List<Trouble> {
+  wolfs_ford      | "Wolf’s Ford"   | "FLOWER BASKET" | 5          | 7        | [:wolf]
+  tinder_creek    | "Tinder Creek"  | "FIREWOOD LOGS" | 5          | 7        | [:wolf, :fire]
+  clover_reach    | "Clover Reach"  | "ORANGE SORBET" | 5          | 7        | [:goat, :bees]
+  shiver_water    | "Shiver Water"  | "MOTHERS GRAVY" | 5          | 7        | [:ghost, :storm, :goat]
+  rookery_bend    | "Rookery Bend"  | "COWBOY CARPET" | 5          | 7        | [:bear, :crow, :rat]
+  misty_narrows   | "Misty Narrows" | "GOTHIC WAFFLE" | 5          | 7        | [:wolf, :fog, :ice, :goat]
+  candle_brook    | "Candle Brook"  | "NIGHT FLOWERS" | 4          | 9        | [:wolf, :fire, :ghost]
+  bilge_channel   | "Bilge Channel" | "PIRATE BARREL" | 5          | 7        | [:rat, :eel, :bear]
+  thunder_sound   | "Thunder Sound" | "FOREIGN STAMP" | 4          | 9        | [:storm, :fog, :rat, :fire]
+  bedlam_rapids   | "Bedlam Rapids" | "FRIED COWBELL" | 5          | 7        | [:wolf, :fire, :crow, :ice, :eel]
+  honey_mouth     | "Honey Mouth"   | "MARBLE CHEESE" | 4          | 11       | [:bees, :bear, :eel]
+  last_crossing   | "Last Crossing" | "COFFEE WILLOW" | 5          | 9        | [:wolf, :ice, :eel]
+}
+
+pub fn Classic.number(self) -> Int { Int(self) + 1 }
+
+// The last river leads round to the first.
+pub fn Classic.next(self) -> Classic { Classic.all[@number() % Classic.all.size] }
+
+pub fn Classic.puzzle(self) -> Puzzle { River.classic(self).puzzle() }
+
+// Returns the one of the twelve that's the same river as this plan.
+pub fn Classic.matching(plan: Plan) -> Classic? {
+  Classic.all.first_where(it => {
+    signature(River.classic(it).cargo(), it.seats, it.troubles) == name_of(plan)
+  })
+}
+
+// An own river's par is the last that was worked out, which only an Attempt knows to be true.
+pub type River = classic(Classic) | own(plan: Plan, par: Int)
+
+// What a river is saved under. Two rivers are the same just if they have the same name.
+pub fn River.name(self) -> Text {
+  match self {
+    :classic(classic) => classic.name
+    :own(plan, _) => name_of(plan)
+  }
+}
+
+fn name_of(plan: Plan) -> Text { signature(plan.cargo, plan.seats, plan.troubles) }
+
+fn signature(cargo: [u8], seats: Int, troubles: [Trouble]) -> Text {
+  "{cargo.sorted().utf8_lossy()}/{seats}/{alphabetical(troubles).map(it => it.word).join(",")}"
+}
+
+pub fn River.title(self) -> Text {
+  match self {
+    :classic(classic) => classic.title
+    :own(plan, _) => plan.title()
+  }
+}
+
+pub fn River.cargo(self) -> List<u8> {
+  match self {
+    :classic(classic) => classic.cargo.bytes.filter(letter => letter != ' ')
+    :own(plan, _) => plan.cargo
+  }
+}
+
+// The cargo stands in two rows on the bank.
+pub fn River.first_row_size(self) -> Int {
+  match self {
+    :classic(classic) => classic.cargo.cut(' ').0.size
+    :own(plan, _) => plan.first_row_size
+  }
+}
+
+pub fn River.seats(self) -> Int {
+  match self {
+    :classic(classic) => classic.seats
+    :own(plan, _) => plan.seats
+  }
+}
+
+pub fn River.troubles(self) -> List<Trouble> {
+  match self {
+    :classic(classic) => classic.troubles
+    :own(plan, _) => plan.troubles
+  }
+}
+
+pub fn River.par(self) -> Int {
+  match self {
+    :classic(classic) => classic.par
+    :own(_, par) => par
+  }
 }
 
 pub fn River.puzzle(self) -> Puzzle {
   claim @describes(result)
 
-  Puzzle(@cargo.bytes.filter(letter => letter != ' '), @seats, @troubles)
+  Puzzle(@cargo(), @seats(), @troubles())
 }
 
 // A puzzle's words follow from its cargo and its seats.
 pub spec fn River.describes(self, puzzle: Puzzle) -> Bool {
-  puzzle.cargo == @cargo.bytes.filter(letter => letter != ' ')
-    and puzzle.seats == @seats
-    and puzzle.troubles == @troubles
+  puzzle.cargo == @cargo() and puzzle.seats == @seats() and puzzle.troubles == @troubles()
 }
-
-// The cargo is two words, and each has a row of its own on the bank.
-pub fn River.first_row_size(self) -> Int { @cargo.cut(' ').0.size }
-
-pub fn River.number(self) -> Int { Int(self) + 1 }
-
-// The last river leads round to the first.
-pub fn River.next(self) -> River { River.all[@number() % River.all.size] }

@@ -3,22 +3,22 @@ import ./trouble { brewing }
 
 test "par is the fewest crossings possible" {
   set_time_limit(120s)
-  for river in River.all {
+  for river in Classic.all {
     puzzle = river.puzzle()
     expect solve(puzzle, puzzle.start()).map(route => route.size) == river.par
   }
 }
 
 test "every posted trouble is one that the cargo can spell" {
-  for river in River.all {
+  for river in Classic.all {
     expect brewing(river.troubles, river.cargo) == river.troubles
   }
 }
 
 test "every trouble is posted somewhere" {
-  for trouble in Trouble.all { expect River.all.any(river => river.troubles.has(trouble)) }
+  for trouble in Trouble.all { expect Classic.all.any(river => river.troubles.has(trouble)) }
 }
 
 test "each river leads to the next, and the last to the first" {
-  expect River.all.map(river => river.next()) == River.all[1..] + [River.wolfs_ford]
+  expect Classic.all.map(river => river.next()) == Classic.all[1..] + [Classic.wolfs_ford]
 }

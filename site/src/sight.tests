@@ -2,7 +2,7 @@
 import json
 import test_tabs { BoundingBox, BrowserTab, css, open_tab, wait }
 import ./player { carry, choose_river, is_inside, load, picture, row, windows }
-import ./rivers { River }
+import ./rivers { Classic }
 import ./trouble { Trouble }
 
 with test_tabs
@@ -85,7 +85,7 @@ test "a small phone shows the busiest river's five posters, with the lookout on"
 
 // Opens a saved game of all but the last word, and rows that. A mishap's animations never end, so
 // motion is turned off, and everything is measured where it stands.
-fn open_after(river: River, words: Str) -> BrowserTab {
+fn open_after(river: Classic, words: Str) -> BrowserTab {
   route = words.words().map(word => Text(word))
   routes = json.encode(Map.of([river], it => (Text(it.name), route[..route.size - 1].list())))
   tab = open_tab("/")
@@ -102,8 +102,8 @@ const worst_starts = "AS DO NO YE BE EH IN PA AN BE EH LO"
 
 test "in every window, each river is in sight in its worst mishap, and at rest" {
   set_time_limit(5m)
-  i = each(0..River.all.size)
-  tab = open_after(River.all[i], worst_starts.words().list()[i])
+  i = each(0..Classic.all.size)
+  tab = open_after(Classic.all[i], worst_starts.words().list()[i])
   expect tab.count(css(".apparition")) == 1
   for size in windows { expect_in_sight(tab, size) }
   tab.press("escape")
@@ -111,7 +111,7 @@ test "in every window, each river is in sight in its worst mishap, and at rest" 
 }
 
 // A way to leave each trouble on the far bank, where it stands against the top of the picture.
-table on_far_bank(trouble: Trouble) -> (River, Str) {
+table on_far_bank(trouble: Trouble) -> (Classic, Str) {
   :wolf  => (:bedlam_rapids, "CORE OR BELOW BE BRIEF BE")
   :fire  => (:tinder_creek, "FEW WE OILER LO")
   :goat  => (:clover_reach, "ABET AT GOAT BE")
@@ -146,9 +146,9 @@ test "in every window, the victory card leaves the tiles and the boat in sight" 
 test "the whole game is in sight in the windows in between" {
   set_time_limit(5m)
   (river, words) = each(
-    (River.bedlam_rapids, "BE"),
+    (Classic.bedlam_rapids, "BE"),
     on_far_bank(:wolf),
-    (River.wolfs_ford, "AFT AT ABETS AS ALOES SO WORKS"),
+    (Classic.wolfs_ford, "AFT AT ABETS AS ALOES SO WORKS"),
   )
   tab = open_after(river, words)
   for width in [320, 359, 360, 520, 521, 559, 560, 639, 640, 899, 900, 1101] {

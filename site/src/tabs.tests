@@ -22,7 +22,7 @@ fn shown(tab: BrowserTab) -> List<Text> { tab.texts(css(".logbook b")) }
 
 fn saved(tab: BrowserTab) -> List<Text> {
   text = tab.stored(:local, "progress") else return []
-  json.decode<Progress>(text).route(:wolfs_ford)
+  json.decode<Progress>(text).route(:classic(:wolfs_ford))
 }
 
 // Saves a game without telling the tabs, as happens to one that the browser has frozen.
@@ -111,6 +111,6 @@ test "a tab that missed a save keeps that save's bests and rivers, and its own w
   )
   carry(tab, "WORKS")
   kept = json.decode<Progress>(tab.stored(:local, "progress") else panic("nothing is saved"))
-  expect kept.route(:candle_brook) == ["FROG"]
-  expect kept.best(:tinder_creek) == 7 and kept.best(:wolfs_ford) == 7
+  expect kept.route(:classic(:candle_brook)) == ["FROG"]
+  expect kept.best(:classic(:tinder_creek)) == 7 and kept.best(:classic(:wolfs_ford)) == 7
 }

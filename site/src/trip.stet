@@ -3,15 +3,14 @@ import extra/undo { History }
 import ./attempt { Attempt }
 import ./game { Outcome }
 import ./puzzle { follow, follow_part }
-import ./rivers { River }
 
 pub data Trip { attempt: Attempt, history: History<Attempt> }
 
 // A saved route is played again by the rules, and is followed only for as long as they allow it.
-pub fn Trip.resume(river: River, route: [Text]) -> Trip {
+pub fn Trip.resume(start: Attempt, route: [Text]) -> Trip {
   spec game = result.attempt.game
   spec played = game.route
-  claim result.attempt.river == river and game.boat.is_empty()
+  claim result.attempt.river == start.river and game.boat.is_empty()
   claim played.size <= route.size and played == route[..played.size]
 
   // However long the route is, it's cut short only by a win, or by a word that the rules refuse.
@@ -19,9 +18,9 @@ pub fn Trip.resume(river: River, route: [Text]) -> Trip {
     or game.is_won()
     or follow(game.puzzle, game.puzzle.start(), route[..played.size + 1]) is none
 
-  var trip = Trip { attempt: Attempt(river), history: History<Attempt>.new() }
+  var trip = Trip { attempt: start.afresh(), history: History<Attempt>.new() }
   for at, word in route {
-    invariant trip.attempt.river == river and trip.attempt.game.route == route[..at]
+    invariant trip.attempt.river == start.river and trip.attempt.game.route == route[..at]
 
     // The rules allow one more word of the route just if it's listed, and can cross from here.
     spec before = trip.attempt.game
@@ -42,11 +41,11 @@ pub fn Trip.resume(river: River, route: [Text]) -> Trip {
 // Any game that can be played comes back from its saved route with every crossing.
 pub proof fn comes_back_whole(attempt: Attempt) {
   spec game = attempt.game
-  claim if Trip.resume(attempt.river, game.route) returns trip {
+  claim if Trip.resume(attempt, game.route) returns trip {
     trip.attempt.game.route == game.route and trip.attempt.game.position == game.position
   }
 
-  if Trip.resume(attempt.river, game.route) returns trip {
+  if Trip.resume(attempt, game.route) returns trip {
     resumed = trip.attempt.game
     if resumed.route.size < game.route.size {
       follow_part(game.puzzle, game.puzzle.start(), game.route, resumed.route.size + 1)
@@ -69,5 +68,5 @@ pub fn Trip.undo(edit self) {
 pub fn Trip.restart(edit self) {
   claim @attempt.river == old @attempt.river and @attempt.game.route.is_empty()
 
-  @history.record(replace(edit @attempt, Attempt(@attempt.river)))
+  @history.record(replace(edit @attempt, @attempt.afresh()))
 }

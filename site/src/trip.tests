@@ -1,14 +1,15 @@
 import sim
+import ./rivers { Classic }
 
 type Step = carry | load | undo | restart
 type Steps = List<Step> where it.size <= 24
 
 // Undo's history is a library's, and no claim can look inside it.
 test "Undo goes back through each crossing and restart, on the same river" (
-  river: River,
+  river: Classic,
   steps: Steps,
 ) {
-  var trip = Trip.resume(river, []), route = List<Text>(), earlier = List<List<Text>>()
+  var trip = Trip.resume(Attempt(river), []), route = List<Text>(), earlier = List<List<Text>>()
   for step in steps {
     word = sim.one_of(trip.attempt.game.choices())
     match step {
@@ -29,12 +30,12 @@ test "Undo goes back through each crossing and restart, on the same river" (
       }
     }
 
-    expect trip.attempt.river == river and trip.attempt.game.route == route
+    expect trip.attempt.river == :classic(river) and trip.attempt.game.route == route
     expect trip.history.can_undo() == not earlier.is_empty()
   }
 
   // What's saved of a trip brings all of it back.
-  expect Trip.resume(river, route).attempt.game.route == route
+  expect Trip.resume(Attempt(river), route).attempt.game.route == route
 }
 
 // Generated steps never get near the limit, so these go up to it and past it.
@@ -43,7 +44,7 @@ test "Undo remembers the last 1,000 steps, whether they were replayed, rowed or 
   (replayed, steps) = each((0, 1000), (1000, 1000), (600, 1001), (1200, 1200), (100, 1200))
   var route = List.filled(replayed, Text("FLOWS"))
   var earlier = List.filled_by(replayed, size => route[..size].list())
-  var trip = Trip.resume(:wolfs_ford, route)
+  var trip = Trip.resume(Attempt(:wolfs_ford), route)
   for step in replayed..steps {
     earlier.push(route)
     if step % 300 == 299 {
