@@ -1,4 +1,5 @@
 // A player's plan for a river, and the rules that the form, a link and a save are all read by.
+import json { Json }
 import ./puzzle { Cargo, letter_count }
 import ./spelling { can_spell }
 import ./trouble { Trouble, alphabetical, brewing, holds_all }
@@ -13,6 +14,7 @@ type RowSize = Int where shortest_row <= it <= letter_count - shortest_row
 
 // A river as someone wrote it down, which may be wrong in any way.
 pub data Entries { letters: Text = "", seats: Int = 0, troubles: List<Text> = [] }
+pub Entries is Json
 
 pub type Fault =
   | not_a_letter(Char)

@@ -1,30 +1,76 @@
 // What's kept between visits. Rivers are saved by name, so they can be added to or reordered.
 import json { Json }
 import ./attempt { Attempt }
+import ./plan { Entries, Plan }
 import ./rivers { Classic, River }
+
+// One of the player's own rivers. It's checked as it's used, so a damaged one spoils no other.
+data Kept { entries: Entries = Entries {}, last_par: Int = 0 }
+Kept is Json
 
 pub type Progress {
   river: Text = "",
   routes: Map<Text, List<Text>> = Map(),
   bests: Map<Text, Int> = Map(),
+  // Oldest first.
+  own: Map<Text, Kept> = Map(),
 }
   // Unless it's under par, a best score is never lost, never gets worse, and never goes under par.
   claim every method {
     every name, best in (old self).bests {
-      is_under_par(name, best)
-        or (@bests.get(name) is some(now) and now <= best and not is_under_par(name, now))
+      is_under_par(@own, name, best)
+        or (@bests.get(name) is some(now) and now <= best and not is_under_par(@own, name, now))
     }
   }
 
 pub Progress is Json
 
-spec fn is_under_par(name: Text, crossings: Int) -> Bool {
-  any classic: Classic { classic.name == name and crossings < classic.par }
+spec fn is_under_par(own: Map<Text, Kept>, name: Text, crossings: Int) -> Bool {
+  if Classic.from_name(name) is some(classic) { return crossings < classic.par }
+  own.get(name) is some(kept) and crossings < kept.last_par
 }
 
 pub fn Progress.new() -> Progress { Progress {} }
 
-pub fn Progress.current(self) -> River { :classic(Classic.from_name(@river) else :wolfs_ford) }
+pub fn Progress.current(self) -> River { @find(@river) else :classic(:wolfs_ford) }
+
+// Returns the river on the chart that has this name.
+pub fn Progress.find(self, name: Str) -> River? {
+  claim if result is some(river) { river.name() == name }
+
+  if Classic.from_name(name) is some(classic) { return :classic(classic) }
+  kept = try @own.get(name)
+  plan = Plan.read(kept.entries) catch _ { return none }
+  river = River.own(plan, kept.last_par)
+  if river.name() == name and Classic.matching(plan) is none { river } else { none }
+}
+
+pub fn Progress.own_rivers(self) -> List<River> {
+  @own.keys().filter_map(name => @find(name)).filter(river => river is :own(_, _))
+}
+
+// Where Next river leads, and then where it leads if that one can't be crossed, and so on.
+pub fn Progress.after(self, river: River) -> List<River> {
+  if river is :classic(classic) { return [:classic(classic.next())] }
+  rivers = @own_rivers()
+  at = rivers.find_where(other => other.name() == river.name())
+  rivers[at.map(it => it + 1) else rivers.size..] + [River.classic(:wolfs_ford)]
+}
+
+// Puts a river on the chart, unless it's there already.
+pub fn Progress.keep(edit self, attempt: Attempt) {
+  spec name = attempt.river.name()
+  claim @has(attempt.river)
+  claim if (old self).find(name) is not none { identical(self, old self) }
+  claim @routes == old @routes and @bests == old @bests
+  claim every other: Text { other == name or @own.get(other) == (old @own).get(other) }
+
+  if attempt.river is :own(plan, par) and @find(attempt.river.name()) is none {
+    @own[attempt.river.name()] = Kept { entries: plan.entries(), last_par: par }
+  }
+}
+
+fn Progress.has(self, river: River) -> Bool { river is :classic(_) or @own.has(river.name()) }
 
 pub fn Progress.route(self, river: River) -> List<Text> { @routes.get(river.name()) else [] }
 
@@ -43,14 +89,21 @@ pub fn Progress.record(edit self, attempt: Attempt, known: [Text]) {
   spec river = attempt.river
   spec game = attempt.game
   spec earlier = (old self).route(river)
-  claim @current() == river
+  spec is_charted = (old self).has(river)
+
+  // A river that isn't on the chart has been removed, and nothing of it comes back.
+  claim if is_charted { @river == river.name() } else { identical(self, old self) }
+  claim if river is :classic(_) { @current() == river }
+  claim if is_charted and river is :own(_, par) {
+    @own.get(river.name()) == (old @own).get(river.name()).map(it => Kept { ..it, last_par: par })
+  }
 
   // The game is saved, unless that would erase one that its tab has never heard of.
-  claim @route(river) == if earlier == known { game.route } else { earlier }
+  claim @route(river) == if is_charted and earlier == known { game.route } else { earlier }
 
   // A win sets the best unless an earlier one was shorter, and nothing else does. That no win is
   // under par is only tested, so this says that one would leave the best alone.
-  claim if not game.is_won() or game.route.size < river.par() {
+  claim if not is_charted or not game.is_won() or game.route.size < river.par() {
     @best(river) == (old self).best(river)
   } else if (old self).best(river) is some(best) and best < game.route.size {
     @best(river) == best
@@ -62,7 +115,8 @@ pub fn Progress.record(edit self, attempt: Attempt, known: [Text]) {
   claim every name: Text {
     name == river.name()
       or (@routes.get(name) == (old @routes).get(name)
-        and @bests.get(name) == (old @bests).get(name))
+        and @bests.get(name) == (old @bests).get(name)
+        and @own.get(name) == (old @own).get(name))
   }
 
   claim every other: River {
@@ -70,8 +124,10 @@ pub fn Progress.record(edit self, attempt: Attempt, known: [Text]) {
       or (@route(other) == (old self).route(other) and @best(other) == (old self).best(other))
   }
 
+  if not @has(attempt.river) { return }
   (name, crossings) = (attempt.river.name(), attempt.game.route.size)
   @river = name
+  if edit @own.get(name) is some(kept) { kept.last_par = attempt.river.par() }
   if @route(attempt.river) == known { @routes[name] = attempt.game.route }
   if attempt.game.is_won() and crossings >= attempt.river.par() {
     @bests[name] = min(crossings, @best(attempt.river) else crossings)
@@ -86,7 +142,7 @@ pub fn stars_for(crossings: Int, par: Int) -> Int {
   claim (result == 2) == (par < crossings <= par + 2)
   claim (result == 1) == (par + 2 < crossings)
 
-  if crossings <= par { most_stars } else if crossings - 2 <= par { 2 } else { 1 }
+  if crossings <= par { most_stars } else if crossings - 1 <= par + 1 { 2 } else { 1 }
 }
 
 pub fn Progress.stars(self, river: River) -> Int {

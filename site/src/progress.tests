@@ -1,3 +1,5 @@
+import json
+import ./attempt { launched }
 import ./trip { Trip }
 
 expect [7, 9, 11, 41].map(crossings => stars_for(crossings, 7)) == [3, 2, 1, 1]
@@ -32,3 +34,46 @@ test "moving on to another river keeps the last one's route and best" {
   expect progress.route(:classic(:wolfs_ford)).size == 9
     and progress.best(:classic(:wolfs_ford)) == 9
 }
+
+fn titles(rivers: [River]) -> List<Text> { rivers.map(river => river.title()) }
+
+test "own rivers are kept once each, oldest first, and lead from one to the next" {
+  var progress = Progress()
+  progress.keep(launched("TICKET OFFICE", 5, "ICE"))
+  progress.keep(launched("SECRET LETTER", 5, "EEL"))
+  progress.keep(launched("OFFICE TICKET", 5, "ICE"))
+  progress.keep(launched("BASKET FLOWER", 5, "WOLF"))
+  progress.keep(launched("EERIE ICICLES", 5, "EEL"))
+  rivers = json.decode<Progress>(json.encode(progress)).own_rivers()
+  expect titles(rivers) == ["TICKET OFFICE", "SECRET LETTER", "EERIE ICICLES"]
+  expect rivers.map(river => river.par()) == [9, 9, 7]
+  expect titles(rivers.map(river => progress.after(river)[0]))
+    == ["SECRET LETTER", "EERIE ICICLES", "Wolf’s Ford"]
+  expect titles(progress.after(:classic(:last_crossing))) == ["Wolf’s Ford"]
+}
+
+test "recording a game doesn't put its river on the chart" {
+  var progress = Progress()
+  save(edit progress, Trip.resume(launched("TICKET OFFICE", 5, "ICE"), ["TIKI"]).attempt)
+  expect progress == Progress()
+}
+
+test "a damaged own river is left off the chart, and the rest are kept" {
+  (name, letters, seats, trouble) = each(
+    ("EEEECLRRSTTT/4/EEL", "SECRET LETTER", 4, "EEL"),
+    ("CEEEELRRSTTT/6/EEL", "SECRET LETTER", 6, "EEL"),
+    ("CEEEELRRSTTT/4/EEL", "SECRET", 4, "EEL"),
+    ("CEEEELRRSTTT/4/ELF", "SECRET LETTER", 4, "ELF"),
+    ("ABEEFKLORSTW/5/WOLF", "FLOWER BASKET", 5, "WOLF"),
+    ("wolfs_ford", "SECRET LETTER", 4, "EEL"),
+  )
+  var progress = Progress { river: name }
+  progress.own[name] = Kept { entries: Entries { letters, seats, troubles: [trouble] } }
+  progress.keep(launched("TICKET OFFICE", 5, "ICE"))
+  read_back = json.decode<Progress>(json.encode(progress))
+  expect titles(read_back.own_rivers()) == ["TICKET OFFICE"]
+  expect read_back.current() == :classic(:wolfs_ford)
+}
+
+// An edited save can give an own river any last par.
+expect stars_for(Int.min_value() + 1, Int.min_value()) == 2
