@@ -11,7 +11,11 @@ b { font: 700 1.15rem/1.2 var(--font-heading) }
 .river-card b { font-size: 1.05rem }
 .troubles { display: flex; align-items: center; justify-content: center; gap: 2px; width: 100%; height: 48px }
 .troubles span { flex: 0 1 48px; min-width: 0 }
-.total { margin: 0 0 10px }
+.total { display: flex; flex-wrap: wrap; align-items: center; justify-content: space-between; gap: 6px; margin: 0 0 10px }
+.total p { margin: 0 }
+h3 { margin: 18px 0 10px; font: 700 1.3rem var(--font-heading) }
+.own { display: grid; align-content: start; gap: 4px }
+.own p { margin: 0 }
 
 @media (max-width: 899px) {
   .picker { position: relative; grid-area: picker; padding-block: 3px; background: var(--paper) }

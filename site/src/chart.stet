@@ -2,16 +2,20 @@
 import icons { Icon }
 import ./ferry
 import ./helm
+import ./maker { Maker }
 import ./panel { Panel }
 import ./posters { Portrait }
 import ./progress { most_stars }
+import ./remarks { impassable }
 import ./rivers { Classic, River }
 import ./stars { Stars }
 
-pub view RiverPicker() {
-  var is_open = false
+type Showing = game | chart | maker
 
-  <button class="picker" aria-label="Choose a river" on.click={@is_open = true}>
+pub view RiverPicker() {
+  var showing = Showing.game
+
+  <button class="picker" aria-label="Choose a river" on.click={@showing = :chart}>
     <span>
       <small>
         match ferry.river {
@@ -23,46 +27,71 @@ pub view RiverPicker() {
     </span>
     <Icon name={icons.map}/>
   </button>
-  if @is_open {
-    <Chart on.close={@is_open = false}/>
-  }
+  if @showing == :chart { <Chart on.make={@showing = :maker} on.close={@showing = :game}/> }
+  if @showing == :maker { <Maker on.close={@showing = :game}/> }
 }
 
-view Chart(on.close) {
+view Chart(on.make, on.close) {
   live earned = Classic.all.sum(classic => ferry.progress.stars(:classic(classic)))
+  live own_rivers = ferry.progress.own_rivers()
+
+  // The name of a river that was chosen, and couldn't be crossed.
+  var refused: Text? = none
+
+  fn choose(river: River) {
+    if ferry.go_to(river) {
+      on.close()
+      helm.focus_after_dialog()
+    } else {
+      @refused = river.name()
+    }
+  }
 
   <Panel title="Rivers" is_wide={true} on.close={on.close()}>
-    <p class="total">"You have {@earned} of {Classic.all.size * most_stars} stars."</p>
+    <div class="total">
+      <p>"You have {@earned} of {Classic.all.size * most_stars} stars."</p>
+      <button on.click={on.make()}><Icon name={icons.plus}/>"Make a river"</button>
+    </div>
     <div class="rivers">
       for classic in Classic.all {
         <RiverCard
           river={:classic(classic)}
           label="{classic.number()}. {classic.title}"
           id="river-{classic.number()}"
-          on.choose={
-            _ = ferry.go_to(:classic(classic))
-            on.close()
-            helm.focus_after_dialog()
-          }
+          on.choose={choose(:classic(classic))}
         />
       }
     </div>
+    if not @own_rivers.is_empty() {
+      <h3>"My rivers"</h3>
+      <div class="rivers">
+        for i, river in @own_rivers key river.name() {
+          <div class="own">
+            <RiverCard river={river} label={river.title()} id="own-{i + 1}" on.choose={choose(river)}/>
+            if @refused == river.name() { <p class="alert danger" role="alert">{impassable}</p> }
+          </div>
+        }
+      </div>
+    }
   </Panel>
 }
 
 view RiverCard(river: River, label: Str, on.choose, ...button) {
   live best = ferry.progress.best(river).map(crossings => " · best {crossings}") else ""
+  live is_current = river.name() == ferry.river.name()
 
   <button
     class="plain river-card"
-    aria-current={river == ferry.river}
-    autofocus={river == ferry.river}
+    aria-current={@is_current}
+    autofocus={@is_current}
     on.click={on.choose()}
     ...
   >
     <b>{label}</b>
     <span class="troubles">
-      for trouble in river.troubles() { <span><Portrait trouble={trouble}/></span> }
+      for trouble in river.troubles() {
+        <span role="img" aria-label={trouble.word}><Portrait trouble={trouble}/></span>
+      }
     </span>
     <small>"{river.seats()} seats · par {river.par()}{@best}"</small>
     <Stars count={ferry.progress.stars(river)}/>

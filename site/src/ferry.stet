@@ -1,11 +1,13 @@
 // The state of play, and everything that the player can do to it.
 import storage
+import worker
 import ./attempt { Attempt }
 import ./game { Tile }
 import ./hints { way_on }
 import ./layout { Phase }
+import ./plan { Entries, Plan }
 import ./progress { Progress }
-import ./remarks { Notice }
+import ./remarks { Notice, impassable }
 import ./rivers { River }
 import ./sound
 import ./trip { Trip }
@@ -19,7 +21,7 @@ const entrance_time = 700ms
 live saved = storage.slot("progress", Progress(), on.outside_change: catch_up())
 pub live progress = @saved.value
 
-var trip = trip_on(Attempt.open(@progress.current()) else Attempt(:wolfs_ford))
+var trip = trip_on(open_or_first(@progress.current()))
 pub live river = @trip.attempt.river
 pub live game = @trip.attempt.game
 
@@ -133,15 +135,36 @@ pub fn restart() {
   save()
 }
 
-// Returns false if the river can't be crossed.
+// Returns false if the river can't be crossed, as may be so of one in an edited save.
 pub fn go_to(destination: River) -> Bool {
-  if destination != @river { resume(Attempt.open(destination) else return false) }
+  if destination.name() != @river.name() { resume(Attempt.open(destination) else return false) }
   save()
   true
 }
 
 pub fn go_on() {
-  if @river is :classic(classic) { _ = go_to(:classic(classic.next())) }
+  for next in @progress.after(@river) {
+    if go_to(next) { return }
+  }
+}
+
+// Solves a river, keeps it and opens it. If it can't, it returns why, and has changed nothing.
+pub fn launch(entries: Entries) -> Text? {
+  typed = Plan.read(entries) catch fault { return fault.reason() }
+  plan = @progress.as_kept(typed)
+
+  // A worker's script can't be loaded once the page is offline.
+  solved = await worker.run(() => Attempt.launch(plan)) else Attempt.launch(plan)
+  start = solved else return impassable
+  @saved.change(it => it.keep(start))
+  if start.river.name() != @river.name() { resume(start) }
+  save()
+  none
+}
+
+// The page solved its river as it loaded, and the chart should have the par that it found.
+task correct_last_par {
+  if @progress.find(@river.name()) != @river { save() }
 }
 
 action set_off(voyage: Phase) {
@@ -181,16 +204,30 @@ fn moor() {
 fn save() {
   attempt = copy @trip.attempt
   known = @progress.route(@river)
-  @saved.change(it => it.record(attempt, known))
+  is_spoiled = @saved.is_unreadable
+  @saved.change(it => {
+    // A save that can't be read has lost this river, though nobody removed it.
+    if is_spoiled { it.keep(attempt) }
+    it.record(attempt, known)
+  })
+
   catch_up()
 }
 
 // A river has one game, so if another tab has moved it on, this one plays on from there.
 fn catch_up() {
-  if not @saved.is_unreadable and @progress.route(@river) != @game.route {
+  if @saved.is_unreadable { return }
+
+  // The river may have been removed, or launched elsewhere with its letters in another order.
+  listed = @progress.find(@river.name()) else :classic(:wolfs_ford)
+  if listed.title() != @river.title() {
+    resume(open_or_first(listed))
+  } else if @progress.route(@river) != @game.route {
     resume(copy @trip.attempt)
   }
 }
+
+fn open_or_first(listed: River) -> Attempt { Attempt.open(listed) else Attempt(:wolfs_ford) }
 
 fn resume(start: Attempt) {
   moor()

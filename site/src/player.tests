@@ -87,3 +87,37 @@ pub fn is_inside(inner: BoundingBox, outer: BoundingBox) -> Bool {
     and inner.x + inner.width < outer.x + outer.width + 1.0
     and inner.y + inner.height < outer.y + outer.height + 1.0
 }
+
+// Opens the form for making a river, and fills it in.
+pub fn fill_in(tab: BrowserTab, letters: Str, seats: Int, troubles: Str) {
+  tab.click("Choose a river")
+  tab.click("Make a river")
+  tab.type("Letters", letters)
+  tab.click("{seats} seats")
+  for trouble in troubles.words() { tab.click(trouble) }
+}
+
+pub fn press_launch(tab: BrowserTab) {
+  tab.click("Launch")
+  wait(1s)
+}
+
+pub fn launch(tab: BrowserTab, letters: Str, seats: Int, troubles: Str) {
+  fill_in(tab, letters, seats, troubles)
+  press_launch(tab)
+}
+
+pub fn river_title(tab: BrowserTab) -> Text { tab.texts(css(".picker b")).join("") }
+
+// The crossings so far, and par.
+pub fn score(tab: BrowserTab) -> List<Text> { tab.texts(css(".score dd")) }
+
+pub fn refusal(tab: BrowserTab) -> List<Text> { tab.texts(css("dialog [role=alert]")) }
+
+// Looks at the chart, and reads each card under My rivers.
+pub fn my_rivers(tab: BrowserTab) -> List<Text> {
+  tab.click("Choose a river")
+  (titles, facts) = (tab.texts(css(".own b")), tab.texts(css(".own small")))
+  tab.click("Close")
+  List.filled_by(titles.size, i => "{titles[i]}: {facts[i]}")
+}

@@ -2,7 +2,7 @@
 import json { Json }
 import ./attempt { Attempt }
 import ./plan { Entries, Plan }
-import ./rivers { Classic, River }
+import ./rivers { Classic, River, name_of }
 
 // One of the player's own rivers. It's checked as it's used, so a damaged one spoils no other.
 data Kept { entries: Entries = Entries {}, last_par: Int = 0 }
@@ -47,6 +47,11 @@ pub fn Progress.find(self, name: Str) -> River? {
 
 pub fn Progress.own_rivers(self) -> List<River> {
   @own.keys().filter_map(name => @find(name)).filter(river => river is :own(_, _))
+}
+
+// A river that's on the chart already keeps the order that its letters have there.
+pub fn Progress.as_kept(self, plan: Plan) -> Plan {
+  if @find(name_of(plan)) is some(:own(kept, _)) { kept } else { plan }
 }
 
 // Where Next river leads, and then where it leads if that one can't be crossed, and so on.

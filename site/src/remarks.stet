@@ -11,6 +11,8 @@ pub type Notice =
   | no_such_letter(letter: u8)
   | hint(word: Text, fewest: Int)
 
+pub const impassable = "This river can’t be crossed."
+
 pub fn remark(game: Game, phase: Phase, is_under_way: Bool, notice: Notice?) -> Text {
   if notice is some(answer) { return explain(game, answer) }
   match phase {

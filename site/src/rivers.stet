@@ -45,7 +45,7 @@ pub fn River.name(self) -> Text {
   }
 }
 
-fn name_of(plan: Plan) -> Text { signature(plan.cargo, plan.seats, plan.troubles) }
+pub fn name_of(plan: Plan) -> Text { signature(plan.cargo, plan.seats, plan.troubles) }
 
 fn signature(cargo: [u8], seats: Int, troubles: [Trouble]) -> Text {
   "{cargo.sorted().utf8_lossy()}/{seats}/{alphabetical(troubles).map(it => it.word).join(",")}"

@@ -1,0 +1,109 @@
+// The form for making a river.
+import ./ferry
+import ./helm
+import ./panel { Panel }
+import ./plan { Entries, fewest_seats, most_seats, most_troubles, offered }
+import ./posters { Portrait }
+import ./trouble { Trouble }
+
+pub view Maker(on.close) {
+  var letters = ""
+  var seats = most_seats
+  var ticked: List<Trouble> = []
+  var refusal: Text? = none
+  live choices = offered(@letters)
+
+  // A tick outlasts a slip in typing, but only counts while its trouble is offered.
+  live picked = @choices.filter(trouble => @ticked.has(trouble))
+
+  action launch() {
+    skip if running
+
+    @refusal = none
+    troubles = @picked.map(trouble => Text(trouble.word))
+    @refusal = await ferry.launch(Entries { letters: @letters, seats: @seats, troubles })
+    if @refusal is none {
+      helm.focus_after_dialog()
+      await on.close()
+    }
+  }
+
+  // What was being solved, or was refused, is no longer what the form shows.
+  fn start_over() {
+    launch.stop()
+    @refusal = none
+  }
+
+  // An action would outlast its view.
+  fn close() {
+    start_over()
+    on.close()
+  }
+
+  fn tick(trouble: Trouble, is_ticked: Bool) {
+    @ticked.retain(other => other != trouble)
+    if is_ticked { @ticked.push(trouble) }
+  }
+
+  <Panel title="Make a river" on.close={close()}>
+    <form on.submit={launch()} on.input={start_over()}>
+      <label>
+        "Letters"
+        <input
+          class="letters"
+          aria-describedby="about-letters"
+          autocapitalize="characters"
+          autocomplete="off"
+          spellcheck="false"
+          autofocus
+          value={edit @letters}
+        />
+      </label>
+      <small id="about-letters">
+        "Twelve, from A to Z. Two groups of four to eight make the two rows."
+      </small>
+      <fieldset>
+        <legend>"Boat"</legend>
+        <div class="choices">
+          for count in fewest_seats..=most_seats {
+            <label>
+              <input
+                type="radio"
+                name="seats"
+                checked={@seats == count}
+                on.change={@seats = count}
+              />
+              "{count} seats"
+            </label>
+          }
+        </div>
+      </fieldset>
+      <fieldset>
+        <legend>"Troubles, 1 to {most_troubles}"</legend>
+        <div class="choices offered">
+          for trouble in @choices {
+            <label>
+              <input
+                type="checkbox"
+                checked={@picked.has(trouble)}
+                on.change={tick(trouble, checked)}
+              />
+              <span class="likeness"><Portrait trouble={trouble}/></span>
+              {trouble.word}
+            </label>
+          }
+        </div>
+        if @choices.is_empty() {
+          <small>"Those that your letters can spell will show here."</small>
+        }
+      </fieldset>
+      if @refusal is some(reason) { <p class="alert danger" role="alert">{reason}</p> }
+      <footer>
+        <p role="status">
+          if launch.running { "Solving the river…" }
+        </p>
+        <button class="primary">"Launch"</button>
+      </footer>
+    </form>
+  </Panel>
+}
