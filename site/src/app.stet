@@ -1,5 +1,6 @@
 // A word game about a ferryman. README.md has a map of the files.
 import icons { Icon }
+import widgets/dialog
 import ./chart { RiverPicker }
 import ./ferry
 import ./helm { Helm }
@@ -31,5 +32,6 @@ view Page() {
     <div class="posted"><Posters/></div>
     <footer><Helm/></footer>
     <aside><RiverPicker/><Score/><Logbook/><Tools/></aside>
+    <dialog.ConfirmDialog/>
   </main>
 }

@@ -16,6 +16,9 @@ b { font: 700 1.15rem/1.2 var(--font-heading) }
 h3 { margin: 18px 0 10px; font: 700 1.3rem var(--font-heading) }
 .own { display: grid; align-content: start; gap: 4px }
 .own p { margin: 0 }
+.own .river-card { scroll-margin-bottom: 90px }
+.errands { display: flex; flex-wrap: wrap; gap: 4px }
+.errands > * { flex: 1 }
 
 @media (max-width: 899px) {
   .picker { position: relative; grid-area: picker; padding-block: 3px; background: var(--paper) }

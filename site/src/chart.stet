@@ -1,9 +1,11 @@
 // Choosing a river, and seeing how well each has been crossed.
 import icons { Icon }
+import widgets/dialog
 import ./ferry
 import ./helm
 import ./maker { Maker }
 import ./panel { Panel }
+import ./plan { Plan }
 import ./posters { Portrait }
 import ./progress { most_stars }
 import ./remarks { impassable }
@@ -68,12 +70,33 @@ view Chart(on.make, on.close) {
         for i, river in @own_rivers key river.name() {
           <div class="own">
             <RiverCard river={river} label={river.title()} id="own-{i + 1}" on.choose={choose(river)}/>
+            if river is :own(plan, _) { <Errands plan={plan}/> }
             if @refused == river.name() { <p class="alert danger" role="alert">{impassable}</p> }
           </div>
         }
       </div>
     }
   </Panel>
+}
+
+// What can be done with one of the player's own rivers, besides crossing it.
+view Errands(plan: Plan) {
+  <div class="errands">
+    <button class="small" aria-label="Remove {plan.title()}" on.click={remove(plan)}>"Remove"</button>
+  </div>
+}
+
+action remove(plan: Plan) {
+  skip if running
+
+  is_sure = await dialog.confirm(
+    "Remove {plan.title()}?",
+    detail: "Its game and its best go with it.",
+    accept: "Remove",
+    decline: "Keep it",
+    is_destructive: true,
+  )
+  if is_sure { ferry.remove(plan) }
 }
 
 view RiverCard(river: River, label: Str, on.choose, ...button) {

@@ -162,6 +162,11 @@ pub fn launch(entries: Entries) -> Text? {
   none
 }
 
+pub fn remove(plan: Plan) {
+  @saved.change(it => it.remove(plan))
+  catch_up()
+}
+
 // The page solved its river as it loaded, and the chart should have the par that it found.
 task correct_last_par {
   if @progress.find(@river.name()) != @river { save() }

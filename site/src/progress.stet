@@ -16,7 +16,8 @@ pub type Progress {
   own: Map<Text, Kept> = Map(),
 }
   // Unless it's under par, a best score is never lost, never gets worse, and never goes under par.
-  claim every method {
+  // Only removing its river takes it away.
+  claim every method except [remove] {
     every name, best in (old self).bests {
       is_under_par(@own, name, best)
         or (@bests.get(name) is some(now) and now <= best and not is_under_par(@own, name, now))
@@ -73,6 +74,23 @@ pub fn Progress.keep(edit self, attempt: Attempt) {
   if attempt.river is :own(plan, par) and @find(attempt.river.name()) is none {
     @own[attempt.river.name()] = Kept { entries: plan.entries(), last_par: par }
   }
+}
+
+// Takes one of the player's own rivers off the chart, with its game and its best.
+pub fn Progress.remove(edit self, plan: Plan) {
+  spec removed = name_of(plan)
+  claim not @own.has(removed) and not @routes.has(removed) and not @bests.has(removed)
+  claim every name: Text {
+    name == removed
+      or (@routes.get(name) == (old @routes).get(name)
+        and @bests.get(name) == (old @bests).get(name)
+        and @own.get(name) == (old @own).get(name))
+  }
+
+  gone = name_of(plan)
+  @own.retain((name, _) => name != gone)
+  @routes.retain((name, _) => name != gone)
+  @bests.retain((name, _) => name != gone)
 }
 
 fn Progress.has(self, river: River) -> Bool { river is :classic(_) or @own.has(river.name()) }

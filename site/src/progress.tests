@@ -1,5 +1,6 @@
 import json
 import ./attempt { launched }
+import ./hints { way_on }
 import ./trip { Trip }
 
 expect [7, 9, 11, 41].map(crossings => stars_for(crossings, 7)) == [3, 2, 1, 1]
@@ -77,3 +78,24 @@ test "a damaged own river is left off the chart, and the rest are kept" {
 
 // An edited save can give an own river any last par.
 expect stars_for(Int.min_value() + 1, Int.min_value()) == 2
+
+test "removing a river takes its game and best, and leaves the others in their order" {
+  rivers = ["TICKET OFFICE", "EERIE ICICLES", "BRIGHT COMETS"].map(it => launched(it, 5, "ICE"))
+  gone = each(0..3)
+  var with_it = Progress(), without_it = Progress()
+  for i, start in rivers {
+    won = Trip.resume(start, way_on(start) else panic("there's no hint")).attempt
+    with_it.keep(won)
+    save(edit with_it, won)
+    expect with_it.best(won.river) == won.river.par()
+    if i != gone {
+      without_it.keep(won)
+      save(edit without_it, won)
+    }
+  }
+
+  :own(plan, _) = rivers[gone].river else panic("it's one of the twelve")
+  with_it.remove(plan)
+  expect with_it.own_rivers() == without_it.own_rivers()
+  expect with_it.routes == without_it.routes and with_it.bests == without_it.bests
+}

@@ -1,0 +1,174 @@
+// Keeping and removing the player's own rivers, in several tabs and from saves that can't be
+// trusted.
+import test_tabs { BrowserTab, css, open_tab, wait }
+import ./player {
+  carry, choose_river, fill_in, launch, my_rivers, picture, refusal, river_title, score,
+}
+
+with test_tabs
+
+fn log(tab: BrowserTab) -> List<Text> { tab.texts(css(".logbook b")) }
+
+fn remove(tab: BrowserTab, title: Str, answer: Str) {
+  tab.click("Choose a river")
+  tab.click("Remove {title}")
+  tab.click(css("dialog.confirm button", text: answer))
+  tab.click("Close")
+}
+
+test "removing a river asks first, and then no tab stays on it or brings it back" {
+  set_time_limit(120s)
+  first = open_tab("/")
+  launch(first, "TICKET OFFICE", 5, "ICE")
+  carry(first, "TIKI")
+  second = open_tab("/")
+  expect river_title(second) == "TICKET OFFICE" and log(second) == ["TIKI"]
+  expect score(second) == ["1", "9"]
+
+  before = first.stored(:local, "progress")
+  remove(first, "TICKET OFFICE", "Keep it")
+  expect first.stored(:local, "progress") == before
+  expect log(first) == ["TIKI"] and log(second) == ["TIKI"]
+
+  remove(first, "TICKET OFFICE", "Remove")
+  expect river_title(first) == "Wolf’s Ford" and river_title(second) == "Wolf’s Ford"
+  carry(second, "FLOWS")
+  for tab in [first, second] {
+    tab.reload()
+    expect my_rivers(tab) == [] and log(tab) == ["FLOWS"]
+  }
+
+  launch(first, "TICKET OFFICE", 5, "ICE")
+  expect score(first) == ["0", "9"]
+}
+
+test "rivers that two tabs are solving at once are both kept" {
+  set_time_limit(120s)
+  (first, second) = (open_tab("/"), open_tab("/"))
+  fill_in(first, "TICKET OFFICE", 5, "ICE")
+  is_same = each(false, true)
+  fill_in(second, if is_same { "OFFICE TICKET" } else { "EERIE ICICLES" }, 5, "ICE")
+  first.click("Launch")
+  second.click("Launch")
+  wait(1s)
+
+  titles = [river_title(first), river_title(second)]
+  expect titles == ["TICKET OFFICE", if is_same { "TICKET OFFICE" } else { "EERIE ICICLES" }]
+  first.reload()
+  expect my_rivers(first) == Set.of(titles).map(title => "{title}: 5 seats · par 9")
+}
+
+// These are written out, so that they go on being read.
+fn kept(name: Str, letters: Str, trouble: Str, last_par: Int) -> Text {
+  `"`
+    + name
+    + `":{"entries":{"letters":"`
+    + letters
+    + `","seats":5,"troubles":["`
+    + trouble
+    + `"]},"last_par":`
+    + "{last_par}}"
+}
+
+const office = "CCEEFFIIKOTT/5/ICE"
+const beetle = "BEEEEILLLTTT/5/EEL"
+const icicles = "CCEEEEIIILRS/5/EEL"
+
+fn save_of(current: Str, own: [Text], rest: Str = "") -> Text {
+  `{"river":"` + current + `","own":{` + own.join(",") + "}" + rest + "}"
+}
+
+fn open_with(save: Str) -> BrowserTab {
+  tab = open_tab("/")
+  tab.store(:local, "progress", save)
+  tab.reload()
+  tab
+}
+
+test "a tab that missed a removal doesn't bring the river back" {
+  tab = open_with(save_of(office, [kept(office, "TICKET OFFICE", "ICE", 9)]))
+  tab.store(:local, "progress", `{"routes":{"wolfs_ford":["FLOWS"]}}`, is_heard: false)
+  carry(tab, "TIKI")
+  expect river_title(tab) == "Wolf’s Ford" and log(tab) == ["FLOWS"]
+  expect not (tab.stored(:local, "progress") else "").contains(office)
+}
+
+test "a saved par is only shown until its river is opened, and a best under the true one is none" {
+  set_time_limit(120s)
+  (last_par, current) = each((3, office), (3, "tinder_creek"), (99, office), (-1, "tinder_creek"))
+  own = [kept(office, "TICKET OFFICE", "ICE", last_par)]
+  tab = open_with(save_of(current, own, rest: `,"bests":{"` + office + `":5}`))
+  if current != office {
+    expect my_rivers(tab) == ["TICKET OFFICE: 5 seats · par {last_par} · best 5"]
+    tab.click("Choose a river")
+    tab.click(css("#own-1"))
+  }
+
+  expect river_title(tab) == "TICKET OFFICE" and score(tab) == ["0", "9"]
+  expect my_rivers(tab) == ["TICKET OFFICE: 5 seats · par 9"]
+}
+
+test "a saved river that can't be crossed can't be played, and can be removed" {
+  set_time_limit(120s)
+  tab = open_with(save_of(beetle, [kept(beetle, "LITTLE BEETLE", "EEL", 7)]))
+  expect river_title(tab) == "Wolf’s Ford"
+  tab.click("Choose a river")
+  tab.click(css("#own-1"))
+  expect refusal(tab) == ["This river can’t be crossed."] and river_title(tab) == "Wolf’s Ford"
+  tab.click("Close")
+  remove(tab, "LITTLE BEETLE", "Remove")
+  expect my_rivers(tab) == []
+}
+
+// Follows the hints to the end.
+pub fn win(tab: BrowserTab) {
+  while tab.count(css(".victory")) == 0 {
+    tab.press("?")
+    tab.press("?")
+    tab.press("enter")
+    wait(2s)
+  }
+}
+
+test "Next river leads through my rivers, past any that can't be crossed, to Wolf's Ford" {
+  set_time_limit(120s)
+  own = [
+    kept(office, "TICKET OFFICE", "ICE", 9),
+    kept(beetle, "LITTLE BEETLE", "EEL", 7),
+    kept(icicles, "EERIE ICICLES", "EEL", 7),
+  ]
+  tab = open_with(save_of(office, own))
+  for next in ["EERIE ICICLES", "Wolf’s Ford"] {
+    win(tab)
+    tab.click("Next river")
+    expect river_title(tab) == next
+  }
+}
+
+test "a game on my own river goes on when it can't be saved, or its save is spoiled" {
+  set_time_limit(120s)
+  tab = open_tab("/")
+  is_full = each(true, false)
+  tab.set_storage_full(is_full)
+  launch(tab, "TICKET OFFICE", 5, "ICE")
+  if not is_full { tab.store(:local, "progress", "\{") }
+  carry(tab, "TIKI")
+  expect river_title(tab) == "TICKET OFFICE" and log(tab) == ["TIKI"]
+  tab.set_storage_full(false)
+  carry(tab, "IT")
+  tab.reload()
+  expect river_title(tab) == "TICKET OFFICE" and log(tab) == ["TIKI", "IT"]
+}
+
+test "a save from before there were own rivers is whole after one is made and removed" {
+  set_time_limit(120s)
+  before = `{"river":"candle_brook","routes":{"candle_brook":["FROG"],"wolfs_ford":["FLOWS"]},"bests":{"wolfs_ford":9}}`
+  tab = open_with(before)
+  expect log(tab) == ["FROG"]
+  launch(tab, "TICKET OFFICE", 5, "ICE")
+  carry(tab, "TIKI")
+  remove(tab, "TICKET OFFICE", "Remove")
+  expect log(tab) == ["FLOWS"]
+  choose_river(tab, 7)
+  expect tab.stored(:local, "progress") == before[..before.size - 1] + `,"own":{}}`
+}
