@@ -5,6 +5,7 @@ import ./chart { RiverPicker }
 import ./ferry
 import ./helm { Helm }
 import ./keys
+import ./links { LinkPanels }
 import ./logbook { Logbook, Score }
 import ./posters { Posters }
 import ./scene { Scene }
@@ -32,6 +33,7 @@ view Page() {
     <div class="posted"><Posters/></div>
     <footer><Helm/></footer>
     <aside><RiverPicker/><Score/><Logbook/><Tools/></aside>
+    <LinkPanels/>
     <dialog.ConfirmDialog/>
   </main>
 }

@@ -3,6 +3,7 @@ import icons { Icon }
 import widgets/dialog
 import ./ferry
 import ./helm
+import ./links
 import ./maker { Maker }
 import ./panel { Panel }
 import ./plan { Plan }
@@ -82,6 +83,7 @@ view Chart(on.make, on.close) {
 // What can be done with one of the player's own rivers, besides crossing it.
 view Errands(plan: Plan) {
   <div class="errands">
+    <button class="small" aria-label="Copy link to {plan.title()}" on.click={links.copy_link(plan)}>"Copy link"</button>
     <button class="small" aria-label="Remove {plan.title()}" on.click={remove(plan)}>"Remove"</button>
   </div>
 }

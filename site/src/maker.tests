@@ -23,6 +23,9 @@ test "a river is launched, played and kept, and launching it again just opens it
 
   tab.reload()
   expect my_rivers(tab) == ["SECRET LETTER: 4 seats · par 17 · best 17"]
+  tab.click("Copy link")
+  expect (tab.copied() else "").ends_with("/?letters=SECRET+LETTER&seats=4&troubles=EEL")
+  tab.click("Close")
   tab.click("Choose a river")
   expect tab.is_visible("My rivers") and tab.is_visible("You have 0 of 36 stars.")
   expect tab.count(css("#own-1 .earned")) == 3 and tab.name_of(css("#own-1 .troubles > *")) == "EEL"

@@ -1,7 +1,9 @@
 .tools { display: grid; grid-template-columns: 1fr 1fr; gap: 8px }
 .tool[aria-pressed="true"] { background: var(--wood); color: var(--paper) }
+#copy-link { grid-column: 1 / -1 }
 
 @media (max-width: 899px) {
   .tools { position: relative; grid-area: tools; grid-template-columns: repeat(6, minmax(0, 1fr)); gap: 4px }
   .tool { flex-direction: column; gap: 2px; height: 50px; padding: 0; font-size: 0.72rem }
+  #copy-link { flex-direction: row; gap: 6px; height: 40px }
 }

@@ -3,6 +3,7 @@ import icons { Icon }
 import ./ferry
 import ./helm
 import ./help { Help }
+import ./links
 import ./phrasebook { Phrasebook }
 import ./posters
 
@@ -32,6 +33,9 @@ pub view Tools() {
       on.use={posters.toggle_lookout()}
     />
     <Tool label="Rules" icon={icons.scroll_text} on.use={@shows_help = true}/>
+    if ferry.river is :own(plan, _) {
+      <Tool id="copy-link" label="Copy link" icon={icons.link} on.use={links.copy_link(plan)}/>
+    }
   </div>
   if @shows_words { <Phrasebook on.close={@shows_words = false}/> }
   if @shows_help { <Help on.close={@shows_help = false}/> }
