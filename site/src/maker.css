@@ -10,5 +10,7 @@ small { color: #6b5842 }
 .choices input { margin: 0 }
 .likeness { width: 32px }
 
-footer { display: flex; flex-wrap: wrap; align-items: center; justify-content: end; gap: 8px }
-footer p { flex: 1; margin: 0 }
+/* A refusal has to be seen, even where the form is taller than the window. */
+footer { position: sticky; bottom: -24px; padding-block: 8px; background: var(--paper); display: flex; flex-wrap: wrap; align-items: center; justify-content: end; gap: 8px }
+footer p { flex: 1 0 100%; margin: 0 }
+footer p:empty { position: absolute }

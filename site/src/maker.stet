@@ -1,9 +1,11 @@
 // The form for making a river.
+import worker
 import ./ferry
 import ./helm
 import ./panel { Panel }
 import ./plan { Entries, fewest_seats, most_seats, most_troubles, offered }
 import ./posters { Portrait }
+import ./surprise
 import ./trouble { Trouble }
 
 pub view Maker(on.close) {
@@ -28,9 +30,20 @@ pub view Maker(on.close) {
     }
   }
 
+  action fill_in() {
+    skip if running
+
+    launch.stop()
+    @refusal = none
+    (seed, progress) = (Random.below(1 << 48), copy ferry.progress)
+    drawn = await worker.run(() => surprise.draw(seed, progress)) else surprise.draw(seed, progress)
+    (@letters, @seats, @ticked) = (drawn.title(), drawn.seats, copy drawn.troubles)
+  }
+
   // What was being solved, or was refused, is no longer what the form shows.
   fn start_over() {
     launch.stop()
+    fill_in.stop()
     @refusal = none
   }
 
@@ -97,12 +110,14 @@ pub view Maker(on.close) {
           <small>"Those that your letters can spell will show here."</small>
         }
       </fieldset>
-      if @refusal is some(reason) { <p class="alert danger" role="alert">{reason}</p> }
       <footer>
+        if @refusal is some(reason) { <p class="alert danger" role="alert">{reason}</p> }
         <p role="status">
           if launch.running { "Solving the river…" }
+          if fill_in.running { "Finding a river…" }
         </p>
-        <button class="primary">"Launch"</button>
+        <button type="button" on.click={fill_in()}>"Surprise me"</button>
+        <button class="primary" disabled={fill_in.running}>"Launch"</button>
       </footer>
     </form>
   </Panel>

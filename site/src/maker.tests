@@ -122,3 +122,24 @@ test "a river with a great many words opens with its par, and has a hint" {
   tab.click("Hint")
   expect remark(tab).starts_with("You can finish in 7.")
 }
+
+test "ten surprises are ten new rivers, and each one's hints win in its par" {
+  set_time_limit(10m)
+  tab = open_tab("/")
+  for _ in 0..10 {
+    tab.click("Choose a river")
+    tab.click("Make a river")
+    tab.click("Surprise me")
+    expect tab.is_visible("Finding a river…") and tab.is_disabled("Launch")
+    wait(1s)
+    (letters, troubles) = (tab.value("Letters"), tab.texts(css(".offered label:has(:checked)")))
+    seats = if tab.is_checked("4 seats") { 4 } else { 5 }
+    press_launch(tab)
+    expect river_title(tab) == letters and tab.texts(css(".poster")) == troubles
+    expect tab.count(css(".seat")) == seats and score(tab)[0] == "0"
+    player.win(tab)
+    expect score(tab)[0] == score(tab)[1]
+  }
+
+  expect my_rivers(tab).size == 10
+}

@@ -2,7 +2,7 @@
 // trusted.
 import test_tabs { BrowserTab, css, open_tab, wait }
 import ./player {
-  carry, choose_river, fill_in, launch, my_rivers, picture, refusal, river_title, score,
+  carry, choose_river, fill_in, launch, my_rivers, picture, refusal, river_title, score, win,
 }
 
 with test_tabs
@@ -118,16 +118,6 @@ test "a saved river that can't be crossed can't be played, and can be removed" {
   tab.click("Close")
   remove(tab, "LITTLE BEETLE", "Remove")
   expect my_rivers(tab) == []
-}
-
-// Follows the hints to the end.
-pub fn win(tab: BrowserTab) {
-  while tab.count(css(".victory")) == 0 {
-    tab.press("?")
-    tab.press("?")
-    tab.press("enter")
-    wait(2s)
-  }
 }
 
 test "Next river leads through my rivers, past any that can't be crossed, to Wolf's Ford" {

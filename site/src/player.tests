@@ -121,3 +121,13 @@ pub fn my_rivers(tab: BrowserTab) -> List<Text> {
   tab.click("Close")
   List.filled_by(titles.size, i => "{titles[i]}: {facts[i]}")
 }
+
+// Follows the hints to the end.
+pub fn win(tab: BrowserTab) {
+  while tab.count(css(".victory")) == 0 {
+    tab.press("?")
+    tab.press("?")
+    tab.press("enter")
+    wait(2s)
+  }
+}
