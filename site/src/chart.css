@@ -3,18 +3,21 @@
 small { font-size: 0.78rem; font-weight: 400; color: #6b5842 }
 b { font: 700 1.15rem/1.2 var(--font-heading) }
 
+/* An own river's name is in capitals, which can be very wide. The tiles spell all of it. */
+.capitals { overflow: hidden; font-size: 0.88rem; line-height: 1.38rem; text-overflow: ellipsis }
+
 .rivers { display: grid; grid-template-columns: repeat(auto-fill, minmax(min(184px, 44%), 1fr)); gap: 10px }
 
 .river-card { display: grid; justify-items: center; gap: 6px; padding: 12px 6px; border: 1px solid var(--paper-edge); border-radius: 10px; background: #efdfb8; text-align: center }
 .river-card:hover { background: #f6e9c8 }
 .river-card[aria-current="true"] { border-color: var(--alarm); box-shadow: 0 0 0 1px var(--alarm) }
-.river-card b { font-size: 1.05rem }
+.river-card b { font-size: 1.05rem; overflow-wrap: anywhere }
 .troubles { display: flex; align-items: center; justify-content: center; gap: 2px; width: 100%; height: 48px }
 .troubles span { flex: 0 1 48px; min-width: 0 }
 .total { display: flex; flex-wrap: wrap; align-items: center; justify-content: space-between; gap: 6px; margin: 0 0 10px }
 .total p { margin: 0 }
 h3 { margin: 18px 0 10px; font: 700 1.3rem var(--font-heading) }
-.own { display: grid; align-content: start; gap: 4px }
+.own { display: grid; grid-template-rows: 1fr; gap: 4px }
 .own p { margin: 0 }
 .own .river-card { scroll-margin-bottom: 90px }
 .errands { display: flex; flex-wrap: wrap; gap: 4px }
@@ -22,4 +25,8 @@ h3 { margin: 18px 0 10px; font: 700 1.3rem var(--font-heading) }
 
 @media (max-width: 899px) {
   .picker { position: relative; grid-area: picker; padding-block: 3px; background: var(--paper) }
+}
+
+@media (max-width: 359px) {
+  .capitals { font-size: 0.78rem }
 }

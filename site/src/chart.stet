@@ -26,7 +26,7 @@ pub view RiverPicker() {
           :own(_, _) => "My river"
         }
       </small>
-      <b>{ferry.river.title()}</b>
+      <b class.capitals={ferry.river is :own(_, _)}>{ferry.river.title()}</b>
     </span>
     <Icon name={icons.map}/>
   </button>

@@ -1,3 +1,4 @@
+import ./puzzle { Puzzle }
 import ./rivers { Classic, River }
 
 const tile_size = 54
@@ -13,11 +14,19 @@ fn expect_tidy(layout: Layout) {
 }
 
 test "no tile ever covers another or leaves the picture" (river: Classic, picks: List<u16>) {
-  var game = Game(river.puzzle())
+  expect_tidy_play(Game(river.puzzle()), River.classic(river).first_row_size(), picks)
+}
+
+test "nor does one on a river of my own, whose rows may have four to eight" (picks: List<u16>) {
+  puzzle = Puzzle("FARMGHOSTIES".bytes.list(), 5, [:fire, :fog, :ghost, :rat, :storm])
+  expect_tidy_play(Game(puzzle), each(4..=8), picks)
+}
+
+fn expect_tidy_play(take game: Game, first_row_size: Int, picks: [u16]) {
   for pick in picks {
     words = game.choices()
     expect game.load_word(words[Int(pick) % words.size])
-    expect_tidy(arrange(game, :moored, River.classic(river).first_row_size()))
+    expect_tidy(arrange(game, :moored, first_row_size))
     cargo = copy game.boat
     phase: Phase = if game.row() is :trouble(troubles) {
       :adrift(troubles)
@@ -25,7 +34,7 @@ test "no tile ever covers another or leaves the picture" (river: Classic, picks:
       :crossing(cargo)
     }
 
-    expect_tidy(arrange(game, phase, River.classic(river).first_row_size()))
+    expect_tidy(arrange(game, phase, first_row_size))
     if game.is_won() { return }
   }
 }

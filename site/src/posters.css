@@ -39,4 +39,6 @@ p { margin: 10px 0 0; color: var(--paper); font-size: 0.82rem; text-align: cente
   h2 { flex: none; width: 3.4em; margin: 0; font-size: 0.8rem; line-height: 1.05 }
   ul { flex: 1; flex-wrap: nowrap }
   .poster, .poster:only-child { flex: 0 1 76px }
+  .crowded { container-type: inline-size }
+  .crowded b { font-size: min(0.92rem, 5cqw) }
 }

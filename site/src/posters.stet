@@ -11,10 +11,15 @@ pub live has_lookout = @lookout.value
 
 pub fn toggle_lookout() { @lookout.set(not @has_lookout) }
 
+// The most letters that a small phone has room for across the posters, in their usual type.
+const room_for_letters = 18
+
 pub view Posters() {
+  live letters = ferry.game.puzzle.troubles.sum(trouble => trouble.word.size)
+
   <section aria-labelledby="posted">
     <h2 id="posted">"Never leave behind"</h2>
-    <ul>
+    <ul class.crowded={@letters > room_for_letters}>
       for trouble in ferry.game.puzzle.troubles { <Poster trouble={trouble}/> }
     </ul>
     if @has_lookout {

@@ -1,7 +1,7 @@
 // The puzzle is in comparing one bank with the other, so the whole game has to be in sight at once.
 import json
 import test_tabs { BoundingBox, BrowserTab, css, open_tab, wait }
-import ./player { carry, choose_river, is_inside, load, picture, row, windows }
+import ./player { carry, choose_river, is_inside, launch, load, picture, row, windows }
 import ./rivers { Classic }
 import ./trouble { Trouble }
 
@@ -156,5 +156,48 @@ test "the whole game is in sight in the windows in between" {
       // No phone is as small as this both ways.
       if width >= 560 or height >= 480 { expect_in_sight(tab, (width, height)) }
     }
+  }
+}
+
+fn expect_words_on_posters(tab: BrowserTab) {
+  words = tab.bounding_boxes(css(".poster b"))
+  for i, poster in tab.bounding_boxes(css(".poster")) { expect is_inside(words[i], poster) }
+}
+
+test "a small phone shows the whole of a river of my own, with five posters" {
+  set_time_limit(120s)
+  tab = open_tab("/")
+  launch(tab, "FARM GHOSTIES", 5, "FIRE FOG GHOST GOAT STORM")
+  for size in small_phones {
+    expect_in_sight(tab, size)
+    expect_words_on_posters(tab)
+  }
+}
+
+// These have the longest remark that any river can have, the longest posters and a very wide name.
+test "in every window, a river of my own is in sight in a mishap, and after a crossing" {
+  set_time_limit(5m)
+  (letters, troubles, mishap, safe) = each(
+    ("MYFIREOG HSTA", "FIRE FOG GHOST GOAT RAT", "MY", "FROST"),
+    ("CROW GHSTAMLF", "CROW GHOST GOAT STORM WOLF", "AM", "OF"),
+    ("WMWMWM WMWRAT", "RAT", "", "AM"),
+  )
+  tab = open_tab("/")
+  tab.set_reduced_motion(true)
+  tab.click("Lookout")
+  launch(tab, letters, 5, troubles)
+  if not mishap.is_empty() {
+    carry(tab, mishap)
+    expect tab.count(css(".apparition")) == 1
+    for size in windows + [(560, 340), (359, 480)] { expect_in_sight(tab, size) }
+    tab.press("escape")
+  }
+
+  carry(tab, safe)
+  for size in windows + [(560, 340), (359, 480)] {
+    expect_in_sight(tab, size)
+    expect_words_on_posters(tab)
+    expect not tab.overflows_horizontally(css(".picker"))
+    expect is_inside(tab.bounding_box(css(".logbook b")), tab.bounding_box(css(".logbook")))
   }
 }
