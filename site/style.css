@@ -19,8 +19,10 @@ html, body { background: var(--grass); color: var(--ink) }
 /* The button under the picture is pressed again and again, and a phone mustn't take that for a zoom. */
 button { touch-action: manipulation }
 
-button:where(:not(.primary, .ghost, .plain)) { background-color: #f0e2bf }
+button:where(:not(.primary, .danger, .ghost, .plain)) { background-color: #f0e2bf }
 button:not(.primary, .ghost, .plain):hover:enabled { filter: brightness(0.96) }
+
+dialog.confirm { background: var(--paper); color: var(--ink) }
 
 @media (prefers-reduced-motion: reduce) {
   *, ::before, ::after {
