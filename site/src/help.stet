@@ -35,6 +35,17 @@ pub view Help(on.close) {
       <b>"Hint"</b>
       " finds the best way on."
     </p>
+    <p>
+      "For more, open the chart of rivers and press "
+      <b>"Make a river."</b>
+      " Give it any twelve letters, four seats or five, and one to five troubles that they can spell, or press "
+      <b>"Surprise me."</b>
+      " If it can be crossed, it gets a true par, and is kept under My rivers until you remove it. Its stars stay out of the 36."
+    </p>
+    <p>
+      <b>"Copy link"</b>
+      " gives a friend the same river and par, and nothing of your game."
+    </p>
     <shortcuts.Sheet class="wide-only" commands={keys.commands}/>
   </Panel>
 }

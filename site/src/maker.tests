@@ -143,3 +143,11 @@ test "ten surprises are ten new rivers, and each one's hints win in its par" {
 
   expect my_rivers(tab).size == 10
 }
+
+test "the rules cover making and sending a river" {
+  tab = open_tab("/")
+  tab.click("Rules")
+  for words in ["Make a river", "Surprise me", "My rivers", "Copy link"] {
+    expect tab.has_text(css("dialog"), words)
+  }
+}
