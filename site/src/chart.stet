@@ -30,7 +30,9 @@ pub view RiverPicker() {
     </span>
     <Icon name={icons.map}/>
   </button>
-  if @showing == :chart { <Chart on.make={@showing = :maker} on.close={@showing = :game}/> }
+  if @showing == :chart {
+    <Chart on.make={@showing = :maker} on.close={@showing = :game}/>
+  }
   if @showing == :maker { <Maker on.close={@showing = :game}/> }
 }
 
@@ -70,7 +72,12 @@ view Chart(on.make, on.close) {
       <div class="rivers">
         for i, river in @own_rivers key river.name() {
           <div class="own">
-            <RiverCard river={river} label={river.title()} id="own-{i + 1}" on.choose={choose(river)}/>
+            <RiverCard
+              river={river}
+              label={river.title()}
+              id="own-{i + 1}"
+              on.choose={choose(river)}
+            />
             if river is :own(plan, _) { <Errands plan={plan}/> }
             if @refused == river.name() { <p class="alert danger" role="alert">{impassable}</p> }
           </div>
@@ -83,8 +90,12 @@ view Chart(on.make, on.close) {
 // What can be done with one of the player's own rivers, besides crossing it.
 view Errands(plan: Plan) {
   <div class="errands">
-    <button class="small" aria-label="Copy link to {plan.title()}" on.click={links.copy_link(plan)}>"Copy link"</button>
-    <button class="small" aria-label="Remove {plan.title()}" on.click={remove(plan)}>"Remove"</button>
+    <button class="small" aria-label="Copy link to {plan.title()}" on.click={links.copy_link(plan)}>
+      "Copy link"
+    </button>
+    <button class="small" aria-label="Remove {plan.title()}" on.click={remove(plan)}>
+      "Remove"
+    </button>
   </div>
 }
 

@@ -41,19 +41,33 @@ pub fn Plan.read(entries: Entries) -> Plan fails Fault {
     result.cargo == letters_in(entries.letters) and result.seats == entries.seats
   }
 
-  for character in entries.letters.chars {
-    if character is not 'A'..='Z' | 'a'..='z' | ' ' { fail Fault.not_a_letter(character) }
+  claim if succeeds {
+    every trouble: Trouble {
+      result.troubles.has(trouble)
+        == any word in entries.troubles { trouble.word.equals_no_case_ascii(word) }
+    }
   }
 
   letters = letters_in(entries.letters)
+  if letters.any(letter => letter is not 'A'..='Z') {
+    fail Fault.not_a_letter(first_stray(entries.letters))
+  }
+
   cargo = Cargo.of(letters) else fail Fault.wrong_count(letters.size)
   seats = Seats.of(entries.seats) else fail Fault.wrong_seats
   if offered(entries.letters).is_empty() { fail Fault.spells_no_trouble }
 
   var picked = List<Trouble>()
-  for word in entries.troubles {
+  for at, word in entries.troubles {
+    invariant every trouble in picked { holds_all(cargo, trouble) }
+    invariant every trouble: Trouble {
+      picked.has(trouble)
+        == any i in 0..at { trouble.word.equals_no_case_ascii(entries.troubles[i]) }
+    }
+
     trouble = Trouble.all.first_where(it => it.word.equals_no_case_ascii(word))
       else fail Fault.unknown_trouble(word)
+    prove every other: Trouble { other.word.equals_no_case_ascii(word) == (other == trouble) }
     if not can_spell(cargo, trouble.word) { fail Fault.unspellable(trouble) }
     picked.push(trouble)
   }
@@ -71,6 +85,14 @@ pub fn offered(typed: Str) -> List<Trouble> {
 
 fn letters_in(typed: Str) -> List<u8> { typed.bytes.upper_ascii().filter(letter => letter != ' ') }
 
+fn first_stray(typed: Str) -> Char {
+  for character in typed.chars {
+    if character is not 'A'..='Z' | 'a'..='z' | ' ' { return character }
+  }
+
+  panic("there are only letters and spaces")
+}
+
 fn first_row_in(typed: Str) -> RowSize {
   if typed.words().list() is [first, _] and RowSize.of(first.size) is some(size) { return size }
   letter_count / 2
@@ -82,6 +104,25 @@ pub fn Plan.title(self) -> Text {
 
 pub fn Plan.entries(self) -> Entries {
   Entries { letters: @title(), seats: @seats, troubles: @troubles.map(it => Text(it.word)) }
+}
+
+// A link and a save both hold a plan's entries, which can't be read as any other river.
+pub proof fn reads_back(plan: Plan) {
+  claim if Plan.read(plan.entries()) returns copied {
+    copied.cargo == plan.cargo
+      and copied.seats == plan.seats
+      and every trouble: Trouble { copied.troubles.has(trouble) == plan.troubles.has(trouble) }
+  }
+
+  (first, second) = (plan.cargo[..plan.first_row_size], plan.cargo[plan.first_row_size..])
+  prove plan.title().bytes == first + [' '] + second by { utf8_ascii(first + [' '] + second) }
+  prove plan.title().bytes.upper_ascii() == first + [' '] + second
+  prove first.filter(letter => letter != ' ') == first
+  prove second.filter(letter => letter != ' ') == second
+  prove letters_in(plan.title()) == plan.cargo
+  prove every a: Trouble {
+    every b: Trouble { a.word.equals_no_case_ascii(b.word) == (a == b) }
+  }
 }
 
 pub fn Fault.reason(self) -> Text {

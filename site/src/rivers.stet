@@ -48,7 +48,62 @@ pub fn River.name(self) -> Text {
 pub fn name_of(plan: Plan) -> Text { signature(plan.cargo, plan.seats, plan.troubles) }
 
 fn signature(cargo: [u8], seats: Int, troubles: [Trouble]) -> Text {
-  "{cargo.sorted().utf8_lossy()}/{seats}/{alphabetical(troubles).map(it => it.word).join(",")}"
+  "{cargo.sorted().utf8_lossy()}/{seats}/{words_of(troubles)}"
+}
+
+fn words_of(troubles: [Trouble]) -> Text { alphabetical(troubles).map(it => it.word).join(",") }
+
+// Rivers that differ are saved apart, so none shares another's game or best.
+pub proof fn names_tell_rivers_apart(a: Plan, b: Plan) {
+  claim Classic.from_name(name_of(a)) is none
+  claim if name_of(a) == name_of(b) {
+    is_permutation(a.cargo, b.cargo)
+      and a.seats == b.seats
+      and every trouble: Trouble { a.troubles.has(trouble) == b.troubles.has(trouble) }
+  }
+
+  name_has_parts(a)
+  name_has_parts(b)
+  prove every trouble: Trouble {
+    words_of(a.troubles).bytes.parts(',').has(trouble.word.bytes) == a.troubles.has(trouble)
+      and words_of(b.troubles).bytes.parts(',').has(trouble.word.bytes) == b.troubles.has(trouble)
+  } by {
+    words_come_apart(alphabetical(a.troubles), trouble)
+    words_come_apart(alphabetical(b.troubles), trouble)
+  }
+}
+
+proof fn name_has_parts(plan: Plan) {
+  spec name = name_of(plan).bytes
+  claim name.size >= 15 and name[..12] == plan.cargo.sorted()
+  claim name[13] == '0' + plan.seats and name[15..] == words_of(plan.troubles).bytes
+
+  utf8_ascii(plan.cargo.sorted())
+  prove plan.seats == 4 or plan.seats == 5
+  prove name
+    == plan.cargo.sorted()
+      + (if plan.seats == 4 { "/4/" } else { "/5/" }).bytes
+      + words_of(plan.troubles).bytes
+}
+
+proof fn words_come_apart(troubles: [Trouble], trouble: Trouble) {
+  claim troubles.map(it => it.word).join(",").bytes.parts(',').has(trouble.word.bytes)
+    == troubles.has(trouble)
+
+  prove every other: Trouble { not other.word.bytes.has(',') and other.word.size > 0 }
+  prove every other: Trouble {
+    (other.word.bytes == trouble.word.bytes) == (other == trouble)
+  }
+
+  if troubles.size > 1 {
+    earlier = troubles[..troubles.size - 1]
+    last = troubles[troubles.size - 1]
+    words_come_apart(earlier, trouble)
+    prove troubles.map(it => it.word) == earlier.map(it => it.word) + [last.word]
+    prove troubles.map(it => it.word).join(",").bytes
+      == earlier.map(it => it.word).join(",").bytes + [','] + last.word.bytes
+    parts_join(earlier.map(it => it.word).join(",").bytes, ',', last.word.bytes)
+  }
 }
 
 pub fn River.title(self) -> Text {
