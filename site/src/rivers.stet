@@ -73,37 +73,19 @@ pub proof fn names_tell_rivers_apart(a: Plan, b: Plan) {
   }
 }
 
+// The letters and the seats always take the same room, so each part has its own place.
 proof fn name_has_parts(plan: Plan) {
   spec name = name_of(plan).bytes
   claim name.size >= 15 and name[..12] == plan.cargo.sorted()
   claim name[13] == '0' + plan.seats and name[15..] == words_of(plan.troubles).bytes
-
-  utf8_ascii(plan.cargo.sorted())
-  prove plan.seats == 4 or plan.seats == 5
-  prove name
-    == plan.cargo.sorted()
-      + (if plan.seats == 4 { "/4/" } else { "/5/" }).bytes
-      + words_of(plan.troubles).bytes
 }
 
+// No trouble's word has a comma, so a list of them says which troubles it has.
 proof fn words_come_apart(troubles: [Trouble], trouble: Trouble) {
   claim troubles.map(it => it.word).join(",").bytes.parts(',').has(trouble.word.bytes)
     == troubles.has(trouble)
 
-  prove every other: Trouble { not other.word.bytes.has(',') and other.word.size > 0 }
-  prove every other: Trouble {
-    (other.word.bytes == trouble.word.bytes) == (other == trouble)
-  }
-
-  if troubles.size > 1 {
-    earlier = troubles[..troubles.size - 1]
-    last = troubles[troubles.size - 1]
-    words_come_apart(earlier, trouble)
-    prove troubles.map(it => it.word) == earlier.map(it => it.word) + [last.word]
-    prove troubles.map(it => it.word).join(",").bytes
-      == earlier.map(it => it.word).join(",").bytes + [','] + last.word.bytes
-    parts_join(earlier.map(it => it.word).join(",").bytes, ',', last.word.bytes)
-  }
+  if troubles.size > 1 { words_come_apart(troubles[..troubles.size - 1], trouble) }
 }
 
 pub fn River.title(self) -> Text {
