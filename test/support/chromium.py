@@ -1,0 +1,73 @@
+"""Serves the built site, and drives Chromium, for the scripts in test/."""
+import contextlib, functools, http.server, json, os, shutil, subprocess, sys, tempfile, threading
+
+
+class Tab:
+    """Speaks Chromium's DevTools protocol, over the pipes that it was started with."""
+
+    def __init__(self, browser):
+        self.browser, self.unread, self.count, self.session = browser, b"", 0, {}
+        target = self.send("Target.createTarget", url="about:blank")
+        self.session = self.send("Target.attachToTarget", flatten=True, **target)
+        self.send("Page.enable")
+
+    def receive(self, is_wanted):
+        while True:
+            while b"\0" not in self.unread:
+                self.unread += self.browser.stdout.read1() or sys.exit("Chromium has gone")
+            text, self.unread = self.unread.split(b"\0", 1)
+            if is_wanted(message := json.loads(text)):
+                return message
+
+    def send(self, method, **params):
+        self.count += 1
+        message = {"id": self.count, "method": method, "params": params, **self.session}
+        self.browser.stdin.write(json.dumps(message).encode() + b"\0")
+        self.browser.stdin.flush()
+        reply = self.receive(lambda it: it.get("id") == self.count)
+        return reply["result"] if "result" in reply else sys.exit(f"{method}: {reply}")
+
+    def call(self, function, *arguments):
+        code = f"({function})(...{json.dumps(arguments)})"
+        reply = self.send("Runtime.evaluate", expression=code, awaitPromise=True, returnByValue=True)
+        return sys.exit(str(reply)) if "exceptionDetails" in reply else reply["result"].get("value")
+
+    def visit(self, address):
+        self.send("Page.navigate", url=address)
+        self.receive(lambda it: it.get("method") == "Page.loadEventFired")
+
+    def wait_for(self, selector):
+        self.call("""async selector => {
+          for (let tries = 0; !document.querySelector(selector); tries++) {
+            if (tries == 600) throw new Error("there's no " + selector);
+            await new Promise(done => setTimeout(done, 50));
+          }
+        }""", selector)
+
+
+@contextlib.contextmanager
+def open_tab():
+    chromium = os.environ.get("CHROME_PATH") or shutil.which("chromium") or sys.exit("no Chromium")
+    # Chromium's own sandbox can't start as root.
+    flags = ["--headless", "--remote-debugging-pipe"] + ["--no-sandbox"] * (os.geteuid() == 0)
+    with tempfile.TemporaryDirectory(ignore_cleanup_errors=True) as profile, subprocess.Popen(
+        ["sh", "-c", 'exec "$@" 3<&0 4>&1 >/dev/null 2>&1', "sh", chromium, *flags, f"--user-data-dir={profile}"],
+        stdin=subprocess.PIPE, stdout=subprocess.PIPE,
+    ) as browser:
+        try:
+            yield Tab(browser)
+        finally:
+            browser.terminate()
+
+
+class Site(http.server.SimpleHTTPRequestHandler):
+    def log_message(self, *_):
+        pass
+
+
+def serve_site():
+    """Returns the site's address. It's served until the script ends."""
+    handler = functools.partial(Site, directory=os.environ["SITE"])
+    server = http.server.ThreadingHTTPServer(("127.0.0.1", 0), handler)
+    threading.Thread(target=server.serve_forever, daemon=True).start()
+    return f"http://127.0.0.1:{server.server_port}/"
