@@ -9,13 +9,14 @@ import sys
 from support.chromium import open_tab, serve_site
 
 MOST_SECONDS = 5
+SLOWEST = "UMDTPR AOXBLS"
 
 # Each has its letters, seats, troubles and par. After the first, they're the costliest that a search
 # over letters and troubles found: to refuse, to solve and to hint at, and the one with the highest par.
 RIVERS = [
     ("MODERN PLAITS", 5, ["RAT", "STORM"], 7),
     ("IGETRP OQASNL", 5, ["GOAT"], None),
-    ("GBNDIO UXSRTH", 4, ["GHOST"], 11),
+    (SLOWEST, 4, ["STORM"], 11),
     ("ZODXFJ GPATBK", 4, ["GOAT"], 19),
     ("NVXEZE ZZXLLX", 4, ["EEL"], 57),
 ]
@@ -79,9 +80,9 @@ def main():
             open_form(tab)
             tab.call(FILL_IN, letters, seats, troubles)
             seconds, stall = timed(tab, f"launching {letters}", LAUNCH)
-            if par is None:
-                # This is the longest solve, and nothing is drawn after it but the refusal.
+            if letters == SLOWEST:
                 expect(stall < seconds / 2, "the page didn't respond while it was solving")
+            if par is None:
                 expect("can’t be crossed" in tab.call("() => text('dialog')"), f"{letters} wasn't refused")
                 tab.call("() => press('Close')")
                 continue

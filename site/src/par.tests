@@ -23,6 +23,9 @@ test "a puzzle that can't be won has no par" {
   expect par("EERIEICICLES", 5, [:eel, :ice]) is none
   expect par("SUMMERBREEZE", each(4, 5), [:bees]) is none
   expect par("LITTLEBEETLE", 5, [:eel]) is none
+
+  // No word here has a Q.
+  expect par("IGETRPOQASNL", 5, [:goat]) is none
 }
 
 test "there's no limit on par" { expect par("NVXEZEZZXLLX", 4, [:eel]) == 57 }
