@@ -10,15 +10,14 @@ pub fn launched(letters: Str, seats: Int, troubles: Str) -> Attempt {
 
 test "a plan is launched with its letters in the order typed, and with its true par" {
   attempt = launched("secret letter", 4, "EEL")
-  expect attempt.river.title() == "SECRET LETTER" and attempt.river.par() == 17
+  expect attempt.river.title() == "SECRET LETTER" and attempt.par == 17
   expect attempt.game.puzzle.cargo == "SECRETLETTER".bytes
 }
 
-test "a river's last par counts for nothing when it's opened" {
-  last_par = each(-1, 3, 17, 99)
-  opened = Attempt.open(:own(plan_of("SECRET LETTER", 4, "EEL"), last_par))
-  expect opened.map(attempt => attempt.river.par()) == 17
-  expect Attempt.open(:own(plan_of("LITTLE BEETLE", 5, "EEL"), last_par)) is none
+test "an own river is solved when it's opened" {
+  opened = Attempt.open(:own(plan_of("SECRET LETTER", 4, "EEL")))
+  expect opened.map(attempt => attempt.par) == 17
+  expect Attempt.open(:own(plan_of("LITTLE BEETLE", 5, "EEL"))) is none
 }
 
 test "the same letters in any order, with the same seats and troubles, are the same river" {

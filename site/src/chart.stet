@@ -23,10 +23,10 @@ pub view RiverPicker() {
       <small>
         match ferry.river {
           :classic(classic) => "River {classic.number()} of {Classic.all.size}"
-          :own(_, _) => "My river"
+          :own(_) => "My river"
         }
       </small>
-      <b class.capitals={ferry.river is :own(_, _)}>{ferry.river.title()}</b>
+      <b class.capitals={ferry.river is :own(_)}>{ferry.river.title()}</b>
     </span>
     <Icon name={icons.map}/>
   </button>
@@ -78,7 +78,7 @@ view Chart(on.make, on.close) {
               id="own-{i + 1}"
               on.choose={choose(river)}
             />
-            if river is :own(plan, _) { <Errands plan={plan}/> }
+            if river is :own(plan) { <Errands plan={plan}/> }
             if @refused == river.name() { <p class="alert danger" role="alert">{impassable}</p> }
           </div>
         }
@@ -113,6 +113,7 @@ action remove(plan: Plan) {
 }
 
 view RiverCard(river: River, label: Str, on.choose, ...button) {
+  live par = ferry.progress.par(river).map(crossings => " · par {crossings}") else ""
   live best = ferry.progress.best(river).map(crossings => " · best {crossings}") else ""
   live is_current = river.name() == ferry.river.name()
 
@@ -129,7 +130,7 @@ view RiverCard(river: River, label: Str, on.choose, ...button) {
         <span role="img" aria-label={trouble.word}><Portrait trouble={trouble}/></span>
       }
     </span>
-    <small>"{river.seats()} seats · par {river.par()}{@best}"</small>
+    <small>"{river.seats()} seats{@par}{@best}"</small>
     <Stars count={ferry.progress.stars(river)}/>
   </button>
 }

@@ -23,6 +23,7 @@ pub live progress = @saved.value
 
 var trip = trip_on(open_or_first(@progress.current()))
 pub live river = @trip.attempt.river
+pub live par = @trip.attempt.par
 pub live game = @trip.attempt.game
 
 pub var phase = Phase.moored
@@ -169,7 +170,7 @@ pub fn remove(plan: Plan) {
 
 // The page solved its river as it loaded, and the chart should have the par that it found.
 task correct_last_par {
-  if @progress.find(@river.name()) != @river { save() }
+  if @progress.par(@river) != @par { save() }
 }
 
 action set_off(voyage: Phase) {

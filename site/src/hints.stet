@@ -20,14 +20,14 @@ pub fn way_on(attempt: Attempt) -> Route? {
   }
 
   // There's always a hint, unless the river can't be crossed in par even from the start.
-  claim if result is none and game.route.size + attempt.river.par() <= Size.max_items() {
-    needs_over(game.puzzle, game.puzzle.start(), attempt.river.par())
+  claim if result is none and game.route.size + attempt.par <= Size.max_items() {
+    needs_over(game.puzzle, game.puzzle.start(), attempt.par)
   }
 
   claim terminates
 
-  proof is_within_reach(attempt.game, attempt.river.par())
-  most = attempt.game.route.size + attempt.river.par()
+  proof is_within_reach(attempt.game, attempt.par)
+  most = attempt.game.route.size + attempt.par
   best_route(attempt.game.puzzle, attempt.game.position, most)
 }
 

@@ -6,9 +6,9 @@ pub view Score() {
   <dl class="score">
     <div>
       <dt>"Crossings"</dt>
-      <dd class.over={ferry.game.route.size > ferry.river.par()}>{ferry.game.route.size}</dd>
+      <dd class.over={ferry.game.route.size > ferry.par}>{ferry.game.route.size}</dd>
     </div>
-    <div><dt>"Par"</dt><dd>{ferry.river.par()}</dd></div>
+    <div><dt>"Par"</dt><dd>{ferry.par}</dd></div>
   </dl>
 }
 
@@ -21,7 +21,7 @@ pub view Logbook() {
       for i, word in @route key i { <Line crossing={i}><b>{word}</b></Line> }
     </ol>
     <ol class="blanks" aria-hidden="true">
-      for i in @route.size..ferry.river.par() { <Line crossing={i}/> }
+      for i in @route.size..ferry.par { <Line crossing={i}/> }
     </ol>
   </div>
 }

@@ -42,17 +42,17 @@ pub fn Progress.find(self, name: Str) -> River? {
   if Classic.from_name(name) is some(classic) { return :classic(classic) }
   kept = try @own.get(name)
   plan = Plan.read(kept.entries) catch _ { return none }
-  river = River.own(plan, kept.last_par)
+  river = River.own(plan)
   if river.name() == name and Classic.matching(plan) is none { river } else { none }
 }
 
 pub fn Progress.own_rivers(self) -> List<River> {
-  @own.keys().filter_map(name => @find(name)).filter(river => river is :own(_, _))
+  @own.keys().filter_map(name => @find(name)).filter(river => river is :own(_))
 }
 
 // A river that's on the chart already keeps the order that its letters have there.
 pub fn Progress.as_kept(self, plan: Plan) -> Plan {
-  if @find(name_of(plan)) is some(:own(kept, _)) { kept } else { plan }
+  if @find(name_of(plan)) is some(:own(kept)) { kept } else { plan }
 }
 
 // Where Next river leads, and then where it leads if that one can't be crossed, and so on.
@@ -71,8 +71,8 @@ pub fn Progress.keep(edit self, attempt: Attempt) {
   claim @routes == old @routes and @bests == old @bests
   claim every other: Text { other == name or @own.get(other) == (old @own).get(other) }
 
-  if attempt.river is :own(plan, par) and @find(attempt.river.name()) is none {
-    @own[attempt.river.name()] = Kept { entries: plan.entries(), last_par: par }
+  if attempt.river is :own(plan) and @find(attempt.river.name()) is none {
+    @own[attempt.river.name()] = Kept { entries: plan.entries(), last_par: attempt.par }
   }
 }
 
@@ -97,14 +97,26 @@ fn Progress.has(self, river: River) -> Bool { river is :classic(_) or @own.has(r
 
 pub fn Progress.route(self, river: River) -> List<Text> { @routes.get(river.name()) else [] }
 
+// An own river's par is the last that was worked out, which only an Attempt knows to be true. One
+// that isn't on the chart has none.
+pub fn Progress.par(self, river: River) -> Int? {
+  if river is :classic(classic) { return classic.par }
+  @own.get(river.name())?.last_par
+}
+
 // Par is the fewest crossings possible, so a saved best that's under it is no score.
 pub fn Progress.best(self, river: River) -> Int? {
   // No best is under par, whatever has been saved, and any other that's saved is given as it is.
-  claim if result is some(best) { best >= river.par() and @bests.get(river.name()) == best }
-  claim if @bests.get(river.name()) is some(saved) and saved >= river.par() { result == saved }
+  claim if result is some(best) {
+    @par(river) is some(par) and best >= par and @bests.get(river.name()) == best
+  }
+
+  claim if @bests.get(river.name()) is some(saved) and @par(river) is some(par) and saved >= par {
+    result == saved
+  }
 
   crossings = try @bests.get(river.name())
-  if crossings < river.par() { none } else { crossings }
+  if crossings < try @par(river) { none } else { crossings }
 }
 
 // `known` is the river's saved route as the player's tab last heard of it.
@@ -117,8 +129,9 @@ pub fn Progress.record(edit self, attempt: Attempt, known: [Text]) {
   // A river that isn't on the chart has been removed, and nothing of it comes back.
   claim if is_charted { @river == river.name() } else { identical(self, old self) }
   claim if river is :classic(_) { @current() == river }
-  claim if is_charted and river is :own(_, par) {
-    @own.get(river.name()) == (old @own).get(river.name()).map(it => Kept { ..it, last_par: par })
+  claim if is_charted and river is :own(_) {
+    @own.get(river.name())
+      == (old @own).get(river.name()).map(it => Kept { ..it, last_par: attempt.par })
   }
 
   // The game is saved, unless that would erase one that its tab has never heard of.
@@ -126,9 +139,9 @@ pub fn Progress.record(edit self, attempt: Attempt, known: [Text]) {
 
   // A win sets the best unless an earlier one was shorter, and nothing else does. That no win is
   // under par is only tested, so this says that one would leave the best alone.
-  claim if not is_charted or not game.is_won() or game.route.size < river.par() {
-    @best(river) == (old self).best(river)
-  } else if (old self).best(river) is some(best) and best < game.route.size {
+  claim if not is_charted or not game.is_won() or game.route.size < attempt.par {
+    @bests == old @bests
+  } else if (old @bests).get(river.name()) is some(best) and attempt.par <= best < game.route.size {
     @best(river) == best
   } else {
     @best(river) == game.route.size
@@ -150,9 +163,9 @@ pub fn Progress.record(edit self, attempt: Attempt, known: [Text]) {
   if not @has(attempt.river) { return }
   (name, crossings) = (attempt.river.name(), attempt.game.route.size)
   @river = name
-  if edit @own.get(name) is some(kept) { kept.last_par = attempt.river.par() }
+  if edit @own.get(name) is some(kept) { kept.last_par = attempt.par }
   if @route(attempt.river) == known { @routes[name] = attempt.game.route }
-  if attempt.game.is_won() and crossings >= attempt.river.par() {
+  if attempt.game.is_won() and crossings >= attempt.par {
     @bests[name] = min(crossings, @best(attempt.river) else crossings)
   }
 }
@@ -170,10 +183,10 @@ pub fn stars_for(crossings: Int, par: Int) -> Int {
 
 pub fn Progress.stars(self, river: River) -> Int {
   claim if @best(river) is some(best) {
-    result == stars_for(best, river.par())
+    @par(river) is some(par) and result == stars_for(best, par)
   } else {
     result == 0
   }
 
-  @best(river).map(best => stars_for(best, river.par())) else 0
+  if @best(river) is some(best) and @par(river) is some(par) { stars_for(best, par) } else { 0 }
 }

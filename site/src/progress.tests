@@ -45,9 +45,10 @@ test "own rivers are kept once each, oldest first, and lead from one to the next
   progress.keep(launched("OFFICE TICKET", 5, "ICE"))
   progress.keep(launched("BASKET FLOWER", 5, "WOLF"))
   progress.keep(launched("EERIE ICICLES", 5, "EEL"))
-  rivers = json.decode<Progress>(json.encode(progress)).own_rivers()
+  read_back = json.decode<Progress>(json.encode(progress))
+  rivers = read_back.own_rivers()
   expect titles(rivers) == ["TICKET OFFICE", "SECRET LETTER", "EERIE ICICLES"]
-  expect rivers.map(river => river.par()) == [9, 9, 7]
+  expect rivers.filter_map(river => read_back.par(river)) == [9, 9, 7]
   expect titles(rivers.map(river => progress.after(river)[0]))
     == ["SECRET LETTER", "EERIE ICICLES", "Wolf’s Ford"]
   expect titles(progress.after(:classic(:last_crossing))) == ["Wolf’s Ford"]
@@ -87,14 +88,14 @@ test "removing a river takes its game and best, and leaves the others in their o
     won = Trip.resume(start, way_on(start) else panic("there's no hint")).attempt
     with_it.keep(won)
     save(edit with_it, won)
-    expect with_it.best(won.river) == won.river.par()
+    expect with_it.best(won.river) == won.par
     if i != gone {
       without_it.keep(won)
       save(edit without_it, won)
     }
   }
 
-  :own(plan, _) = rivers[gone].river else panic("it's one of the twelve")
+  :own(plan) = rivers[gone].river else panic("it's one of the twelve")
   with_it.remove(plan)
   expect with_it.own_rivers() == without_it.own_rivers()
   expect with_it.routes == without_it.routes and with_it.bests == without_it.bests

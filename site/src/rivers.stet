@@ -34,14 +34,13 @@ pub fn Classic.matching(plan: Plan) -> Classic? {
   })
 }
 
-// An own river's par is the last that was worked out, which only an Attempt knows to be true.
-pub type River = classic(Classic) | own(plan: Plan, par: Int)
+pub type River = classic(Classic) | own(Plan)
 
 // What a river is saved under. Two rivers are the same just if they have the same name.
 pub fn River.name(self) -> Text {
   match self {
     :classic(classic) => classic.name
-    :own(plan, _) => name_of(plan)
+    :own(plan) => name_of(plan)
   }
 }
 
@@ -91,14 +90,14 @@ proof fn words_come_apart(troubles: [Trouble], trouble: Trouble) {
 pub fn River.title(self) -> Text {
   match self {
     :classic(classic) => classic.title
-    :own(plan, _) => plan.title()
+    :own(plan) => plan.title()
   }
 }
 
 pub fn River.cargo(self) -> List<u8> {
   match self {
     :classic(classic) => classic.cargo.bytes.filter(letter => letter != ' ')
-    :own(plan, _) => plan.cargo
+    :own(plan) => plan.cargo
   }
 }
 
@@ -106,28 +105,21 @@ pub fn River.cargo(self) -> List<u8> {
 pub fn River.first_row_size(self) -> Int {
   match self {
     :classic(classic) => classic.cargo.cut(' ').0.size
-    :own(plan, _) => plan.first_row_size
+    :own(plan) => plan.first_row_size
   }
 }
 
 pub fn River.seats(self) -> Int {
   match self {
     :classic(classic) => classic.seats
-    :own(plan, _) => plan.seats
+    :own(plan) => plan.seats
   }
 }
 
 pub fn River.troubles(self) -> List<Trouble> {
   match self {
     :classic(classic) => classic.troubles
-    :own(plan, _) => plan.troubles
-  }
-}
-
-pub fn River.par(self) -> Int {
-  match self {
-    :classic(classic) => classic.par
-    :own(_, par) => par
+    :own(plan) => plan.troubles
   }
 }
 

@@ -33,7 +33,7 @@ pub view Tools() {
       on.use={posters.toggle_lookout()}
     />
     <Tool label="Rules" icon={icons.scroll_text} on.use={@shows_help = true}/>
-    if ferry.river is :own(plan, _) {
+    if ferry.river is :own(plan) {
       <Tool id="copy-link" label="Copy link" icon={icons.link} on.use={links.copy_link(plan)}/>
     }
   </div>
