@@ -16,19 +16,29 @@ pub type Puzzle {
   pub readonly cargo: Cargo,
   pub readonly seats: Int,
   pub readonly troubles: List<Trouble>,
+  // The player's own words, as they were saved, so a damaged save may have anything here.
+  pub readonly added: List<Text>,
+  // Shortest first, and then in alphabetical order.
   pub readonly words: List<Text>,
 }
-  // Its words are those of the built-in list that the cargo can spell and the boat can hold.
+  // Its words are those, built in or added, that the cargo can spell and the boat can hold.
   claim every word: Text {
-    @words.has(word) == (dictionary().has(word) and word.size <= @seats and can_spell(@cargo, word))
+    @words.has(word)
+      == ((dictionary().has(word) or @added.has(word))
+        and shortest_word <= word.size <= @seats
+        and can_spell(@cargo, word))
   }
   claim every word in @words { shortest_word <= word.size <= @seats }
 
-pub fn Puzzle.new(cargo: Cargo, seats: Int, troubles: [Trouble]) -> Puzzle {
+pub fn Puzzle.new(cargo: Cargo, seats: Int, troubles: [Trouble], added: [Text] = []) -> Puzzle {
   claim result.cargo == cargo and result.seats == seats and result.troubles == troubles
+  claim result.added == added
 
-  words = dictionary().filter(word => word.size <= seats and can_spell(cargo, word))
-  Puzzle { cargo, seats, troubles: troubles.list(), words }
+  usable = (dictionary() + added).filter(
+    word => shortest_word <= word.size <= seats and can_spell(cargo, word)
+  )
+  words = Set.of(usable).keys().sorted_by(word => (word.size, word[..]))
+  Puzzle { cargo, seats, troubles: troubles.list(), added: added.list(), words }
 }
 
 // The ferryman is on `side` with the letters in `here`, and those in `there` are unattended.

@@ -6,6 +6,14 @@ test "a puzzle's words are those that its letters spell and its boat holds" {
   expect basket(4).words.has("FLAK") and not basket(4).words.has("FLAKE")
 }
 
+test "added words stand among the others once each, unless the boat couldn't carry them" {
+  added: List<Text> = ["RE", "KOLA", "RE", "FLOWS", "", "R", "RR", "ZA", "re", "FLOWER"]
+  puzzle = Puzzle("FLOWERBASKET".bytes.list(), 5, [:wolf], added)
+  expect puzzle.words.filter(word => word != "RE" and word != "KOLA") == basket(5).words
+  expect puzzle.words.size == basket(5).words.size + 2
+  expect puzzle.words.join(" ").contains("OR OW RE SO")
+}
+
 test "a crossing takes the word's letters to the other bank, with the ferryman" {
   puzzle = basket(5)
   expect puzzle.cross(puzzle.start(), "FLAKE")

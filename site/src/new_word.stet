@@ -1,0 +1,51 @@
+// The rules for a word that the player wants to add to a river.
+import ./puzzle { Puzzle }
+import ./spelling { can_spell, shortest_word }
+
+pub type Objection =
+  | not_a_letter(Char)
+  | too_short
+  | too_long(seats: Int)
+  | unspellable(word: Text)
+  | taken(word: Text)
+
+// Returns what was typed as a word to add.
+pub fn read(puzzle: Puzzle, typed: Str) -> Text fails Objection {
+  spec letters = typed.trim().bytes.upper_ascii()
+  claim succeeds
+    == ((every letter in letters { letter is 'A'..='Z' })
+      and 2 <= letters.size <= puzzle.seats
+      and (every letter: u8 { letters.count_of(letter) <= puzzle.cargo.count_of(letter) })
+      and not any word in puzzle.words { word.bytes == letters })
+  claim if succeeds { result.bytes == letters }
+
+  word = typed.trim().upper_ascii()
+  if word.bytes.any(letter => letter is not 'A'..='Z') {
+    fail Objection.not_a_letter(first_stray(word))
+  }
+
+  if word.size < shortest_word { fail Objection.too_short }
+  if word.size > puzzle.seats { fail Objection.too_long(puzzle.seats) }
+  if not can_spell(puzzle.cargo, word) { fail Objection.unspellable(word) }
+  if puzzle.words.has(word) { fail Objection.taken(word) }
+  word
+}
+
+fn first_stray(word: Str) -> Char {
+  for character in word.chars {
+    if character is not 'A'..='Z' { return character }
+  }
+
+  panic("there are only letters")
+}
+
+pub fn Objection.reason(self) -> Text {
+  match self {
+    :not_a_letter(' ') => "A space isn’t a letter from A to Z."
+    :not_a_letter(character) => "“{character}” isn’t a letter from A to Z."
+    :too_short => "That’s too short. A word needs at least {shortest_word} letters."
+    :too_long(seats) => "That doesn’t fit the boat, which has {seats} seats."
+    :unspellable(word) => "{word} can’t be spelled from this river’s letters."
+    :taken(word) => "{word} is a word on this river already."
+  }
+}
