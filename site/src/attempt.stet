@@ -1,50 +1,73 @@
 // A game, with its river and the par that it's judged by.
 import ./game { Game, Outcome, Tile }
+import ./hints { best_route }
 import ./par { is_impassable, is_par, par_of }
-import ./plan { Plan }
-import ./puzzle { Puzzle }
 import ./rivers { Classic, River }
 
 pub type Attempt { pub readonly river: River, pub readonly par: Int, pub readonly game: Game }
   // The game is always its own river's puzzle.
-  claim @river.describes(@game.puzzle) and @game.puzzle == @river.puzzle()
+  claim @river.describes(@game.puzzle) and @game.puzzle == @river.puzzle(@game.puzzle.added)
   // A river of the player's own can be crossed, and its par is the fewest crossings possible.
   claim if @river is :own(_) { is_par(@game.puzzle, @par) }
-  claim if @river is :classic(classic) { @par == classic.par }
+  // One of the twelve has its written par, and if that's true, then so is its par with added words.
+  claim if @river is :classic(classic) and @game.puzzle.added.is_empty() { @par == classic.par }
+  claim if @river is :classic(classic) and is_par(classic.puzzle(), classic.par) {
+    is_par(@game.puzzle, @par)
+  }
   claim every method { @river == (old self).river }
 
 pub fn Attempt.new(classic: Classic) -> Attempt {
-  claim result.river == :classic(classic)
+  claim result.river == :classic(classic) and result.game.puzzle.added.is_empty()
   claim result.game.route.is_empty() and result.game.boat.is_empty()
 
   Attempt { river: :classic(classic), par: classic.par, game: Game(classic.puzzle()) }
 }
 
-// Solves a plan, unless it's one of the twelve. Returns none if it can't be crossed.
-pub fn Attempt.launch(plan: Plan) -> Attempt? {
-  claim if result is none { is_impassable(Puzzle(plan.cargo, plan.seats, plan.troubles)) }
+// An own river is solved each time, since the word list may have changed, or its save been edited.
+// Returns none if it can't be crossed.
+pub fn Attempt.open(river: River, added: [Text]) -> Attempt? {
   claim if result is some(attempt) {
-    match attempt.river {
-      :classic(classic) => Classic.matching(plan) == classic
-      :own(own) => own == plan and Classic.matching(plan) is none
-    }
+    attempt.river == river and attempt.game.puzzle.added == added
+  } else {
+    river is :own(_) and is_impassable(river.puzzle(added))
   }
 
-  if Classic.matching(plan) is some(classic) { return Attempt(classic) }
-  puzzle = Puzzle(plan.cargo, plan.seats, plan.troubles)
-  Attempt { river: :own(plan), par: try par_of(puzzle), game: Game(puzzle) }
+  if river is :classic(classic) {
+    var attempt = Attempt(classic)
+    attempt.learn(added)
+    return attempt
+  }
+
+  puzzle = river.puzzle(added)
+  Attempt { river, par: try par_of(puzzle), game: Game(puzzle) }
 }
 
-// An own river is solved again, since the word list may have changed, or its save been edited.
-pub fn Attempt.open(river: River) -> Attempt? {
-  match river {
-    :classic(classic) => Attempt(classic)
-    :own(plan) => Attempt.launch(plan)
-  }
+// Takes these as the river's added words, which have to include those that it has.
+pub fn Attempt.learn(edit self, added: [Text]) {
+  require @game.puzzle.added.all(word => added.has(word))
+  claim @game.puzzle.added == added
+
+  // It isn't a move, and it can't put a best under par.
+  claim @game.route == old @game.route and @game.boat == old @game.boat
+  claim @game.here == old @game.here and @game.there == old @game.there
+  claim @par <= old @par
+
+  if added == @game.puzzle.added { return }
+  puzzle = @river.puzzle(added)
+  @game.widen(puzzle)
+  if best_route(puzzle, puzzle.start(), @par - 1) is some(shorter) { @par = shorter.size }
+}
+
+// Goes back to an earlier game on this river, but keeps the words that were added since.
+pub fn Attempt.go_back_to(edit self, take earlier: Game) {
+  claim @game.puzzle == old @game.puzzle and @par == old @par and @game.route == (old earlier).route
+
+  earlier.widen(@game.puzzle)
+  @game = earlier
 }
 
 pub fn Attempt.afresh(self) -> Attempt {
-  claim result.river == @river and result.par == @par
+  claim result.river == @river and result.par == @par and result.game.puzzle == @game.puzzle
   claim result.game.route.is_empty() and result.game.boat.is_empty()
 
   Attempt { river: @river, par: @par, game: Game(@game.puzzle) }

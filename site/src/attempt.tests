@@ -1,11 +1,13 @@
-import ./plan { Entries }
+import ./plan { Entries, Plan }
+import ./solver { solve }
 
 pub fn plan_of(letters: Str, seats: Int, troubles: Str) -> Plan {
   Plan.read(Entries { letters, seats, troubles: troubles.words().map(word => Text(word)) })
 }
 
 pub fn launched(letters: Str, seats: Int, troubles: Str) -> Attempt {
-  Attempt.launch(plan_of(letters, seats, troubles)) else panic("{letters} can't be crossed")
+  Attempt.open(River.of(plan_of(letters, seats, troubles)), [])
+    else panic("{letters} can't be crossed")
 }
 
 test "a plan is launched with its letters in the order typed, and with its true par" {
@@ -15,9 +17,9 @@ test "a plan is launched with its letters in the order typed, and with its true 
 }
 
 test "an own river is solved when it's opened" {
-  opened = Attempt.open(:own(plan_of("SECRET LETTER", 4, "EEL")))
+  opened = Attempt.open(:own(plan_of("SECRET LETTER", 4, "EEL")), [])
   expect opened.map(attempt => attempt.par) == 17
-  expect Attempt.open(:own(plan_of("LITTLE BEETLE", 5, "EEL"))) is none
+  expect Attempt.open(:own(plan_of("LITTLE BEETLE", 5, "EEL")), []) is none
 }
 
 test "the same letters in any order, with the same seats and troubles, are the same river" {
@@ -43,4 +45,21 @@ test "each of the twelve is known by its letters, seats and troubles" {
   }
 
   expect Classic.matching(plan_of("FLOWER BASKET", 5, "WOLF RAT")) is none
+}
+
+test "par falls if an added word opens a shorter way, and is then what the solver finds" {
+  set_time_limit(120s)
+  (river, word, before, after) = each(
+    (River.classic(:honey_mouth), "EL", 11, 9),
+    (River.classic(:honey_mouth), "EE", 11, 11),
+    (River.classic(:last_crossing), "CE", 9, 7),
+    (River.classic(:candle_brook), "RE", 9, 9),
+    (River.own(plan_of("SECRET LETTER", 4, "EEL")), "TT", 17, 13),
+    (River.own(plan_of("SECRET LETTER", 4, "EEL")), "RE", 17, 11),
+  )
+  var attempt = Attempt.open(river, []) else panic("it can't be crossed")
+  expect attempt.par == before
+  attempt.learn([word])
+  expect attempt.par == after and Attempt.open(river, [word]) == attempt
+  expect solve(attempt.game.puzzle, attempt.game.position).map(route => route.size) == after
 }

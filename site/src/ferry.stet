@@ -138,7 +138,7 @@ pub fn restart() {
 
 // Returns false if the river can't be crossed, as may be so of one in an edited save.
 pub fn go_to(destination: River) -> Bool {
-  if destination.name() != @river.name() { resume(Attempt.open(destination) else return false) }
+  if destination.name() != @river.name() { resume(Attempt.open(destination, []) else return false) }
   save()
   true
 }
@@ -152,10 +152,10 @@ pub fn go_on() {
 // Solves a river, keeps it and opens it. If it can't, it returns why, and has changed nothing.
 pub fn launch(entries: Entries) -> Text? {
   typed = Plan.read(entries) catch fault { return fault.reason() }
-  plan = @progress.as_kept(typed)
+  planned = River.of(@progress.as_kept(typed))
 
   // A worker's script can't be loaded once the page is offline.
-  solved = await worker.run(() => Attempt.launch(plan)) else Attempt.launch(plan)
+  solved = await worker.run(() => Attempt.open(planned, [])) else Attempt.open(planned, [])
   start = solved else return impassable
   @saved.change(it => it.keep(start))
   if start.river.name() != @river.name() { resume(start) }
@@ -233,7 +233,7 @@ fn catch_up() {
   }
 }
 
-fn open_or_first(listed: River) -> Attempt { Attempt.open(listed) else Attempt(:wolfs_ford) }
+fn open_or_first(listed: River) -> Attempt { Attempt.open(listed, []) else Attempt(:wolfs_ford) }
 
 fn resume(start: Attempt) {
   moor()

@@ -37,8 +37,8 @@ pub type Game {
   // Nothing is loaded or rowed after a win.
   claim if @position.is_finished() { @boat.is_empty() }
   claim every size in 0..@route.size { not wins(@puzzle, @puzzle.start(), @route[..size]) }
-  // The rules don't change in the middle of a game.
-  claim every method { @puzzle == (old self).puzzle }
+  // The rules don't change in the middle of a game, unless it's to take more words.
+  claim every method except [widen] { @puzzle == (old self).puzzle }
 
 pub fn letters_of(puzzle: Puzzle, tiles: [Tile]) -> List<u8> {
   claim result.size == tiles.size
@@ -54,6 +54,15 @@ pub fn Game.new(puzzle: Puzzle) -> Game {
   prove every trouble: Trouble { not holds_all([], trouble) } by { needs_a_letter(trouble) }
   here: List<Tile> = [0, 1, 2, 3, 4, 5, 6, 7, 8, 9, 10, 11]
   Game { puzzle, here, boat: [], there: [], route: [], position: puzzle.start() }
+}
+
+// Plays on with more words, from just where things stand.
+pub fn Game.widen(edit self, puzzle: Puzzle) {
+  require puzzle.widens(@puzzle)
+  claim @puzzle == puzzle and @route == old @route and @position == old @position
+  claim @here == old @here and @boat == old @boat and @there == old @there
+
+  @puzzle = puzzle
 }
 
 pub fn Game.side(self) -> Side { @position.side }

@@ -41,6 +41,14 @@ pub fn Puzzle.new(cargo: Cargo, seats: Int, troubles: [Trouble], added: [Text] =
   Puzzle { cargo, seats, troubles: troubles.list(), added: added.list(), words }
 }
 
+// Whether this is the other puzzle, with all of its added words and perhaps more.
+pub fn Puzzle.widens(self, other: Puzzle) -> Bool {
+  @cargo == other.cargo
+    and @seats == other.seats
+    and @troubles == other.troubles
+    and other.added.all(word => @added.has(word))
+}
+
 // The ferryman is on `side` with the letters in `here`, and those in `there` are unattended.
 pub data Position { side: Side, here: List<u8>, there: List<u8> }
   where here.size + there.size == letter_count

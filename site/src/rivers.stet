@@ -25,7 +25,7 @@ pub fn Classic.number(self) -> Int { Int(self) + 1 }
 // The last river leads round to the first.
 pub fn Classic.next(self) -> Classic { Classic.all[@number() % Classic.all.size] }
 
-pub fn Classic.puzzle(self) -> Puzzle { River.classic(self).puzzle() }
+pub fn Classic.puzzle(self) -> Puzzle { River.classic(self).puzzle([]) }
 
 // Returns the one of the twelve that's the same river as this plan.
 pub fn Classic.matching(plan: Plan) -> Classic? {
@@ -35,6 +35,10 @@ pub fn Classic.matching(plan: Plan) -> Classic? {
 }
 
 pub type River = classic(Classic) | own(Plan)
+
+pub fn River.of(plan: Plan) -> River {
+  if Classic.matching(plan) is some(classic) { :classic(classic) } else { :own(plan) }
+}
 
 // What a river is saved under. Two rivers are the same just if they have the same name.
 pub fn River.name(self) -> Text {
@@ -123,13 +127,13 @@ pub fn River.troubles(self) -> List<Trouble> {
   }
 }
 
-pub fn River.puzzle(self) -> Puzzle {
-  claim @describes(result)
+pub fn River.puzzle(self, added: [Text]) -> Puzzle {
+  claim @describes(result) and result.added == added
 
-  Puzzle(@cargo(), @seats(), @troubles())
+  Puzzle(@cargo(), @seats(), @troubles(), added)
 }
 
-// A puzzle's words follow from its cargo and its seats.
+// A puzzle's words follow from its cargo, its seats and those that were added.
 pub spec fn River.describes(self, puzzle: Puzzle) -> Bool {
   puzzle.cargo == @cargo() and puzzle.seats == @seats() and puzzle.troubles == @troubles()
 }

@@ -1,15 +1,16 @@
 import sim
 import ./rivers { Classic }
 
-type Step = carry | load | undo | restart
+type Step = carry | load | undo | restart | teach
 type Steps = List<Step> where it.size <= 24
 
 // Undo's history is a library's, and no claim can look inside it.
-test "Undo goes back through each crossing and restart, on the same river" (
+test "Undo goes back through each crossing and restart, on the same river and with its words" (
   river: Classic,
   steps: Steps,
 ) {
   var trip = Trip.resume(Attempt(river), []), route = List<Text>(), earlier = List<List<Text>>()
+  var added = List<Text>()
   for step in steps {
     word = sim.one_of(trip.attempt.game.choices())
     match step {
@@ -28,14 +29,23 @@ test "Undo goes back through each crossing and restart, on the same river" (
         earlier.push(route)
         route = []
       }
+      :teach => {
+        before = copy trip.attempt.game
+        added.push(word.bytes.reversed().utf8_lossy())
+        trip.attempt.learn(added)
+        expect trip.attempt.game.boat == before.boat and trip.attempt.game.here == before.here
+      }
     }
 
+    expect added.all(it => trip.attempt.game.puzzle.words.has(it))
     expect trip.attempt.river == :classic(river) and trip.attempt.game.route == route
     expect trip.history.can_undo() == not earlier.is_empty()
   }
 
   // What's saved of a trip brings all of it back.
-  expect Trip.resume(Attempt(river), route).attempt.game.route == route
+  start = Attempt.open(:classic(river), added) else panic("it can't be crossed")
+  expect start.par == trip.attempt.par
+  expect Trip.resume(start, route).attempt.game.route == route
 }
 
 // Generated steps never get near the limit, so these go up to it and past it.
