@@ -160,5 +160,5 @@ test "a save from before there were own rivers is whole after one is made and re
   remove(tab, "TICKET OFFICE", "Remove")
   expect log(tab) == ["FLOWS"]
   choose_river(tab, 7)
-  expect tab.stored(:local, "progress") == before[..before.size - 1] + `,"own":{}}`
+  expect tab.stored(:local, "progress") == before[..before.size - 1] + `,"own":{},"taught":{}}`
 }

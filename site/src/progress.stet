@@ -8,25 +8,44 @@ import ./rivers { Classic, River, name_of }
 data Kept { entries: Entries = Entries {}, last_par: Int = 0 }
 Kept is Json
 
+// The words that the player has added to a river, and its last par with them.
+data Taught { words: List<Text> = [], last_par: Int = 0 }
+Taught is Json
+
 pub type Progress {
   river: Text = "",
   routes: Map<Text, List<Text>> = Map(),
   bests: Map<Text, Int> = Map(),
   // Oldest first.
   own: Map<Text, Kept> = Map(),
+  taught: Map<Text, Taught> = Map(),
 }
   // Unless it's under par, a best score is never lost, never gets worse, and never goes under par.
   // Only removing its river takes it away.
   claim every method except [remove] {
     every name, best in (old self).bests {
-      is_under_par(@own, name, best)
-        or (@bests.get(name) is some(now) and now <= best and not is_under_par(@own, name, now))
+      is_under_par(@own, @taught, name, best)
+        or (@bests.get(name) is some(now)
+          and now <= best
+          and not is_under_par(@own, @taught, name, now))
+    }
+  }
+  // Only removing its river takes an added word away.
+  claim every method except [remove] {
+    every name, earlier in (old self).taught {
+      @taught.get(name) is some(now) and every word in earlier.words { now.words.has(word) }
     }
   }
 
 pub Progress is Json
 
-spec fn is_under_par(own: Map<Text, Kept>, name: Text, crossings: Int) -> Bool {
+spec fn is_under_par(
+  own: Map<Text, Kept>,
+  taught: Map<Text, Taught>,
+  name: Text,
+  crossings: Int,
+) -> Bool {
+  if taught.get(name) is some(it) { return crossings < it.last_par }
   if Classic.from_name(name) is some(classic) { return crossings < classic.par }
   own.get(name) is some(kept) and crossings < kept.last_par
 }
@@ -68,7 +87,7 @@ pub fn Progress.keep(edit self, attempt: Attempt) {
   spec name = attempt.river.name()
   claim @has(attempt.river)
   claim if (old self).find(name) is not none { identical(self, old self) }
-  claim @routes == old @routes and @bests == old @bests
+  claim @routes == old @routes and @bests == old @bests and @taught == old @taught
   claim every other: Text { other == name or @own.get(other) == (old @own).get(other) }
 
   if attempt.river is :own(plan) and @find(attempt.river.name()) is none {
@@ -76,30 +95,56 @@ pub fn Progress.keep(edit self, attempt: Attempt) {
   }
 }
 
-// Takes one of the player's own rivers off the chart, with its game and its best.
+// Takes one of the player's own rivers off the chart, with its game, its best and its words.
 pub fn Progress.remove(edit self, plan: Plan) {
   spec removed = name_of(plan)
   claim not @own.has(removed) and not @routes.has(removed) and not @bests.has(removed)
+  claim not @taught.has(removed)
   claim every name: Text {
     name == removed
       or (@routes.get(name) == (old @routes).get(name)
         and @bests.get(name) == (old @bests).get(name)
-        and @own.get(name) == (old @own).get(name))
+        and @own.get(name) == (old @own).get(name)
+        and @taught.get(name) == (old @taught).get(name))
   }
 
   gone = name_of(plan)
   @own.retain((name, _) => name != gone)
   @routes.retain((name, _) => name != gone)
   @bests.retain((name, _) => name != gone)
+  @taught.retain((name, _) => name != gone)
 }
 
 fn Progress.has(self, river: River) -> Bool { river is :classic(_) or @own.has(river.name()) }
 
 pub fn Progress.route(self, river: River) -> List<Text> { @routes.get(river.name()) else [] }
 
-// An own river's par is the last that was worked out, which only an Attempt knows to be true. One
-// that isn't on the chart has none.
+pub fn Progress.added(self, river: River) -> List<Text> { @taught.get(river.name())?.words else [] }
+
+// Adds a word to a river, unless it's there already or the river has been removed.
+pub fn Progress.add_word(edit self, river: River, word: Text) {
+  claim every any_word: Text {
+    @added(river).has(any_word)
+      == ((old self).added(river).has(any_word) or (any_word == word and @has(river)))
+  }
+
+  claim every other: River {
+    other.name() == river.name() or @added(other) == (old self).added(other)
+  }
+
+  claim identical(self, Progress { ..old self, taught: @taught })
+  claim every any_river: River { @best(any_river) == (old self).best(any_river) }
+
+  if not @has(river) { return }
+  last_par = @par(river) else panic("a river on the chart has a par")
+  edit taught = @taught.get_or_insert(river.name(), Taught { last_par })
+  if not taught.words.has(word) { taught.words.push(word) }
+}
+
+// Unless it's one of the twelve with no added words, a river's par is the last that was worked out,
+// which only an Attempt knows to be true. One that has been removed has none.
 pub fn Progress.par(self, river: River) -> Int? {
+  if @taught.get(river.name()) is some(taught) { return taught.last_par }
   if river is :classic(classic) { return classic.par }
   @own.get(river.name())?.last_par
 }
@@ -129,22 +174,30 @@ pub fn Progress.record(edit self, attempt: Attempt, known: [Text]) {
   // A river that isn't on the chart has been removed, and nothing of it comes back.
   claim if is_charted { @river == river.name() } else { identical(self, old self) }
   claim if river is :classic(_) { @current() == river }
-  claim if is_charted and river is :own(_) {
-    @own.get(river.name())
-      == (old @own).get(river.name()).map(it => Kept { ..it, last_par: attempt.par })
-  }
+  claim @own.get(river.name())?.entries == (old @own).get(river.name())?.entries
+  claim @added(river) == (old self).added(river)
+
+  // A tab that missed a word may have too high a par, which would put an honest best under it.
+  claim @par(river)
+    == if is_charted and game.puzzle.added == @added(river) {
+      some(attempt.par)
+    } else {
+      (old self).par(river)
+    }
 
   // The game is saved, unless that would erase one that its tab has never heard of.
   claim @route(river) == if is_charted and earlier == known { game.route } else { earlier }
 
   // A win sets the best unless an earlier one was shorter, and nothing else does. That no win is
   // under par is only tested, so this says that one would leave the best alone.
-  claim if not is_charted or not game.is_won() or game.route.size < attempt.par {
-    @bests == old @bests
-  } else if (old @bests).get(river.name()) is some(best) and attempt.par <= best < game.route.size {
-    @best(river) == best
+  claim if is_charted and game.is_won() and @par(river) is some(par) and game.route.size >= par {
+    if (old @bests).get(river.name()) is some(best) and par <= best < game.route.size {
+      @best(river) == best
+    } else {
+      @best(river) == game.route.size
+    }
   } else {
-    @best(river) == game.route.size
+    @bests == old @bests
   }
 
   // What's saved under any other name is left alone, even if no river has that name now.
@@ -152,7 +205,8 @@ pub fn Progress.record(edit self, attempt: Attempt, known: [Text]) {
     name == river.name()
       or (@routes.get(name) == (old @routes).get(name)
         and @bests.get(name) == (old @bests).get(name)
-        and @own.get(name) == (old @own).get(name))
+        and @own.get(name) == (old @own).get(name)
+        and @taught.get(name) == (old @taught).get(name))
   }
 
   claim every other: River {
@@ -163,9 +217,16 @@ pub fn Progress.record(edit self, attempt: Attempt, known: [Text]) {
   if not @has(attempt.river) { return }
   (name, crossings) = (attempt.river.name(), attempt.game.route.size)
   @river = name
-  if edit @own.get(name) is some(kept) { kept.last_par = attempt.par }
+  if attempt.game.puzzle.added == @added(attempt.river) {
+    if edit @taught.get(name) is some(taught) {
+      taught.last_par = attempt.par
+    } else if edit @own.get(name) is some(kept) {
+      kept.last_par = attempt.par
+    }
+  }
+
   if @route(attempt.river) == known { @routes[name] = attempt.game.route }
-  if attempt.game.is_won() and crossings >= attempt.par {
+  if attempt.game.is_won() and @par(attempt.river) is some(par) and crossings >= par {
     @bests[name] = min(crossings, @best(attempt.river) else crossings)
   }
 }

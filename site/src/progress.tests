@@ -100,3 +100,50 @@ test "removing a river takes its game and best, and leaves the others in their o
   expect with_it.own_rivers() == without_it.own_rivers()
   expect with_it.routes == without_it.routes and with_it.bests == without_it.bests
 }
+
+fn won_with(river: River, added: [Text]) -> Attempt {
+  start = Attempt.open(river, added) else panic("it can't be crossed")
+  Trip.resume(start, way_on(start) else panic("there's no hint")).attempt
+}
+
+test "a word is added once, to its own river, and only removing that deletes it" {
+  (office, icicles) = (launched("TICKET OFFICE", 5, "ICE"), launched("EERIE ICICLES", 5, "ICE"))
+  var progress = Progress()
+  for attempt in [office, icicles] { progress.keep(attempt) }
+  for word in ["TI", "OI", "TI"] { progress.add_word(office.river, word) }
+  progress.add_word(icicles.river, "RE")
+  progress.add_word(:classic(:wolfs_ford), "KOLA")
+  progress = json.decode<Progress>(json.encode(progress))
+  rivers = [office.river, icicles.river, :classic(:wolfs_ford), :classic(:tinder_creek)]
+  expect rivers.map(river => progress.added(river).join(" ")) == ["TI OI", "RE", "KOLA", ""]
+
+  :own(plan) = office.river else panic("it's one of the twelve")
+  progress.remove(plan)
+  progress.add_word(office.river, "TI")
+  progress.keep(office)
+  expect rivers.map(river => progress.added(river).join(" ")) == ["", "RE", "KOLA", ""]
+}
+
+test "a best outlasts a fall in par, and a shorter win outlasts a tab that missed the word" {
+  set_time_limit(120s)
+  (river, word, before, after) = each(
+    (River.classic(:honey_mouth), "EL", 11, 9),
+    (launched("SECRET LETTER", 4, "EEL").river, "RE", 17, 11),
+  )
+  unaware = won_with(river, [])
+  var progress = Progress()
+  progress.keep(unaware)
+  save(edit progress, unaware)
+  progress.add_word(river, word)
+  expect progress.best(river) == before and progress.stars(river) == 3
+
+  aware = won_with(river, [word])
+  save(edit progress, aware.afresh())
+  expect progress.par(river) == after and progress.best(river) == before
+  expect progress.stars(river) == if before == after + 2 { 2 } else { 1 }
+
+  save(edit progress, aware)
+  save(edit progress, unaware)
+  expect progress.par(river) == after and progress.best(river) == after
+  expect progress.added(river) == [word] and progress.stars(river) == 3
+}
