@@ -104,7 +104,7 @@ action remove(plan: Plan) {
 
   is_sure = await dialog.confirm(
     "Remove {plan.title()}?",
-    detail: "Its game and its best go with it.",
+    detail: "Its game, its best and any words that you added go with it.",
     accept: "Remove",
     decline: "Keep it",
     is_destructive: true,

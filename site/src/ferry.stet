@@ -5,6 +5,7 @@ import ./attempt { Attempt }
 import ./game { Tile }
 import ./hints { way_on }
 import ./layout { Phase }
+import ./new_word { Objection }
 import ./plan { Entries, Plan }
 import ./progress { Progress }
 import ./remarks { Notice, impassable }
@@ -136,9 +137,19 @@ pub fn restart() {
   save()
 }
 
+// Adds a word to this river, and returns it. If it's refused, nothing has changed.
+pub fn add_word(typed: Str) -> Text fails Objection {
+  word = new_word.read(@game.puzzle, typed)
+
+  // It's saved before the new par is worked out, which may take a second.
+  save(new_words: [word])
+  save_par()
+  word
+}
+
 // Returns false if the river can't be crossed, as may be so of one in an edited save.
 pub fn go_to(destination: River) -> Bool {
-  if destination.name() != @river.name() { resume(Attempt.open(destination, []) else return false) }
+  if destination.name() != @river.name() { resume(open(destination) else return false) }
   save()
   true
 }
@@ -153,12 +164,17 @@ pub fn go_on() {
 pub fn launch(entries: Entries) -> Text? {
   typed = Plan.read(entries) catch fault { return fault.reason() }
   planned = River.of(@progress.as_kept(typed))
+  added = @progress.added(planned)
 
   // A worker's script can't be loaded once the page is offline.
-  solved = await worker.run(() => Attempt.open(planned, [])) else Attempt.open(planned, [])
+  solved = await worker.run(() => Attempt.open(planned, added)) else Attempt.open(planned, added)
   start = solved else return impassable
   @saved.change(it => it.keep(start))
-  if start.river.name() != @river.name() { resume(start) }
+  if start.river.name() != @river.name() {
+    // Another tab may have added a word meanwhile, and rowed it.
+    resume(if @progress.added(planned) == added { start } else { open_or_first(planned) })
+  }
+
   save()
   none
 }
@@ -169,7 +185,9 @@ pub fn remove(plan: Plan) {
 }
 
 // The page solved its river as it loaded, and the chart should have the par that it found.
-task correct_last_par {
+task correct_last_par { save_par() }
+
+fn save_par() {
   if @progress.par(@river) != @par { save() }
 }
 
@@ -207,14 +225,19 @@ fn moor() {
   @notice = none
 }
 
-fn save() {
+fn save(new_words: [Text] = []) {
   attempt = copy @trip.attempt
   known = @progress.route(@river)
   is_spoiled = @saved.is_unreadable
   @saved.change(it => {
-    // A save that can't be read has lost this river, though nobody removed it.
-    if is_spoiled { it.keep(attempt) }
+    // A save that can't be read has lost this river and its words, though nobody removed it.
+    if is_spoiled {
+      it.keep(attempt)
+      for word in attempt.game.puzzle.added { it.add_word(attempt.river, word) }
+    }
+
     it.record(attempt, known)
+    for word in new_words { it.add_word(attempt.river, word) }
   })
 
   catch_up()
@@ -224,16 +247,30 @@ fn save() {
 fn catch_up() {
   if @saved.is_unreadable { return }
 
-  // The river may have been removed, or launched elsewhere with its letters in another order.
+  // The river may have been removed, and even launched again without its words, or with its letters
+  // in another order.
   listed = @progress.find(@river.name()) else :classic(:wolfs_ford)
-  if listed.title() != @river.title() {
+  added = @progress.added(listed)
+  if listed.title() != @river.title() or @game.puzzle.added.any(word => not added.has(word)) {
     resume(open_or_first(listed))
-  } else if @progress.route(@river) != @game.route {
-    resume(copy @trip.attempt)
+    return
   }
+
+  if added != @game.puzzle.added {
+    @trip.attempt.learn(added)
+
+    // A hint or a refusal may no longer be true.
+    @notice = none
+  }
+
+  if @progress.route(@river) != @game.route { resume(copy @trip.attempt) }
 }
 
-fn open_or_first(listed: River) -> Attempt { Attempt.open(listed, []) else Attempt(:wolfs_ford) }
+fn open(listed: River) -> Attempt? { Attempt.open(listed, @progress.added(listed)) }
+
+fn open_or_first(listed: River) -> Attempt {
+  open(listed) else open(:classic(:wolfs_ford)) else panic("the twelve always open")
+}
 
 fn resume(start: Attempt) {
   moor()

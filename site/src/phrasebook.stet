@@ -1,4 +1,4 @@
-// The part of the word list that the ferryman's bank can spell.
+// The part of the word list that the ferryman's bank can spell, and a way to add to it.
 import ./ferry
 import ./helm
 import ./panel { Panel }
@@ -13,14 +13,58 @@ pub view Phrasebook(on.close) {
   }
 
   <Panel title="Words on this bank" is_wide={true} on.close={on.close()}>
+    <AddWord key={ferry.river.name()}/>
     <p>"The boat will take any of these, but not all of them are safe. Pick one to load it."</p>
     for size in reverse 2..=ferry.game.puzzle.seats {
       words = @choices.filter(word => word.size == size)
       if words.is_empty() { continue }
       <h3>"{size} letters"</h3>
       <div class="words">
-        for word in words { <button on.click={choose(word)}>{word}</button> }
+        for word in words {
+          <button on.click={choose(word)}>
+            {word}
+            if ferry.game.puzzle.added.has(word) { <small class="mine">" mine"</small> }
+          </button>
+        }
       </div>
     }
   </Panel>
+}
+
+view AddWord() {
+  var typed = ""
+  var refusal: Text? = none
+  var news = ""
+
+  fn add() {
+    forget_answer()
+    par_before = ferry.par
+    word = ferry.add_word(@typed) catch objection {
+      @refusal = objection.reason()
+      return
+    }
+
+    @typed = ""
+    @news = "{word} is added to this river."
+    if ferry.par < par_before { @news += " Par is now {ferry.par}." }
+  }
+
+  fn forget_answer() { (@refusal, @news) = (none, "") }
+
+  <form on.submit={add()}>
+    <label>
+      "Add a word"
+      <input
+        autocapitalize="characters"
+        autocomplete="off"
+        spellcheck="false"
+        aria-invalid={@refusal is not none}
+        value={edit @typed}
+        on.input={forget_answer()}
+      />
+    </label>
+    <button>"Add"</button>
+    if @refusal is some(reason) { <p class="alert danger" role="alert">{reason}</p> }
+    <p role="status">{@news}</p>
+  </form>
 }

@@ -131,3 +131,23 @@ pub fn win(tab: BrowserTab) {
     wait(2s)
   }
 }
+
+// Words has to be open.
+pub fn add_word(tab: BrowserTab, typed: Str) {
+  tab.type("Add a word", typed)
+  tab.click("Add")
+}
+
+pub fn teach(tab: BrowserTab, word: Str) {
+  tab.click("Words")
+  add_word(tab, word)
+  tab.click("Close")
+}
+
+// Looks at Words, and reads those that are marked as the player's.
+pub fn my_words(tab: BrowserTab) -> List<Text> {
+  tab.click("Words")
+  listed = tab.texts(css(".words button"))
+  tab.click("Close")
+  listed.filter_map(label => label.strip_suffix(" mine").map(word => Text(word)))
+}
