@@ -245,7 +245,8 @@ fn save(new_words: [Text] = []) {
 
 // A river has one game, so if another tab has moved it on, this one plays on from there.
 fn catch_up() {
-  if @saved.is_unreadable { return }
+  // A spoiled save has nothing to follow, until a change has been made over it, written or not.
+  if @saved.is_unreadable and @saved.found is none { return }
 
   // The river may have been removed, and even launched again without its words, or with its letters
   // in another order.

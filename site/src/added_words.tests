@@ -1,0 +1,176 @@
+// Keeping added words, in several tabs and from saves that can't be trusted.
+import test_tabs { BrowserTab, css, open_tab, wait }
+import ./player {
+  add_word, carry, choose_river, fill_in, launch, my_rivers, my_words, remark, river_title, score,
+  spelled_by, teach, type_word,
+}
+
+with test_tabs
+
+fn log(tab: BrowserTab) -> Text { tab.texts(css(".logbook b")).join(" ") }
+
+fn saved(tab: BrowserTab) -> Text { tab.stored(:local, "progress") else "" }
+
+// Saves without telling the tab, as happens to one that the browser has frozen.
+fn save_unheard(tab: BrowserTab, save: Str) { tab.store(:local, "progress", save, is_heard: false) }
+
+test "two tabs get each other's words, and row them" {
+  set_time_limit(120s)
+  (first, second) = (open_tab("/"), open_tab("/"))
+  for tab in [first, second] { tab.click("Words") }
+  second.type("Add a word", "KOLA")
+  add_word(first, "RE")
+  second.click("Add")
+  for tab in [first, second] {
+    expect tab.is_visible("KOLA mine") and tab.is_visible("RE mine")
+    tab.click("Close")
+  }
+
+  carry(first, "KOLA")
+  expect log(second) == "KOLA"
+  for tab in [first, second] {
+    tab.reload()
+    expect log(tab) == "KOLA"
+  }
+
+  second.click("Restart")
+  for tab in [first, second] { expect my_words(tab) == ["KOLA", "RE"] }
+}
+
+test "another tab's word leaves this tab's boat and Undo alone, and changes its par and hint" {
+  set_time_limit(120s)
+  first = open_tab("/")
+  choose_river(first, 11)
+  carry(first, "ABLE")
+  first.click("Restart")
+  type_word(first, "EL")
+  first.click("Hint")
+  expect remark(first).starts_with("You can finish in 11.")
+
+  teach(open_tab("/"), "EL")
+  expect score(first) == ["0", "9"] and spelled_by(first, "aboard") == "EL"
+  first.click("Hint")
+  expect remark(first).starts_with("You can finish in 9.")
+  first.click("Undo")
+  expect log(first) == "ABLE" and my_words(first) == ["EL"]
+}
+
+// This is written out, so that it goes on being read.
+const won_with_el = `{"routes":{"honey_mouth":["ABLE","BE","BEES","EL"]},"bests":{"honey_mouth":9},"taught":{"honey_mouth":{"words":["EL"],"last_par":9}}}`
+
+test "a tab that missed a word, a game and a best keeps them all when it adds one" {
+  set_time_limit(120s)
+  tab = open_tab("/")
+  choose_river(tab, 11)
+  save_unheard(tab, won_with_el)
+  (word, listed) = each(("EE", "EE EL"), ("EL", "EL"))
+  teach(tab, word)
+  for _ in 0..2 {
+    expect log(tab) == "ABLE BE BEES EL" and score(tab) == ["4", "9"]
+    expect my_words(tab).join(" ") == listed
+    tab.click("Choose a river")
+    expect tab.texts(css("#river-11 small")) == ["4 seats · par 9 · best 9"]
+    tab.reload()
+  }
+}
+
+test "a word that's added and rowed while another tab is launching its river stays in the game" {
+  set_time_limit(120s)
+  tab = open_tab("/")
+  if each(true, false) { choose_river(tab, 11) }
+  fill_in(tab, "CHEESE MARBLE", 4, "BEAR BEES EEL")
+  save_unheard(tab, won_with_el)
+  tab.click("Launch")
+  wait(1s)
+  for _ in 0..2 {
+    expect log(tab) == "ABLE BE BEES EL" and score(tab) == ["4", "9"]
+    tab.reload()
+  }
+}
+
+test "my own river's par follows its words, on its card too, but its link doesn't carry them" {
+  set_time_limit(120s)
+  tab = open_tab("/")
+  launch(tab, "SECRET LETTER", 4, "EEL")
+  teach(tab, "RE")
+  tab.reload()
+  expect score(tab) == ["0", "11"] and my_rivers(tab) == ["SECRET LETTER: 4 seats · par 11"]
+  tab.click("Copy link")
+  link = "/?" + (tab.texts(css(".address"))[0].cut('?').1 else "")
+  (again, friend) = (open_tab(link), open_tab(link, browser: "friend"))
+  wait(1s)
+  expect score(again) == ["0", "11"] and my_words(again) == ["RE"]
+  expect score(friend) == ["0", "17"] and my_words(friend) == []
+}
+
+test "a word that was meant for a removed river goes to no other" {
+  set_time_limit(120s)
+  tab = open_tab("/")
+  launch(tab, "BRIGHT COMETS", 5, "ICE")
+  tab.click("Words")
+  tab.type("Add a word", "RE")
+  is_heard = each(true, false)
+  tab.store(:local, "progress", "\{}", is_heard: is_heard)
+  if not is_heard { tab.click("Add") }
+  expect river_title(tab) == "Wolf’s Ford" and tab.value("Add a word") == ""
+  expect not tab.has_text(css("dialog"), "is added") and not saved(tab).contains("RE")
+  tab.press("f")
+  expect spelled_by(tab, "aboard") == ""
+}
+
+test "a tab that missed a removal and a new launch doesn't bring the old words back" {
+  set_time_limit(120s)
+  tab = open_tab("/")
+  launch(tab, "BRIGHT COMETS", 5, "GHOST ICE STORM")
+  as_launched = saved(tab)
+  teach(tab, "MECH")
+  save_unheard(tab, as_launched)
+  carry(tab, "MECH")
+  expect log(tab) == "" and my_words(tab) == []
+  teach(tab, "MECH")
+  expect log(tab) == "" and my_words(tab) == ["MECH"]
+}
+
+test "words can be added and are kept when saving fails, or the save is spoiled" {
+  set_time_limit(120s)
+  (is_full, is_spoiled) = each((true, false), (false, true), (true, true))
+  tab = open_tab("/")
+  teach(tab, "KOLA")
+  carry(tab, "KOLA")
+  if is_spoiled { tab.store(:local, "progress", "\{") }
+  tab.set_storage_full(is_full)
+  teach(tab, "KO")
+  carry(tab, "KO")
+  expect log(tab) == "KOLA KO"
+  tab.set_storage_full(false)
+  carry(tab, "KO")
+  tab.reload()
+  expect log(tab) == "KOLA KO KO" and my_words(tab) == ["KOLA", "KO"]
+}
+
+test "an edited save can't give a river a word that breaks the rules, or a false par" {
+  tab = open_tab("/")
+  tab.store(
+    :local,
+    "progress",
+    `{"routes":{"wolfs_ford":["KOLA","K"]},"taught":{"wolfs_ford":{"words":["KOLA","K","","FLOWER","re","KOLA","é"],"last_par":3}}}`,
+  )
+  tab.reload()
+  expect log(tab) == "KOLA" and score(tab) == ["1", "7"]
+  tab.click("Restart")
+  expect my_words(tab) == ["KOLA"]
+  tab.click("Choose a river")
+  expect tab.texts(css("#river-1 small")) == ["5 seats · par 7"]
+}
+
+test "a save from before there were added words is whole after one is added" {
+  set_time_limit(120s)
+  before = `{"river":"wolfs_ford","routes":{"wolfs_ford":["FLOWS"],"CCEEFFIIKOTT/5/ICE":["TIKI"]},"bests":{"wolfs_ford":9,"CCEEFFIIKOTT/5/ICE":11},"own":{"CCEEFFIIKOTT/5/ICE":{"entries":{"letters":"TICKET OFFICE","seats":5,"troubles":["ICE"]},"last_par":9}}}`
+  tab = open_tab("/")
+  tab.store(:local, "progress", before)
+  tab.reload()
+  teach(tab, "RE")
+  expect log(tab) == "FLOWS" and my_rivers(tab) == ["TICKET OFFICE: 5 seats · par 9 · best 11"]
+  expect saved(tab)
+    == before[..before.size - 1] + `,"taught":{"wolfs_ford":{"words":["RE"],"last_par":7}}}`
+}
