@@ -2,7 +2,7 @@
 // model shares only the word list and the tables of rivers and troubles with the page.
 import random
 import test_tabs { BrowserTab, css, open_tab, wait }
-import ./player { choose_river, picture, type_word }
+import ./player { choose_river, picture, teach, type_word }
 import ./rivers { Classic }
 import ./spelling { dictionary }
 
@@ -11,6 +11,8 @@ with test_tabs
 data Model {
   river: Classic,
   routes: Map<Classic, List<Text>> = Map(),
+  added: Map<Classic, List<Text>> = Map(),
+  pars: Map<Classic, Int> = Map(),
   // The routes that Undo goes back to.
   earlier: List<List<Text>> = [],
 }
@@ -23,6 +25,8 @@ fn minus(bank: [u8], word: Str) -> List<u8>? {
 }
 
 fn Model.route(self) -> List<Text> { @routes.get(@river) else [] }
+
+fn Model.mine(self) -> List<Text> { @added.get(@river) else [] }
 
 // The letters on the ferryman's bank, and those on the other.
 fn Model.banks(self) -> (List<u8>, List<u8>) {
@@ -37,6 +41,33 @@ fn Model.banks(self) -> (List<u8>, List<u8>) {
 fn Model.troubles_in(self, bank: [u8]) -> List<Text> {
   @river.troubles.map(trouble => Text(trouble.word)).filter(word => minus(bank, word) is not none)
 }
+
+// The fewest crossings possible, found by trying every word from every bank that can be reached.
+fn Model.solve(self, words: [Text]) -> Int {
+  cargo = @river.cargo.replace(" ", "").bytes.sorted()
+  usable = words.filter(word => word.size <= @river.seats and minus(cargo, word) is not none)
+  loads = Set.of(usable.map(word => word.bytes.sorted().utf8_lossy()))
+
+  // Each is what the ferryman could have on his bank after this many crossings.
+  var banks = Set.of([cargo]), crossings = 0
+  while crossings % 2 == 0 or not banks.has(cargo) {
+    var next = Set<List<u8>>()
+    for bank in banks {
+      for load in loads {
+        left = minus(bank, load) else continue
+        if @troubles_in(left).is_empty() {
+          next.add(minus(cargo, left.utf8_lossy()) else panic("it's cargo"))
+        }
+      }
+    }
+
+    (banks, crossings) = (next, crossings + 1)
+  }
+
+  crossings
+}
+
+fn Model.par(self) -> Int { @pars.get(@river) else @river.par }
 
 fn Model.go_on(edit self, route: List<Text>) {
   @earlier.push(@route())
@@ -59,7 +90,7 @@ fn expect_to_show(tab: BrowserTab, model: Model, aboard: Str = "") {
   expect labeled(tab, "far bank") == far.sorted() and labeled(tab, "near bank") == near.sorted()
 
   expect tab.texts(css(".logbook b")) == model.route()
-  expect tab.texts(css(".score dd")) == ["{model.route().size}", "{model.river.par}"]
+  expect tab.texts(css(".score dd")) == ["{model.route().size}", "{model.par()}"]
   expect tab.texts(css(".poster")) == model.river.troubles.map(trouble => Text(trouble.word))
   expect tab.texts(css(".threat")) == model.troubles_in(here)
   expect tab.count(css(".seat")) == model.river.seats and tab.count(css(".apparition")) == 0
@@ -87,14 +118,14 @@ fn try_word(tab: BrowserTab, edit model: Model, word: Str) {
   }
 }
 
-type Move = word | undo | restart | reload | next_door
+type Move = word | new_word | undo | restart | reload | next_door
 
 // Every kind of move is made on every river, in a shuffled order and among many crossings.
 test "the page agrees with a plain model of the rules" {
   set_time_limit(5m)
   first = each(0..Classic.all.size)
   var rng = random.new(first), model = Model { river: Classic.all[first] }
-  var moves = List.filled(8, Move.word) + [:undo, :undo, :restart, :reload, :next_door]
+  var moves = List.filled(8, Move.word) + [:new_word, :undo, :undo, :restart, :reload, :next_door]
   rng.shuffle(edit moves)
 
   words = dictionary()
@@ -105,9 +136,21 @@ test "the page agrees with a plain model of the rules" {
     match move {
       :word => {
         here = model.banks().0
-        choices =
-          words.filter(word => word.size <= model.river.seats and minus(here, word) is not none)
+        choices = (words + model.mine()).filter(
+          word => word.size <= model.river.seats and minus(here, word) is not none
+        )
         try_word(tab, edit model, choices[rng.below(choices.size)])
+      }
+      :new_word => {
+        here = model.banks().0
+        pairs = here.flat_map(a => here.map(b => [a, b].utf8_lossy()))
+        word = rng.choice(pairs.filter(it => minus(here, it) is not none and not words.has(it)))
+          else panic("every pair is a word")
+        teach(tab, word)
+        model.added[model.river] = model.mine() + [word]
+        model.pars[model.river] = model.solve(words + model.mine())
+        expect_to_show(tab, model)
+        try_word(tab, edit model, word)
       }
       :undo => {
         tab.press("ctrl+z")

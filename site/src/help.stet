@@ -8,7 +8,7 @@ pub view Help(on.close) {
     <ol>
       <li>
         <b>"Get all twelve letters to the far bank. "</b>
-        "The boat carries them only as a word from the ferryman’s list, spelled in the order that they sit."
+        "The boat carries them only as a word from the ferryman’s list, or one that you’ve added, spelled in the order that they sit."
       </li>
       <li>
         <b>"Bring a word back every time. "</b>
@@ -36,6 +36,11 @@ pub view Help(on.close) {
       " finds the best way on."
     </p>
     <p>
+      "Is a word missing? Open Words, and use "
+      <b>"Add a word."</b>
+      " It needs two letters or more from this river’s twelve, and has to fit the boat. It’s then a word on this river alone, for good, and is marked “mine”. Adding it isn’t a move, but if it opens a shorter way across, par falls, and your stars go by the new par."
+    </p>
+    <p>
       "For more, open the chart of rivers and press "
       <b>"Make a river."</b>
       " Give it any twelve letters, four seats or five, and one to five troubles that they can spell, or press "
@@ -44,7 +49,7 @@ pub view Help(on.close) {
     </p>
     <p>
       <b>"Copy link"</b>
-      " gives a friend the same river and par, and nothing of your game."
+      " gives a friend the same river, and nothing of your game or your words. Their par is the same, unless an added word has lowered it for one of you."
     </p>
     <shortcuts.Sheet class="wide-only" commands={keys.commands}/>
   </Panel>

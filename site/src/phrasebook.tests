@@ -178,3 +178,11 @@ test "a word that opens a shorter way lowers par, keeps the best, and lets a sho
   choose_river(tab, 11)
   expect score(tab) == ["9", "9"]
 }
+
+test "the rules cover adding a word, and what that does to par" {
+  tab = open_tab("/")
+  tab.click("Rules")
+  for words in ["Add a word", "this river alone", "par falls"] {
+    expect tab.has_text(css("dialog"), words)
+  }
+}
