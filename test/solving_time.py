@@ -1,8 +1,8 @@
 #!/usr/bin/env python3
-"""Checks that a launch, a surprise and a hint each take five seconds at most, in the built site.
+"""Checks that a launch, a surprise, a hint and an added word each take five seconds at most.
 
 A page test's clock and workers are simulated, so it can't tell how long they take, or whether the
-page responds meanwhile.
+page responds meanwhile. This uses the built site.
 """
 import sys
 
@@ -52,6 +52,15 @@ FILL_IN = """async (letters, seats, troubles) => {
 
 LAUNCH = "() => time('Launch', () => !document.querySelector('dialog') || text('dialog [role=alert]'))"
 SURPRISE = "() => time('Surprise me', () => !text('dialog [role=status]'))"
+TYPE_WORD = """async word => {
+  await press("Words");
+  const field = document.querySelector("dialog input");
+  field.value = word;
+  field.dispatchEvent(new Event("input", { bubbles: true }));
+  await pause();
+}"""
+
+ADD = "() => time('Add', () => text('dialog [role=status]').includes('is added'))"
 HINT = "() => time('Hint', () => text('.helm p').startsWith('You can finish'))"
 
 
@@ -91,6 +100,11 @@ def main():
             remark = tab.call("() => text('.helm p')")
             expect(remark.startswith(f"You can finish in {par}."), f"{letters}: {remark}")
             expect(tab.call("() => text('.score div:last-child dd')") == str(par), f"{letters} has the wrong par")
+
+            # A full boatload of nonsense seldom lowers par, so every shorter way has to be ruled out.
+            tab.call(TYPE_WORD, letters[:seats][::-1])
+            timed(tab, f"adding a word to {letters}", ADD)
+            tab.call("() => press('Close')")
 
         open_form(tab)
         for _ in range(10):

@@ -44,7 +44,7 @@ pub fn Attempt.open(river: River, added: [Text]) -> Attempt? {
 
 // Takes these as the river's added words, which have to include those that it has.
 pub fn Attempt.learn(edit self, added: [Text]) {
-  require @game.puzzle.added.all(word => added.has(word))
+  require @game.puzzle.adds_only(added)
   claim @game.puzzle.added == added
 
   // It isn't a move, and it can't put a best under par.

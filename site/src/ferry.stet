@@ -252,7 +252,7 @@ fn catch_up() {
   // in another order.
   listed = @progress.find(@river.name()) else :classic(:wolfs_ford)
   added = @progress.added(listed)
-  if listed.title() != @river.title() or @game.puzzle.added.any(word => not added.has(word)) {
+  if listed.title() != @river.title() or not @game.puzzle.adds_only(added) {
     resume(open_or_first(listed))
     return
   }

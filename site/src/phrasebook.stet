@@ -5,6 +5,7 @@ import ./panel { Panel }
 
 pub view Phrasebook(on.close) {
   live choices = ferry.game.choices()
+  live mine = Set.of(ferry.game.puzzle.added)
 
   fn choose(word: Str) {
     ferry.load_word(word)
@@ -23,7 +24,7 @@ pub view Phrasebook(on.close) {
         for word in words {
           <button on.click={choose(word)}>
             {word}
-            if ferry.game.puzzle.added.has(word) { <small class="mine">" mine"</small> }
+            if @mine.has(word) { <small class="mine">" mine"</small> }
           </button>
         }
       </div>

@@ -41,12 +41,20 @@ pub fn Puzzle.new(cargo: Cargo, seats: Int, troubles: [Trouble], added: [Text] =
   Puzzle { cargo, seats, troubles: troubles.list(), added: added.list(), words }
 }
 
+// Whether each of the puzzle's added words is one of these.
+pub fn Puzzle.adds_only(self, words: [Text]) -> Bool {
+  claim result == every word in @added { words.has(word) }
+
+  allowed = Set.of(words)
+  @added.all(word => allowed.has(word))
+}
+
 // Whether this is the other puzzle, with all of its added words and perhaps more.
 pub fn Puzzle.widens(self, other: Puzzle) -> Bool {
   @cargo == other.cargo
     and @seats == other.seats
     and @troubles == other.troubles
-    and other.added.all(word => @added.has(word))
+    and other.adds_only(@added)
 }
 
 // The ferryman is on `side` with the letters in `here`, and those in `there` are unattended.
