@@ -2,6 +2,7 @@
 import ./game { Game, Outcome, Tile }
 import ./hints { best_route }
 import ./par { is_impassable, is_par, par_of }
+import ./puzzle { follow_wider, wins }
 import ./rivers { Classic, River }
 
 pub type Attempt { pub readonly river: River, pub readonly par: Int, pub readonly game: Game }
@@ -53,7 +54,16 @@ pub fn Attempt.learn(edit self, added: [Text]) {
   claim @par <= old @par
 
   if added == @game.puzzle.added { return }
+  prove if @game.puzzle.added.size > 0 { added.has(@game.puzzle.added[0]) }
   puzzle = @river.puzzle(added)
+
+  // Any way to win is still one, so the old par can still be made.
+  prove every route: List<Text> {
+    if wins(@game.puzzle, @game.puzzle.start(), route) { wins(puzzle, puzzle.start(), route) }
+  } by {
+    follow_wider(@game.puzzle, puzzle, puzzle.start(), route)
+  }
+
   @game.widen(puzzle)
   if best_route(puzzle, puzzle.start(), @par - 1) is some(shorter) { @par = shorter.size }
 }

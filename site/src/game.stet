@@ -1,5 +1,5 @@
 // A puzzle in play: where each tile is, and the words that have crossed so far.
-import ./puzzle { Position, Puzzle, Side, follow, letter_count, wins }
+import ./puzzle { Position, Puzzle, Side, follow, follow_part, follow_wider, letter_count, wins }
 import ./solver { solve }
 import ./spelling { can_spell }
 import ./trouble { Trouble, brewing, holds_all, needs_a_letter }
@@ -61,6 +61,12 @@ pub fn Game.widen(edit self, puzzle: Puzzle) {
   require puzzle.widens(@puzzle)
   claim @puzzle == puzzle and @route == old @route and @position == old @position
   claim @here == old @here and @boat == old @boat and @there == old @there
+
+  proof follow_wider(@puzzle, puzzle, @puzzle.start(), @route)
+  prove every size in 0..@route.size { not wins(puzzle, puzzle.start(), @route[..size]) } by {
+    follow_part(@puzzle, @puzzle.start(), @route, size)
+    follow_wider(@puzzle, puzzle, @puzzle.start(), @route[..size])
+  }
 
   @puzzle = puzzle
 }

@@ -124,6 +124,14 @@ pub proof fn follow_part(puzzle: Puzzle, from: Position, route: [Text], size: In
   if size < route.size { follow_part(puzzle, from, route[..route.size - 1], size) }
 }
 
+// A route that's allowed leads to the same place once words have been added.
+pub proof fn follow_wider(puzzle: Puzzle, wider: Puzzle, from: Position, route: [Text]) {
+  require wider.widens(puzzle)
+  claim if follow(puzzle, from, route) is some(end) { follow(wider, from, route) == some(end) }
+
+  if route.size > 0 { follow_wider(puzzle, wider, from, route[..route.size - 1]) }
+}
+
 // Each crossing changes the ferryman's side.
 pub proof fn sides_alternate(puzzle: Puzzle, from: Position, route: [Text]) {
   claim if follow(puzzle, from, route) is some(end) {
