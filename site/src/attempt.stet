@@ -54,6 +54,8 @@ pub fn Attempt.learn(edit self, added: [Text]) {
   claim @par <= old @par
 
   if added == @game.puzzle.added { return }
+
+  // So there's at least one added word, and the par needn't be the written one.
   prove if @game.puzzle.added.size > 0 { added.has(@game.puzzle.added[0]) }
   puzzle = @river.puzzle(added)
 

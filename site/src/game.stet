@@ -62,6 +62,7 @@ pub fn Game.widen(edit self, puzzle: Puzzle) {
   claim @puzzle == puzzle and @route == old @route and @position == old @position
   claim @here == old @here and @boat == old @boat and @there == old @there
 
+  // The route, and each first part of it, leads where it did.
   proof follow_wider(@puzzle, puzzle, @puzzle.start(), @route)
   prove every size in 0..@route.size { not wins(puzzle, puzzle.start(), @route[..size]) } by {
     follow_part(@puzzle, @puzzle.start(), @route, size)

@@ -144,6 +144,9 @@ pub fn Progress.add_word(edit self, river: River, word: Text) {
 // Unless it's one of the twelve with no added words, a river's par is the last that was worked out,
 // which only an Attempt knows to be true. One that has been removed has none.
 pub fn Progress.par(self, river: River) -> Int? {
+  claim if @has(river) { result is not none }
+  claim if river is :classic(classic) and not @taught.has(classic.name) { result == classic.par }
+
   if @taught.get(river.name()) is some(taught) { return taught.last_par }
   if river is :classic(classic) { return classic.par }
   @own.get(river.name())?.last_par

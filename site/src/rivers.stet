@@ -37,6 +37,11 @@ pub fn Classic.matching(plan: Plan) -> Classic? {
 pub type River = classic(Classic) | own(Plan)
 
 pub fn River.of(plan: Plan) -> River {
+  claim match result {
+    :classic(classic) => Classic.matching(plan) == classic
+    :own(own) => own == plan and Classic.matching(plan) is none
+  }
+
   if Classic.matching(plan) is some(classic) { :classic(classic) } else { :own(plan) }
 }
 
