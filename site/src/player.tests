@@ -1,5 +1,5 @@
 // Plays the page, and reads it back, as a person would.
-import test_tabs { BoundingBox, BrowserTab, css, wait }
+import test_tabs { BoundingBox, BrowserTab, css, open_blank_tab, wait }
 
 fn tile(number: Int) -> Text { css("#tile-{number}") }
 
@@ -30,6 +30,21 @@ pub fn carry(tab: BrowserTab, words: Str) {
 }
 
 pub fn remark(tab: BrowserTab) -> Text { tab.texts(css(".helm p")).join("") }
+
+pub fn log(tab: BrowserTab) -> Text { tab.texts(css(".logbook b")).join(" ") }
+
+// What the page says about saving, without its buttons.
+pub fn notices(tab: BrowserTab) -> List<Text> {
+  tab.texts(css("[role=alert], [data-kind]")).map(text => "{text.cut_last('.').0}.")
+}
+
+// Opens the page in a browser that has this save.
+pub fn open_with(save: Str) -> BrowserTab {
+  tab = open_blank_tab()
+  tab.store(:local, "progress", save)
+  tab.visit("/")
+  tab
+}
 
 // Where an element is drawn, as (y, x). Its style has "translate: Xpx Ypx".
 pub fn place(tab: BrowserTab, target: Str) -> (Int, Int) {
