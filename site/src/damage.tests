@@ -1,5 +1,5 @@
 // Saves that are damaged, in one value or all through.
-import test_tabs { css, open_tab }
+import test_tabs { BrowserTab, css, open_tab }
 import ./player { carry, choose_river, log, my_words, notices, open_with, river_title }
 
 with test_tabs
@@ -47,4 +47,75 @@ test "the page says that a save can't be read, until it has saved again" {
   tab.reload()
   expect log(tab) == "FLOWS" and notices(tab) == []
   expect tab.stored(:local, "progress.unread") == cut_short
+}
+
+const office = "CCEEFFIIKOTT/5/ICE"
+
+// This has each kind of value that a save can have. Each is between two marks, such as <a and a>.
+const marked = `{"river":<a"candle_brook"a>,"routes":<b{"candle_brook":<c[<d"FROG"d>,<e"OF"e>]c>,"`
+  + office
+  + `":<f["TIKI"]f>}b>,"bests":<g{"honey_mouth":<h9h>,"`
+  + office
+  + `":<i11i>}g>,"own":<j{"`
+  + office
+  + `":<k{"entries":<l{"letters":<m"TICKET OFFICE"m>,"seats":<n5n>,"troubles":<o["ICE"]o>}l>,"last_par":<p9p>}k>}j>,`
+  + `"taught":<q{"honey_mouth":<r{"words":<s[<t"EE"t>,<u"EL"u>]s>,"last_par":<v9v>}r>}q>}`
+
+// All that the page shows of that save, each with the values that it rests on.
+const facts: List<(Text, Text)> = [
+  ("opens on Candle Brook", "a"),
+  ("Candle Brook: crossing FROG", "bcd"),
+  ("Candle Brook: crossing OF", "bcde"),
+  ("Honey Mouth: par 9", "qrsu"),
+  ("Honey Mouth: best 9", "ghqrsu"),
+  ("Honey Mouth: word EE", "qrst"),
+  ("Honey Mouth: word EL", "qrsu"),
+  ("TICKET OFFICE: par 9", "jklmno"),
+  ("TICKET OFFICE: best 11", "gijklmno"),
+  ("TICKET OFFICE: crossing TIKI", "bfjklmno"),
+]
+
+fn damaged(mark: Str, junk: Str) -> Text {
+  (before, rest) = marked.cut_text("<{mark}")
+  var save = before + junk + ((rest else "").cut_text("{mark}>").1 else panic("it isn't marked"))
+  for other in "abcdefghijklmnopqrstuv".chars {
+    save = save.replace("<{other}", "").replace("{other}>", "")
+  }
+
+  save
+}
+
+// Reads each card before its river is opened, since that would correct its par.
+fn shown(tab: BrowserTab) -> List<Text> {
+  var found: List<Text> = ["opens on {river_title(tab)}"]
+  for card in ["#river-7", "#river-11", "#own-1"] {
+    tab.click("Choose a river")
+    [figures] = tab.texts(css("{card} small")) else {
+      tab.click("Close")
+      continue
+    }
+
+    tab.click(css(card))
+    parts = figures.split_text(" · ").map(part => Text(part))
+      + log(tab).words().map(word => "crossing {word}")
+      + my_words(tab).map(word => "word {word}")
+    found.append(parts.map(part => "{river_title(tab)}: {part}"))
+  }
+
+  found
+}
+
+test "whichever value is damaged, the page shows all that doesn't rest on it, and keeps it" {
+  set_time_limit(5m)
+  at = each(0..22)
+  mark = "{Char(u8('a' + at))}"
+  tab = open_with(damaged(mark, ["null", "true", "1.5", "[[]]"][at % 4]))
+  expected = facts.filter(((_, marks)) => not marks.contains(mark)).map(((fact, _)) => fact)
+  for _ in 0..2 {
+    found = shown(tab)
+    expect notices(tab) == []
+    expect facts.map(((fact, _)) => fact).filter(fact => found.has(fact)) == expected
+    choose_river(tab, if mark == "a" { 1 } else { 7 })
+    tab.reload()
+  }
 }
