@@ -1,6 +1,7 @@
 // A word game about a ferryman. README.md has a map of the files.
 import icons { Icon }
 import widgets/dialog
+import widgets/toasts
 import ./chart { RiverPicker }
 import ./ferry
 import ./helm { Helm }
@@ -35,5 +36,6 @@ view Page() {
     <aside><RiverPicker/><Score/><Logbook/><Tools/></aside>
     <LinkPanels/>
     <dialog.ConfirmDialog/>
+    <toasts.ToastList/>
   </main>
 }

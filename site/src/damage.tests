@@ -26,9 +26,10 @@ test "a damaged best, game, word list or river is all that's left out" {
     if word.is_empty() { break }
     carry(tab, word)
     tab.reload()
+    expect log(tab) == "FLOWS"
+    tab.click("Restart")
   }
 
-  expect log(tab) == "FLOWS"
   choose_river(tab, 7)
   expect log(tab) == "FROG"
 }

@@ -1,6 +1,7 @@
 // The state of play, and everything that the player can do to it.
 import storage
 import worker
+import widgets/toasts
 import ./attempt { Attempt }
 import ./game { Tile }
 import ./hints { way_on }
@@ -10,6 +11,7 @@ import ./plan { Entries, Plan }
 import ./progress { Progress }
 import ./remarks { Notice, impassable }
 import ./rivers { River }
+import ./salvage
 import ./sound
 import ./trip { Trip }
 import ./trouble { Trouble }
@@ -19,7 +21,13 @@ pub const crossing_time = 1100ms
 // Long enough for a trouble to reach its full size, and for a typist to stop.
 const entrance_time = 700ms
 
-live saved = storage.slot("progress", Progress(), on.outside_change: catch_up())
+live saved = storage.slot(
+  "progress",
+  Progress(),
+  from_text: salvage.read_progress,
+  on.outside_change: catch_up(),
+)
+
 pub live progress = @saved.value
 
 var trip = trip_on(open_or_first(@progress.current()))
@@ -182,6 +190,12 @@ pub fn launch(entries: Entries) -> Text? {
 pub fn remove(plan: Plan) {
   @saved.change(it => it.remove(plan))
   catch_up()
+}
+
+task report_unreadable {
+  if @saved.is_unreadable {
+    toasts.show("Your saved progress couldn't be read.", kind: :warning, duration: 0s)
+  }
 }
 
 // The page solved its river as it loaded, and the chart should have the par that it found.

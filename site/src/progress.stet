@@ -5,12 +5,20 @@ import ./plan { Entries, Plan }
 import ./rivers { Classic, River, name_of }
 
 // One of the player's own rivers. It's checked as it's used, so a damaged one spoils no other.
-data Kept { entries: Entries = Entries {}, last_par: Int = 0 }
-Kept is Json
+pub data Kept { entries: Entries = Entries {}, last_par: Int = 0 }
+pub Kept is Json
 
 // The words that the player has added to a river, and its last par with them.
-data Taught { words: List<Text> = [], last_par: Int = 0 }
-Taught is Json
+pub data Taught { words: List<Text> = [], last_par: Int = 0 }
+pub Taught is Json
+
+// All that's saved under one river's name.
+pub data RiverSave {
+  route: List<Text> = [],
+  best: Int? = none,
+  own: Kept? = none,
+  taught: Taught? = none,
+}
 
 pub type Progress {
   river: Text = "",
@@ -51,6 +59,19 @@ spec fn is_under_par(
 }
 
 pub fn Progress.new() -> Progress { Progress {} }
+
+pub fn Progress.of(river: Str, saves: Map<Text, RiverSave>) -> Progress {
+  var routes = Map<Text, List<Text>>(), bests = Map<Text, Int>()
+  var own = Map<Text, Kept>(), taught = Map<Text, Taught>()
+  for name, save in saves {
+    if not save.route.is_empty() { routes[name] = save.route }
+    if save.best is some(best) { bests[name] = best }
+    if save.own is some(kept) { own[name] = kept }
+    if save.taught is some(words) { taught[name] = words }
+  }
+
+  Progress { river, routes, bests, own, taught }
+}
 
 pub fn Progress.current(self) -> River { @find(@river) else :classic(:wolfs_ford) }
 

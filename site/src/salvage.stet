@@ -1,0 +1,85 @@
+// Reads a save a value at a time, so that a damaged one is all that's left out.
+import json { Doc, Member, Node }
+import ./attempt { Attempt }
+import ./plan { Entries }
+import ./progress { Kept, Progress, RiverSave, Taught }
+
+// This stands for a par that has to be worked out again.
+const lost_par = 0
+
+// Returns none if it can't be read at all.
+pub fn read_progress(text: Str) -> Progress? {
+  json.decode_saved<Progress>(text) catch _ { return salvage_progress(text) }
+}
+
+fn salvage_progress(text: Str) -> Progress? {
+  doc = try object_in(text)
+  var saves = Map<Text, RiverSave>()
+  for it in members(doc.at("own")) {
+    saves.get_or_insert(it.name, RiverSave {}).own = kept_in(it.value)
+  }
+
+  for it in members(doc.at("routes")) {
+    saves.get_or_insert(it.name, RiverSave {}).route = route_in(it.value)
+  }
+
+  for it in members(doc.at("bests")) {
+    saves.get_or_insert(it.name, RiverSave {}).best = int_in(it.value)
+  }
+
+  for it in members(doc.at("taught")) {
+    saves.get_or_insert(it.name, RiverSave {}).taught = taught_in(it.value)
+  }
+
+  for name, edit save in saves { restore_par(name, edit save) }
+  Progress.of(doc.at("river").as_text() else "", saves)
+}
+
+fn object_in(text: Str) -> Doc? {
+  options = json.Options { allow_duplicates: true, keep_deeper_raw: true }
+  doc = json.parse_with(text, options) catch _ { return none }
+  if doc.root().as_object() is none { none } else { doc }
+}
+
+fn members(node: Node) -> List<Member> { node.as_object()?.list() else [] }
+
+fn items(node: Node) -> List<Node> { node.as_list()?.list() else [] }
+
+fn int_in(node: Node) -> Int? {
+  node.decode<Int>() catch _ { return none }
+}
+
+// The crossings after a damaged one don't follow from those before it.
+fn route_in(node: Node) -> List<Text> {
+  var route = List<Text>()
+  for item in items(node) { route.push(item.as_text() else break) }
+  route
+}
+
+fn kept_in(node: Node) -> Kept? {
+  entries = node.at("entries").decode<Entries>() catch _ { return none }
+  Kept { entries, last_par: int_in(node.at("last_par")) else lost_par }
+}
+
+fn taught_in(node: Node) -> Taught? {
+  listed = items(node.at("words"))
+  words = listed.filter_map(item => item.as_text().map(word => Text(word)))
+  if words.is_empty() { return none }
+
+  // The last par may have counted a word that's left out.
+  last_par = if words.size == listed.size { int_in(node.at("last_par")) } else { none }
+  Taught { words, last_par: last_par else lost_par }
+}
+
+// The chart judges a best by its river's last par, so the best would be lost along with that.
+fn restore_par(name: Str, edit save: RiverSave) {
+  if (save.taught?.last_par else save.own?.last_par) != lost_par { return }
+  progress = Progress.of(name, Map.of([name], it => (Text(it), copy save)))
+  river = progress.find(name) else return
+  attempt = Attempt.open(river, progress.added(river)) else return
+  if edit save.taught is some(taught) {
+    taught.last_par = attempt.par
+  } else if edit save.own is some(kept) {
+    kept.last_par = attempt.par
+  }
+}
