@@ -1,6 +1,7 @@
 // Changes that couldn't be saved, and are waiting for room.
+import random
 import test_tabs { BrowserTab, css, open_tab }
-import ./player { carry, choose_river, log, my_words, notices, teach }
+import ./player { carry, choose_river, launch, log, my_rivers, my_words, notices, teach }
 
 with test_tabs
 
@@ -29,4 +30,60 @@ test "once there's room, a win and a word that waited are saved, beside another 
   expect my_words(first) == ["RE"]
   choose_river(first, 2)
   expect my_words(first) == ["ER"]
+}
+
+type Change = crossing | word | word_next_door | river
+
+// Wolf's Ford and Tinder Creek can both spell these.
+const nonsense: List<Text> = ["FLR", "FLS", "FLW", "FRS", "FRW", "FSW", "LRS", "LRW", "LSW", "RSW"]
+
+// The first tab plays Wolf's Ford, and the second Tinder Creek.
+test "however two tabs' changes fail, each failure is told, and all are saved once there's room" {
+  set_time_limit(5m)
+  var rng = random.new(each(0..4))
+  var changes = Change.all[..] + Change.all + [Change.crossing, :word]
+  rng.shuffle(edit changes)
+
+  tabs = [open_tab("/"), open_tab("/")]
+  choose_river(tabs[1], 2)
+  var crossings = [0, 0], words = [List<Text>(), List<Text>()], rivers = List<Text>()
+  for step, change in changes {
+    (at, is_full) = (rng.below(2), rng.below(2) == 0)
+    tab = tabs[at]
+    for it in tabs { it.set_storage_full(is_full) }
+    match change {
+      :crossing => {
+        carry(tab, "FLOWS")
+        crossings[at] += 1
+      }
+      :word => {
+        teach(tab, nonsense[step])
+        words[at].push(nonsense[step])
+      }
+      :word_next_door => {
+        choose_river(tab, 2 - at)
+        teach(tab, nonsense[step])
+        words[1 - at].push(nonsense[step])
+      }
+      :river => {
+        rivers.push(if rivers.is_empty() { "EERIE ICICLES" } else { "TICKET OFFICE" })
+        launch(tab, rivers[rivers.size - 1], 5, "ICE")
+      }
+    }
+
+    expect notices(tab) == if is_full { not_saved } else { [] }
+    if change is :word_next_door | :river { choose_river(tab, at + 1) }
+    if is_full { tab.click("Dismiss") }
+  }
+
+  for tab in tabs { tab.set_storage_full(false) }
+  for tab in tabs { choose_river(tab, 3) }
+  later = open_tab("/")
+  expect my_rivers(later).sorted() == rivers.map(title => "{title}: 5 seats · par 9")
+  for at in 0..2 {
+    choose_river(later, at + 1)
+    expect log(later) == List.filled(crossings[at], "FLOWS").join(" ")
+    if crossings[at] > 0 { later.click("Restart") }
+    expect my_words(later) == words[at]
+  }
 }
