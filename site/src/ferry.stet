@@ -1,17 +1,14 @@
 // The state of play, and everything that the player can do to it.
-import storage
 import worker
-import widgets/toasts
 import ./attempt { Attempt }
 import ./game { Tile }
 import ./hints { way_on }
 import ./layout { Phase }
 import ./new_word { Objection }
 import ./plan { Entries, Plan }
-import ./progress { Progress }
 import ./remarks { Notice, impassable }
 import ./rivers { River }
-import ./salvage
+import ./saves { saved_progress }
 import ./sound
 import ./trip { Trip }
 import ./trouble { Trouble }
@@ -21,12 +18,7 @@ pub const crossing_time = 1100ms
 // Long enough for a trouble to reach its full size, and for a typist to stop.
 const entrance_time = 700ms
 
-live saved = storage.slot(
-  "progress",
-  Progress(),
-  from_text: salvage.read_progress,
-  on.outside_change: catch_up(),
-)
+live saved = saved_progress(on.change: catch_up())
 
 pub live progress = @saved.value
 
@@ -187,16 +179,7 @@ pub fn launch(entries: Entries) -> Text? {
   none
 }
 
-pub fn remove(plan: Plan) {
-  @saved.change(it => it.remove(plan))
-  catch_up()
-}
-
-task report_unreadable {
-  if @saved.is_unreadable {
-    toasts.show("Your saved progress couldn't be read.", kind: :warning, duration: 0s)
-  }
-}
+pub fn remove(plan: Plan) { @saved.change(it => it.remove(plan)) }
 
 // The page solved its river as it loaded, and the chart should have the par that it found.
 task correct_last_par { save_par() }
@@ -242,26 +225,14 @@ fn moor() {
 fn save(new_words: [Text] = []) {
   attempt = copy @trip.attempt
   known = @progress.route(@river)
-  is_spoiled = @saved.is_unreadable
   @saved.change(it => {
-    // A save that can't be read has lost this river and its words, though nobody removed it.
-    if is_spoiled {
-      it.keep(attempt)
-      for word in attempt.game.puzzle.added { it.add_word(attempt.river, word) }
-    }
-
     it.record(attempt, known)
     for word in new_words { it.add_word(attempt.river, word) }
   })
-
-  catch_up()
 }
 
 // A river has one game, so if another tab has moved it on, this one plays on from there.
 fn catch_up() {
-  // A spoiled save has nothing to follow, until a change has been made over it, written or not.
-  if @saved.is_unreadable and @saved.found is none { return }
-
   // The river may have been removed, and even launched again without its words, or with its letters
   // in another order.
   listed = @progress.find(@river.name()) else :classic(:wolfs_ford)

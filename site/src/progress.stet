@@ -20,8 +20,10 @@ pub data RiverSave {
   taught: Taught? = none,
 }
 
+pub fn RiverSave.words(self) -> List<Text> { @taught?.words else [] }
+
 pub type Progress {
-  river: Text = "",
+  pub readonly river: Text = "",
   routes: Map<Text, List<Text>> = Map(),
   bests: Map<Text, Int> = Map(),
   // Oldest first.
@@ -61,6 +63,8 @@ spec fn is_under_par(
 pub fn Progress.new() -> Progress { Progress {} }
 
 pub fn Progress.of(river: Str, saves: Map<Text, RiverSave>) -> Progress {
+  claim every name: Text { result.save_of(name) == (saves.get(name) else RiverSave {}) }
+
   var routes = Map<Text, List<Text>>(), bests = Map<Text, Int>()
   var own = Map<Text, Kept>(), taught = Map<Text, Taught>()
   for name, save in saves {
@@ -71,6 +75,22 @@ pub fn Progress.of(river: Str, saves: Map<Text, RiverSave>) -> Progress {
   }
 
   Progress { river, routes, bests, own, taught }
+}
+
+pub fn Progress.save_of(self, name: Str) -> RiverSave {
+  RiverSave {
+    route: @routes.get(name) else [],
+    best: @bests.get(name),
+    own: @own.get(name),
+    taught: @taught.get(name),
+  }
+}
+
+// Each name that anything is saved under is here at least once.
+pub fn Progress.names(self) -> List<Text> {
+  claim every name: Text { result.has(name) or @save_of(name) == RiverSave {} }
+
+  @own.keys() + @routes.keys() + @bests.keys() + @taught.keys()
 }
 
 pub fn Progress.current(self) -> River { @find(@river) else :classic(:wolfs_ford) }

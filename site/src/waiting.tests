@@ -87,3 +87,19 @@ test "however two tabs' changes fail, each failure is told, and all are saved on
     expect my_words(later) == words[at]
   }
 }
+
+test "the notice stays until the change is saved, which its button tries again" {
+  tab = open_tab("/")
+  tab.resize(320, 568)
+  tab.set_storage_full(true)
+  carry(tab, "FLOWS SO")
+  tab.click("Save again")
+  expect notices(tab) == not_saved
+  expect not tab.bounding_box(css(".toast")).overlaps(tab.bounding_box(css(".helm")))
+
+  tab.set_storage_full(false)
+  if each(true, false) { tab.click("Save again") } else { teach(tab, "RE") }
+  expect notices(tab) == []
+  tab.reload()
+  expect log(tab) == "FLOWS SO"
+}
