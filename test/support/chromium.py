@@ -2,30 +2,45 @@
 import contextlib, functools, http.server, json, os, shutil, subprocess, sys, tempfile, threading
 
 
-class Tab:
+class Browser:
     """Speaks Chromium's DevTools protocol, over the pipes that it was started with."""
 
-    def __init__(self, browser):
-        self.browser, self.unread, self.count, self.session = browser, b"", 0, {}
-        target = self.send("Target.createTarget", url="about:blank")
-        self.session = self.send("Target.attachToTarget", flatten=True, **target)
-        self.send("Page.enable")
+    def __init__(self, process):
+        self.process, self.unread, self.count = process, b"", 0
 
     def receive(self, is_wanted):
         while True:
             while b"\0" not in self.unread:
-                self.unread += self.browser.stdout.read1() or sys.exit("Chromium has gone")
+                self.unread += self.process.stdout.read1() or sys.exit("Chromium has gone")
             text, self.unread = self.unread.split(b"\0", 1)
             if is_wanted(message := json.loads(text)):
                 return message
 
-    def send(self, method, **params):
+    def send(self, method, session={}, **params):
         self.count += 1
-        message = {"id": self.count, "method": method, "params": params, **self.session}
-        self.browser.stdin.write(json.dumps(message).encode() + b"\0")
-        self.browser.stdin.flush()
+        message = {"id": self.count, "method": method, "params": params, **session}
+        self.process.stdin.write(json.dumps(message).encode() + b"\0")
+        self.process.stdin.flush()
         reply = self.receive(lambda it: it.get("id") == self.count)
         return reply["result"] if "result" in reply else sys.exit(f"{method}: {reply}")
+
+    @contextlib.contextmanager
+    def new_tabs(self, count):
+        """Opens tabs that share a storage of their own, as in a new browser."""
+        context = self.send("Target.createBrowserContext")
+        yield [Tab(self, newWindow=True, **context) for _ in range(count)]
+        self.send("Target.disposeBrowserContext", **context)
+
+
+class Tab:
+    def __init__(self, browser, **options):
+        self.browser = browser
+        target = browser.send("Target.createTarget", url="about:blank", **options)
+        self.session = browser.send("Target.attachToTarget", flatten=True, **target)
+        self.send("Page.enable")
+
+    def send(self, method, **params):
+        return self.browser.send(method, self.session, **params)
 
     def call(self, function, *arguments):
         code = f"({function})(...{json.dumps(arguments)})"
@@ -34,7 +49,7 @@ class Tab:
 
     def visit(self, address):
         self.send("Page.navigate", url=address)
-        self.receive(lambda it: it.get("method") == "Page.loadEventFired")
+        self.browser.receive(lambda it: it.get("method") == "Page.loadEventFired" and self.session.items() <= it.items())
 
     def wait_for(self, selector):
         self.call("""async selector => {
@@ -46,18 +61,24 @@ class Tab:
 
 
 @contextlib.contextmanager
-def open_tab():
+def open_browser():
     chromium = os.environ.get("CHROME_PATH") or shutil.which("chromium") or sys.exit("no Chromium")
     # Chromium's own sandbox can't start as root.
     flags = ["--headless", "--remote-debugging-pipe"] + ["--no-sandbox"] * (os.geteuid() == 0)
     with tempfile.TemporaryDirectory(ignore_cleanup_errors=True) as profile, subprocess.Popen(
         ["sh", "-c", 'exec "$@" 3<&0 4>&1 >/dev/null 2>&1', "sh", chromium, *flags, f"--user-data-dir={profile}"],
         stdin=subprocess.PIPE, stdout=subprocess.PIPE,
-    ) as browser:
+    ) as process:
         try:
-            yield Tab(browser)
+            yield Browser(process)
         finally:
-            browser.terminate()
+            process.terminate()
+
+
+@contextlib.contextmanager
+def open_tab():
+    with open_browser() as browser:
+        yield Tab(browser)
 
 
 class Site(http.server.SimpleHTTPRequestHandler):
