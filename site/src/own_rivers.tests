@@ -2,19 +2,12 @@
 // trusted.
 import test_tabs { BrowserTab, css, open_tab, wait }
 import ./player {
-  carry, choose_river, fill_in, launch, my_rivers, picture, refusal, river_title, score, win,
+  carry, choose_river, fill_in, launch, my_rivers, picture, refusal, remove, river_title, score, win,
 }
 
 with test_tabs
 
 fn log(tab: BrowserTab) -> List<Text> { tab.texts(css(".logbook b")) }
-
-fn remove(tab: BrowserTab, title: Str, answer: Str) {
-  tab.click("Choose a river")
-  tab.click("Remove {title}")
-  tab.click(css("dialog.confirm button", text: answer))
-  tab.click("Close")
-}
 
 test "removing a river asks first, and then no tab stays on it or brings it back" {
   set_time_limit(120s)

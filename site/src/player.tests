@@ -137,6 +137,13 @@ pub fn my_rivers(tab: BrowserTab) -> List<Text> {
   List.filled_by(titles.size, i => "{titles[i]}: {facts[i]}")
 }
 
+pub fn remove(tab: BrowserTab, title: Str, answer: Str) {
+  tab.click("Choose a river")
+  tab.click("Remove {title}")
+  tab.click(css("dialog.confirm button", text: answer))
+  tab.click("Close")
+}
+
 // Follows the hints to the end.
 pub fn win(tab: BrowserTab) {
   while tab.count(css(".victory")) == 0 {
