@@ -4,7 +4,7 @@
 A page test can't read the screen's colors, so this plays the built site in Chromium, and compares
 pictures of it with and without their ink.
 """
-import json, sys
+import sys
 
 from support.chromium import open_tab, serve_site
 
@@ -54,7 +54,7 @@ CONTRAST = """async (selector, inked, bare) => {
 def stage(tab, address, trouble):
     river, word = MISHAPS[trouble]
     tab.visit(address)
-    tab.call("saved => localStorage.setItem('progress', saved)", json.dumps({"river": river}))
+    tab.call("saved => localStorage.setItem('progress.river', saved)", river)
     tab.visit(address)
     tab.wait_for("#row:focus")
     for key in word:

@@ -1,18 +1,11 @@
 // Keeping added words, in several tabs and from saves that can't be trusted.
 import test_tabs { BrowserTab, css, open_tab, wait }
 import ./player {
-  add_word, carry, choose_river, fill_in, launch, my_rivers, my_words, remark, river_title, score,
-  spelled_by, teach, type_word,
+  add_word, carry, choose_river, fill_in, launch, log, my_rivers, my_words, remark, river_title,
+  save_unheard, saved, score, spelled_by, teach, type_word,
 }
 
 with test_tabs
-
-fn log(tab: BrowserTab) -> Text { tab.texts(css(".logbook b")).join(" ") }
-
-fn saved(tab: BrowserTab) -> Text { tab.stored(:local, "progress") else "" }
-
-// Saves without telling the tab, as happens to one that the browser has frozen.
-fn save_unheard(tab: BrowserTab, save: Str) { tab.store(:local, "progress", save, is_heard: false) }
 
 test "two tabs get each other's words, and row them" {
   set_time_limit(120s)
@@ -56,13 +49,14 @@ test "another tab's word leaves this tab's boat and Undo alone, and changes its 
 }
 
 // This is written out, so that it goes on being read.
-const won_with_el = `{"routes":{"honey_mouth":["ABLE","BE","BEES","EL"]},"bests":{"honey_mouth":9},"taught":{"honey_mouth":{"words":["EL"],"last_par":9}}}`
+const won_with_el =
+  `{"route":["ABLE","BE","BEES","EL"],"best":9,"taught":{"words":["EL"],"last_par":9}}`
 
 test "a tab that missed a word, a game and a best keeps them all when it adds one" {
   set_time_limit(120s)
   tab = open_tab("/")
   choose_river(tab, 11)
-  save_unheard(tab, won_with_el)
+  save_unheard(tab, "honey_mouth", won_with_el)
   (word, listed) = each(("EE", "EE EL"), ("EL", "EL"))
   teach(tab, word)
   for _ in 0..2 {
@@ -79,7 +73,7 @@ test "a word that's added and rowed while another tab is launching its river sta
   tab = open_tab("/")
   if each(true, false) { choose_river(tab, 11) }
   fill_in(tab, "CHEESE MARBLE", 4, "BEAR BEES EEL")
-  save_unheard(tab, won_with_el)
+  save_unheard(tab, "honey_mouth", won_with_el)
   tab.click("Launch")
   wait(1s)
   for _ in 0..2 {
@@ -110,10 +104,11 @@ test "a word that was meant for a removed river goes to no other" {
   tab.click("Words")
   tab.type("Add a word", "RE")
   is_heard = each(true, false)
-  tab.store(:local, "progress", "\{}", is_heard: is_heard)
+  tab.store(:local, "progress/BCEGHIMORSTT/5/ICE", none, is_heard: is_heard)
   if not is_heard { tab.click("Add") }
   expect river_title(tab) == "Wolf’s Ford" and tab.value("Add a word") == ""
-  expect not tab.has_text(css("dialog"), "is added") and not saved(tab).contains("RE")
+  expect not tab.has_text(css("dialog"), "is added")
+    and not saved(tab).any(it => it.1.contains("RE"))
   tab.press("f")
   expect spelled_by(tab, "aboard") == ""
 }
@@ -122,9 +117,10 @@ test "a tab that missed a removal and a new launch doesn't bring the old words b
   set_time_limit(120s)
   tab = open_tab("/")
   launch(tab, "BRIGHT COMETS", 5, "GHOST ICE STORM")
-  as_launched = saved(tab)
+  name = "BCEGHIMORSTT/5/GHOST,ICE,STORM"
+  as_launched = tab.stored(:local, "progress/{name}") else panic("it isn't saved")
   teach(tab, "MECH")
-  save_unheard(tab, as_launched)
+  save_unheard(tab, name, as_launched)
   carry(tab, "MECH")
   expect log(tab) == "" and my_words(tab) == []
   teach(tab, "MECH")
@@ -137,7 +133,7 @@ test "words can be added and are kept when saving fails, or the save is spoiled"
   tab = open_tab("/")
   teach(tab, "KOLA")
   carry(tab, "KOLA")
-  if is_spoiled { tab.store(:local, "progress", "\{") }
+  if is_spoiled { tab.store(:local, "progress/wolfs_ford", "\{") }
   tab.set_storage_full(is_full)
   teach(tab, "KO")
   carry(tab, "KO")
@@ -171,6 +167,8 @@ test "a save from before there were added words is whole after one is added" {
   tab.reload()
   teach(tab, "RE")
   expect log(tab) == "FLOWS" and my_rivers(tab) == ["TICKET OFFICE: 5 seats · par 9 · best 11"]
-  expect saved(tab)
-    == before[..before.size - 1] + `,"taught":{"wolfs_ford":{"words":["RE"],"last_par":7}}}`
+  expect saved(tab).sorted() == [
+    ("progress", before),
+    ("progress/wolfs_ford", `{"route":["FLOWS"],"best":9,"taught":{"words":["RE"],"last_par":7}}`),
+  ]
 }

@@ -120,3 +120,35 @@ test "whichever value is damaged, the page shows all that doesn't rest on it, an
     tab.reload()
   }
 }
+
+test "a damaged value in one river's own text is all that's left out" {
+  set_time_limit(120s)
+  text = `{"route":["TIKI"],"best":11,"own":{"entries":{"letters":"TICKET OFFICE","seats":5,"troubles":["ICE"]},"last_par":9,"number":1},"taught":{"words":["KIT","IKT"],"last_par":9}}`
+  (value, lost) = each(
+    (`["TIKI"]`, "crossing TIKI"),
+    ("11", "best 11"),
+    (`"IKT"`, "word IKT"),
+    (":9", ""),
+    (":1}", ""),
+  )
+  junk = if value.starts_with(":") { ":true" + value[2..] } else { "true" }
+  tab = open_tab("/")
+  tab.store(:local, "progress/{office}", text.replace(value, junk))
+  tab.reload()
+  expected = ["5 seats", "par 9", "best 11", "crossing TIKI", "word IKT", "word KIT"]
+  expect notices(tab) == []
+  expect shown(tab).filter_map(fact => fact.strip_prefix("TICKET OFFICE: "))
+    == expected.filter(fact => fact != lost)
+}
+
+test "if one river can't be read at all, the page says so once, and the others are whole" {
+  tab = open_tab("/")
+  carry(tab, "FLOWS")
+  tab.store(:local, "progress/candle_brook", `{"route":["FR`)
+  tab.reload()
+  expect notices(tab) == ["Some of your saved progress couldn't be read."] and log(tab) == "FLOWS"
+  carry(tab, "SO")
+  tab.reload()
+  expect notices(tab) == [] and log(tab) == "FLOWS SO"
+  expect tab.stored(:local, "progress.unread/candle_brook") == `{"route":["FR`
+}

@@ -1,6 +1,6 @@
 import test_tabs { BrowserTab, css, open_tab, wait }
 import ./player {
-  carry, choose_river, launch, my_rivers, picture, refusal, remark, river_title, score,
+  carry, choose_river, launch, my_rivers, picture, refusal, remark, river_title, saved, score,
 }
 
 with test_tabs
@@ -32,7 +32,7 @@ test "a link that's wrong says why, and changes nothing" {
   tab = open_tab("/")
   choose_river(tab, 7)
   carry(tab, "FROG")
-  before = tab.stored(:local, "progress")
+  before = saved(tab)
   for (query, reason) in [
     ("letters=LITTLE+BEETLE&seats=5&troubles=EEL", "This river can’t be crossed."),
     ("letters=SECRET+LETTER&seats=6&troubles=EEL", "The boat needs 4 seats or 5."),
@@ -45,7 +45,7 @@ test "a link that's wrong says why, and changes nothing" {
   ] {
     follow(tab, "/?{query}")
     expect refusal(tab) == [reason] and tab.address() == "/"
-    expect tab.stored(:local, "progress") == before
+    expect saved(tab) == before
     tab.click("Close")
     expect river_title(tab) == "Candle Brook" and tab.texts(css(".logbook b")) == ["FROG"]
   }
@@ -89,5 +89,5 @@ test "closing a link's dialog while it's solving drops the river" {
   expect tab.is_visible("Solving the river…")
   tab.press("escape")
   wait(10s)
-  expect river_title(tab) == "Wolf’s Ford" and tab.stored(:local, "progress") is none
+  expect river_title(tab) == "Wolf’s Ford" and saved(tab) == []
 }

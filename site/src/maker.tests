@@ -1,7 +1,8 @@
 // Making a river.
 import test_tabs { css, open_tab, wait }
 import ./player {
-  carry, fill_in, launch, my_rivers, picture, press_launch, refusal, remark, river_title, score,
+  carry, fill_in, launch, my_rivers, picture, press_launch, refusal, remark, river_title, saved,
+  score,
 }
 
 with test_tabs
@@ -48,7 +49,7 @@ test "a river that can't be crossed is refused, with its entries kept and nothin
   expect tab.texts(css(".offered label")) == ["EEL", "ICE"]
   expect refusal(tab) == ["This river can’t be crossed."]
   expect tab.value("Letters") == "EERIE ICICLES" and tab.is_checked("5 seats")
-  expect tab.is_checked("EEL") and tab.is_checked("ICE") and tab.stored(:local, "progress") is none
+  expect tab.is_checked("EEL") and tab.is_checked("ICE") and saved(tab) == []
 
   tab.click("EEL")
   expect refusal(tab) == []
@@ -84,7 +85,7 @@ test "each wrong entry is refused with its own reason" {
   for trouble in ["STORM", "RAT", "GOAT", "GHOST", "FOG", "FIRE"] { tab.click(trouble) }
   press_launch(tab)
   expect refusal(tab) == ["A river can have up to 5 troubles, and this has 6."]
-  expect tab.stored(:local, "progress") is none
+  expect saved(tab) == []
 
   tab.click("RAT")
   press_launch(tab)
@@ -112,7 +113,7 @@ test "the form says that it's solving, and closing or changing it drops the rive
   way_out = each("Close", "4 seats")
   tab.click(way_out)
   wait(10s)
-  expect river_title(tab) == "Wolf’s Ford" and tab.stored(:local, "progress") is none
+  expect river_title(tab) == "Wolf’s Ford" and saved(tab) == []
 }
 
 test "a river with a great many words opens with its par, and has a hint" {

@@ -2,7 +2,8 @@
 // trusted.
 import test_tabs { BrowserTab, css, open_tab, wait }
 import ./player {
-  carry, choose_river, fill_in, launch, my_rivers, picture, refusal, remove, river_title, score, win,
+  carry, choose_river, fill_in, launch, my_rivers, open_with, picture, refusal, remove, river_title,
+  save_unheard, saved, score, win,
 }
 
 with test_tabs
@@ -18,9 +19,9 @@ test "removing a river asks first, and then no tab stays on it or brings it back
   expect river_title(second) == "TICKET OFFICE" and log(second) == ["TIKI"]
   expect score(second) == ["1", "9"]
 
-  before = first.stored(:local, "progress")
+  before = saved(first)
   remove(first, "TICKET OFFICE", "Keep it")
-  expect first.stored(:local, "progress") == before
+  expect saved(first) == before
   expect log(first) == ["TIKI"] and log(second) == ["TIKI"]
 
   remove(first, "TICKET OFFICE", "Remove")
@@ -71,19 +72,17 @@ fn save_of(current: Str, own: [Text], rest: Str = "") -> Text {
   `{"river":"` + current + `","own":{` + own.join(",") + "}" + rest + "}"
 }
 
-fn open_with(save: Str) -> BrowserTab {
-  tab = open_tab("/")
-  tab.store(:local, "progress", save)
-  tab.reload()
-  tab
-}
-
 test "a tab that missed a removal doesn't bring the river back" {
-  tab = open_with(save_of(office, [kept(office, "TICKET OFFICE", "ICE", 9)]))
-  tab.store(:local, "progress", `{"routes":{"wolfs_ford":["FLOWS"]}}`, is_heard: false)
+  is_from_before = each(true, false)
+  own = if is_from_before { [kept(office, "TICKET OFFICE", "ICE", 9)].list() } else { [] }
+  tab = open_with(save_of(office, own))
+  if not is_from_before { launch(tab, "TICKET OFFICE", 5, "ICE") }
+  save_unheard(tab, office, if is_from_before { `{"route":[]}` } else { none })
+  save_unheard(tab, "wolfs_ford", `{"route":["FLOWS"]}`)
+  before = saved(tab)
   carry(tab, "TIKI")
   expect river_title(tab) == "Wolf’s Ford" and log(tab) == ["FLOWS"]
-  expect not (tab.stored(:local, "progress") else "").contains(office)
+  expect saved(tab) == before
 }
 
 test "a saved par is only shown until its river is opened, and a best under the true one is none" {
@@ -134,7 +133,7 @@ test "a game on my own river goes on when it can't be saved, or its save is spoi
   is_full = each(true, false)
   tab.set_storage_full(is_full)
   launch(tab, "TICKET OFFICE", 5, "ICE")
-  if not is_full { tab.store(:local, "progress", "\{") }
+  if not is_full { tab.store(:local, "progress/{office}", "\{") }
   carry(tab, "TIKI")
   expect river_title(tab) == "TICKET OFFICE" and log(tab) == ["TIKI"]
   tab.set_storage_full(false)
@@ -153,5 +152,30 @@ test "a save from before there were own rivers is whole after one is made and re
   remove(tab, "TICKET OFFICE", "Remove")
   expect log(tab) == ["FLOWS"]
   choose_river(tab, 7)
-  expect tab.stored(:local, "progress") == before[..before.size - 1] + `,"own":{},"taught":{}}`
+  expect saved(tab).sorted() == [("progress", before), ("progress.river", "candle_brook")]
+  tab.reload()
+  tab.click("Choose a river")
+  expect log(tab) == ["FROG"] and tab.texts(css("#river-1 small")) == ["5 seats · par 7 · best 9"]
+}
+
+test "rivers from an earlier version stay in their order, before new ones, and can be removed" {
+  set_time_limit(120s)
+  own = [kept(icicles, "EERIE ICICLES", "EEL", 7), kept(office, "TICKET OFFICE", "ICE", 9)]
+  tab = open_with(save_of(office, own, rest: `,"bests":{"` + icicles + `":7}`))
+  carry(tab, "TIKI")
+  launch(tab, "SECRET LETTER", 4, "EEL")
+  launch(tab, "BRIGHT COMETS", 5, "ICE")
+  others: List<Text> = [
+    "TICKET OFFICE: 5 seats · par 9",
+    "SECRET LETTER: 4 seats · par 17",
+    "BRIGHT COMETS: 5 seats · par 7",
+  ]
+  tab.reload()
+  expect my_rivers(tab) == [Text("EERIE ICICLES: 5 seats · par 7 · best 7")] + others
+  remove(tab, "EERIE ICICLES", "Remove")
+  tab.reload()
+  expect my_rivers(tab) == others
+  launch(tab, "EERIE ICICLES", 5, "EEL")
+  tab.reload()
+  expect my_rivers(tab) == others + ["EERIE ICICLES: 5 seats · par 7"]
 }

@@ -1,13 +1,11 @@
 // Adding a word, in one tab.
 import test_tabs { BoundingBox, BrowserTab, css, open_tab, role, wait }
 import ./player {
-  add_word, carry, choose_river, is_inside, launch, my_words, refusal, remark, score, spelled_by,
-  teach, type_word,
+  add_word, carry, choose_river, is_inside, launch, log, my_words, refusal, remark, saved, score,
+  spelled_by, teach, type_word,
 }
 
 with test_tabs
-
-fn log(tab: BrowserTab) -> Text { tab.texts(css(".logbook b")).join(" ") }
 
 fn news(tab: BrowserTab) -> Text { tab.texts(css("dialog [role=status]")).join("") }
 
@@ -20,7 +18,7 @@ test "a word that's added on the spot is rowed, wins, and stays on its own river
   add_word(tab, " re ")
   expect news(tab) == "RE is added to this river." and tab.value("Add a word") == ""
   expect tab.texts(css("dialog h3")).last() == "2 letters"
-  expect tab.texts(css(".words:last-of-type button")) == ["RE mine"]
+  expect tab.texts(css(".words:not(:has(~ .words)) button")) == ["RE mine"]
   expect tab.texts(css(".words button")).has("FLARE") and tab.count(css(".mine")) == 1
   tab.click("Close")
   expect log(tab) == "FLARE" and spelled_by(tab, "aboard") == "RE"
@@ -78,10 +76,10 @@ test "a word that can't be added says why, stays in the field, and saves nothing
       expect refusal(tab) == []
     }
 
-    before = tab.stored(:local, "progress")
+    before = saved(tab)
     add_word(tab, typed)
     expect refusal(tab) == [reason] and news(tab) == "" and tab.value("Add a word") == typed
-    expect tab.stored(:local, "progress") == before
+    expect saved(tab) == before
     parts = tab.bounding_boxes(css("dialog input, dialog form button, dialog [role=alert]"))
     panel = tab.bounding_box(css("dialog"))
     expect parts.size == 3 and parts.all(part => is_inside(part, window) and is_inside(part, panel))

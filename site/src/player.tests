@@ -38,7 +38,17 @@ pub fn notices(tab: BrowserTab) -> List<Text> {
   tab.texts(css("[role=alert], [data-kind]")).map(text => "{text.cut_last('.').0}.")
 }
 
-// Opens the page in a browser that has this save.
+// All that's stored, as keys and texts.
+pub fn saved(tab: BrowserTab) -> List<(Text, Text)> {
+  tab.stored_keys(:local).map(key => (copy key, tab.stored(:local, key) else panic("it's listed")))
+}
+
+// Saves a river without telling the tabs, as happens to one that the browser has frozen.
+pub fn save_unheard(tab: BrowserTab, name: Str, save: Str?) {
+  tab.store(:local, "progress/{name}", save, is_heard: false)
+}
+
+// Opens the page in a browser that has this save from an earlier version.
 pub fn open_with(save: Str) -> BrowserTab {
   tab = open_blank_tab()
   tab.store(:local, "progress", save)

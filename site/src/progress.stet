@@ -5,7 +5,13 @@ import ./plan { Entries, Plan }
 import ./rivers { Classic, River, name_of }
 
 // One of the player's own rivers. It's checked as it's used, so a damaged one spoils no other.
-pub data Kept { entries: Entries = Entries {}, last_par: Int = 0 }
+pub data Kept {
+  entries: Entries = Entries {},
+  last_par: Int = 0,
+  // A newer river's is higher. Those from before there were numbers are in order already.
+  number: Int = 0,
+}
+
 pub Kept is Json
 
 // The words that the player has added to a river, and its last par with them.
@@ -20,13 +26,14 @@ pub data RiverSave {
   taught: Taught? = none,
 }
 
+pub RiverSave is Json { is_saved = true }
+
 pub fn RiverSave.words(self) -> List<Text> { @taught?.words else [] }
 
 pub type Progress {
   pub readonly river: Text = "",
   routes: Map<Text, List<Text>> = Map(),
   bests: Map<Text, Int> = Map(),
-  // Oldest first.
   own: Map<Text, Kept> = Map(),
   taught: Map<Text, Taught> = Map(),
 }
@@ -106,8 +113,10 @@ pub fn Progress.find(self, name: Str) -> River? {
   if river.name() == name and Classic.matching(plan) is none { river } else { none }
 }
 
+// Oldest first.
 pub fn Progress.own_rivers(self) -> List<River> {
-  @own.keys().filter_map(name => @find(name)).filter(river => river is :own(_))
+  names = @own.keys().sorted_by(name => @own.get(name)?.number else 0)
+  names.filter_map(name => @find(name)).filter(river => river is :own(_))
 }
 
 // A river that's on the chart already keeps the order that its letters have there.
@@ -132,7 +141,9 @@ pub fn Progress.keep(edit self, attempt: Attempt) {
   claim every other: Text { other == name or @own.get(other) == (old @own).get(other) }
 
   if attempt.river is :own(plan) and @find(attempt.river.name()) is none {
-    @own[attempt.river.name()] = Kept { entries: plan.entries(), last_par: attempt.par }
+    newest = @own.values().map(kept => kept.number).max() else 0
+    number = newest.checked_add(1) else newest
+    @own[attempt.river.name()] = Kept { entries: plan.entries(), last_par: attempt.par, number }
   }
 }
 

@@ -7,7 +7,27 @@ import ./progress { Kept, Progress, RiverSave, Taught }
 // This stands for a par that has to be worked out again.
 const lost_par = 0
 
+pub fn is_readable(text: Str) -> Bool { object_in(text) is not none }
+
 // Returns none if it can't be read at all.
+pub fn read_river(name: Str, text: Str) -> RiverSave? {
+  json.decode_saved<RiverSave>(text) catch _ { return salvage_river(name, text) }
+}
+
+fn salvage_river(name: Str, text: Str) -> RiverSave? {
+  doc = try object_in(text)
+  var save = RiverSave {
+    route: route_in(doc.at("route")),
+    best: int_in(doc.at("best")),
+    own: kept_in(doc.at("own")),
+    taught: taught_in(doc.at("taught")),
+  }
+
+  restore_par(name, edit save)
+  save
+}
+
+// Reads what an earlier version saved, which has every river.
 pub fn read_progress(text: Str) -> Progress? {
   json.decode_saved<Progress>(text) catch _ { return salvage_progress(text) }
 }
@@ -58,7 +78,11 @@ fn route_in(node: Node) -> List<Text> {
 
 fn kept_in(node: Node) -> Kept? {
   entries = node.at("entries").decode<Entries>() catch _ { return none }
-  Kept { entries, last_par: int_in(node.at("last_par")) else lost_par }
+  Kept {
+    entries,
+    last_par: int_in(node.at("last_par")) else lost_par,
+    number: int_in(node.at("number")) else 0,
+  }
 }
 
 fn taught_in(node: Node) -> Taught? {

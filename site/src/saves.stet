@@ -1,30 +1,34 @@
 // Keeps the player's progress in the browser, and the same in every tab.
-import json
 import storage
 import widgets/toasts
 import ./merge { merged }
 import ./progress { Progress }
-import ./salvage { read_progress }
+import ./salvage { is_readable, read_progress }
+import ./stored { Stored }
 
-const key = "progress"
+// Earlier versions saved everything under this key, and the other keys all begin with it.
+const whole_key = "progress"
+const last_river_key = "progress.river"
+const river_prefix = "progress/"
 
 // `on.change` runs whenever the progress may have changed, in this tab or another.
 pub helper saved_progress(on.change) {
-  // This only reads, since a slot gives up on a change that failed once another tab has saved.
-  live slot = storage.slot(key, Progress(), from_text: read_progress)
+  // This is never written, since two tabs that did so at once would undo each other's changes.
+  live whole = storage.slot(whole_key, Progress(), from_text: read_progress)
+  var stored = Stored(@whole.value).with_texts(none, last_river(), river_texts())
 
-  // What the browser had when this tab could last read it.
-  var saved = @slot.value
+  // Wherever this differs from what's stored, a change is waiting.
+  pub var value = @stored.progress
 
-  // Wherever this differs from what's saved, a change is waiting.
-  pub var value = @saved
+  // The keys that couldn't be read as the page opened, and whose texts have yet to be set aside.
+  var unread = unread_keys(@whole.is_unreadable)
 
-  live other_tabs = storage.watch(key, on.outside_change: follow())
+  live other_tabs = storage.watch(whole_key, on.outside_change: follow())
 
-  task report_unreadable {
-    if @slot.is_unreadable {
-      toasts.show("Your saved progress couldn't be read.", kind: :warning, duration: 0s)
-    }
+  task report_unread {
+    if @unread.is_empty() { return }
+    how_much = if @value.names().is_empty() { "Your" } else { "Some of your" }
+    toasts.show("{how_much} saved progress couldn't be read.", kind: :warning, duration: 0s)
   }
 
   // Changes the newest progress, and saves that along with any change that's waiting.
@@ -51,20 +55,47 @@ pub helper saved_progress(on.change) {
   }
 
   fn read_again() {
-    @slot.read_again()
-    if @slot.is_unreadable or @slot.value == @saved { return }
-    @value = merged(@saved, @value, @slot.value)
-    @saved = @slot.value
+    @whole.read_again()
+    readable = if @whole.is_unreadable { none } else { some(copy @whole.value) }
+    newest = @stored.with_texts(readable, last_river(), river_texts())
+    @value = merged(@stored.progress, @value, newest.progress)
+    @stored = newest
   }
 
   // Returns false if a change is still waiting.
   fn write() -> Bool {
-    if @slot.is_unreadable {
-      _ = Storage.set(:local, "{key}.unread", Storage.get(:local, key))
+    for key in replace(edit @unread, []) {
+      _ = Storage.set(:local, aside_key(key), Storage.get(:local, key))
     }
 
-    if not Storage.set(:local, key, json.encode(@value)) { return false }
-    @saved = @value
-    true
+    var writes = @stored.changed_in(@value)
+      .map(name => (river_prefix + name, @stored.text_for(name, @value.save_of(name))))
+    if @value.river != @stored.progress.river { writes.push((last_river_key, @value.river)) }
+    failures = writes.count(((key, text)) => not Storage.set(:local, key, text))
+    read_again()
+    failures == 0
   }
 }
+
+fn last_river() -> Text? { Storage.get(:local, last_river_key) }
+
+fn river_texts() -> Map<Text, Text> {
+  var texts = Map<Text, Text>()
+  for key in Storage.keys(:local) {
+    name = key.strip_prefix(river_prefix) else continue
+    texts[name] = Storage.get(:local, key) else continue
+  }
+
+  texts
+}
+
+fn unread_keys(is_whole_unreadable: Bool) -> List<Text> {
+  var keys: List<Text> = if is_whole_unreadable { [whole_key] } else { [] }
+  for name, text in river_texts() {
+    if not is_readable(text) { keys.push(river_prefix + name) }
+  }
+
+  keys.filter(key => Storage.get(:local, key) != Storage.get(:local, aside_key(key)))
+}
+
+fn aside_key(key: Str) -> Text { "{whole_key}.unread{key[whole_key.size..]}" }

@@ -2,8 +2,8 @@
 import json
 import random
 import test_tabs { BrowserTab, css, open_tab }
-import ./player { carry, choose_river, picture, type_word }
-import ./progress { Progress }
+import ./player { carry, choose_river, picture, save_unheard, type_word }
+import ./progress { RiverSave }
 
 with test_tabs
 
@@ -21,18 +21,8 @@ const way_across: List<Text> = ["AFT", "AT", "ABETS", "AS", "ALOES", "SO", "WORK
 fn shown(tab: BrowserTab) -> List<Text> { tab.texts(css(".logbook b")) }
 
 fn saved(tab: BrowserTab) -> List<Text> {
-  text = tab.stored(:local, "progress") else return []
-  json.decode<Progress>(text).route(:classic(:wolfs_ford))
-}
-
-// Saves a game without telling the tabs, as happens to one that the browser has frozen.
-fn save_unheard(tab: BrowserTab, route: List<Text>) {
-  tab.store(
-    :local,
-    "progress",
-    `{"routes":{"wolfs_ford":` + json.encode(route) + "}}",
-    is_heard: false,
-  )
+  text = tab.stored(:local, "progress/wolfs_ford") else return []
+  json.decode<RiverSave>(text).route
 }
 
 type Move = word | undo | restart | next_door
@@ -69,7 +59,7 @@ test "no move saves over a game that its tab hasn't shown, and the tab then play
   newer = way_across[..each(0, 4)].list()
   tab = open_tab("/")
   carry(tab, "AFT AT")
-  save_unheard(tab, newer)
+  save_unheard(tab, "wolfs_ford", json.encode(RiverSave { route: newer }))
   make(tab, move)
   expect saved(tab) == newer and shown(tab) == newer
   make(tab, :word)
@@ -91,7 +81,12 @@ test "a save on another river leaves this tab's boat, and its Undo, alone" {
 test "a game goes on when it can't be saved, or its save is spoiled" {
   tab = open_tab("/")
   carry(tab, "AFT")
-  if each(true, false) { tab.set_storage_full(true) } else { tab.store(:local, "progress", "\{") }
+  if each(true, false) {
+    tab.set_storage_full(true)
+  } else {
+    tab.store(:local, "progress/wolfs_ford", "\{")
+  }
+
   carry(tab, "AT ABETS AS")
   expect shown(tab) == way_across[..4]
   tab.set_storage_full(false)
@@ -103,14 +98,11 @@ test "a tab that missed a save keeps that save's bests and rivers, and its own w
   set_time_limit(120s)
   tab = open_tab("/")
   carry(tab, way_across[..6].join(" "))
-  tab.store(
-    :local,
-    "progress",
-    `{"routes":{"candle_brook":["FROG"]},"bests":{"wolfs_ford":9,"tinder_creek":7}}`,
-    is_heard: false,
-  )
+  save_unheard(tab, "candle_brook", `{"route":["FROG"]}`)
+  save_unheard(tab, "tinder_creek", `{"best":7}`)
+  save_unheard(tab, "wolfs_ford", `{"best":9}`)
   carry(tab, "WORKS")
-  kept = json.decode<Progress>(tab.stored(:local, "progress") else panic("nothing is saved"))
-  expect kept.route(:classic(:candle_brook)) == ["FROG"]
-  expect kept.best(:classic(:tinder_creek)) == 7 and kept.best(:classic(:wolfs_ford)) == 7
+  expect tab.stored(:local, "progress/candle_brook") == `{"route":["FROG"]}`
+  expect tab.stored(:local, "progress/tinder_creek") == `{"best":7}`
+  expect tab.stored(:local, "progress/wolfs_ford") == `{"route":[],"best":7}`
 }
