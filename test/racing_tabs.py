@@ -71,7 +71,10 @@ def links_opened_together(browser, site):
         for tab in tabs:
             tab.wait_for("main:not(:has(dialog)) #row:focus")
         expect([tab.call(TEXTS, ".picker b")[0] for tab in tabs], list(LINKS), "the tabs show")
-        tabs[0].visit(site)
+        for tab, title in zip(tabs, LINKS):
+            tab.visit(site)
+            tab.wait_for("#row:focus")
+            expect(tab.call(TEXTS, ".picker b"), [title], "after a reload, a tab shows")
         click(tabs[0], ".picker")
         tabs[0].wait_for("#river-1")
         expect(sorted(tabs[0].call(TEXTS, ".own b")), sorted(LINKS), "My rivers has")

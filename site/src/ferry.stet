@@ -22,7 +22,10 @@ live saved = saved_progress(on.change: catch_up())
 
 pub live progress = @saved.value
 
-var trip = trip_on(open_or_first(@progress.current()))
+// A link is gone from the address once it's open, so its tab notes the river here until it leaves.
+const linked_key = "linked"
+
+var trip = trip_on(open_or_first(linked_river() else @progress.current()))
 pub live river = @trip.attempt.river
 pub live par = @trip.attempt.par
 pub live game = @trip.attempt.game
@@ -179,6 +182,11 @@ pub fn launch(entries: Entries) -> Text? {
   none
 }
 
+// Has a reload come back to this river, whichever one another tab has saved last.
+pub fn stay_on_river() { _ = Storage.set(:session, linked_key, @river.name()) }
+
+fn linked_river() -> River? { @progress.find(try Storage.get(:session, linked_key)) }
+
 pub fn remove(plan: Plan) { @saved.change(it => it.remove(plan)) }
 
 // The page solved its river as it loaded, and the chart should have the par that it found.
@@ -259,6 +267,7 @@ fn open_or_first(listed: River) -> Attempt {
 }
 
 fn resume(start: Attempt) {
+  if start.river.name() != @river.name() { _ = Storage.set(:session, linked_key, none) }
   moor()
   @trip = trip_on(start)
 }

@@ -64,6 +64,7 @@ view Arrival(entries: Entries, on.close) {
     router.replace("/")
     @refusal = await ferry.launch(entries)
     if @refusal is none {
+      ferry.stay_on_river()
       helm.focus_after_dialog()
       await on.close()
     }

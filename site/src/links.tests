@@ -91,3 +91,16 @@ test "closing a link's dialog while it's solving drops the river" {
   wait(10s)
   expect river_title(tab) == "Wolf’s Ford" and saved(tab) == []
 }
+
+test "tabs that links opened each come back to their own river, until they leave it" {
+  set_time_limit(120s)
+  first = open_tab("/?letters=TICKET+OFFICE&seats=5&troubles=ICE")
+  second = open_tab("/?letters=SECRET+LETTER&seats=4&troubles=EEL")
+  wait(1s)
+  for tab in [first, second] { tab.reload() }
+  expect [first, second].map(river_title) == ["TICKET OFFICE", "SECRET LETTER"]
+
+  choose_river(first, 2)
+  for tab in [first, second] { tab.reload() }
+  expect [first, second].map(river_title) == ["Tinder Creek", "SECRET LETTER"]
+}
