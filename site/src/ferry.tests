@@ -2,7 +2,7 @@
 // model shares only the word list and the tables of rivers and troubles with the page.
 import random
 import test_tabs { BrowserTab, css, open_tab, wait }
-import ./player { choose_river, picture, teach, type_word }
+import ./player { choose_river, my_words, picture, teach, type_word }
 import ./rivers { Classic }
 import ./spelling { dictionary }
 
@@ -12,7 +12,6 @@ data Model {
   river: Classic,
   routes: Map<Classic, List<Text>> = Map(),
   added: Map<Classic, List<Text>> = Map(),
-  pars: Map<Classic, Int> = Map(),
   // The routes that Undo goes back to.
   earlier: List<List<Text>> = [],
 }
@@ -67,8 +66,6 @@ fn Model.solve(self, words: [Text]) -> Int {
   crossings
 }
 
-fn Model.par(self) -> Int { @pars.get(@river) else @river.par }
-
 fn Model.go_on(edit self, route: List<Text>) {
   @earlier.push(@route())
   @routes[@river] = route
@@ -90,7 +87,7 @@ fn expect_to_show(tab: BrowserTab, model: Model, aboard: Str = "") {
   expect labeled(tab, "far bank") == far.sorted() and labeled(tab, "near bank") == near.sorted()
 
   expect tab.texts(css(".logbook b")) == model.route()
-  expect tab.texts(css(".score dd")) == ["{model.route().size}", "{model.par()}"]
+  expect tab.texts(css(".score dd")) == ["{model.route().size}", "{model.river.par}"]
   expect tab.texts(css(".poster")) == model.river.troubles.map(trouble => Text(trouble.word))
   expect tab.texts(css(".threat")) == model.troubles_in(here)
   expect tab.count(css(".seat")) == model.river.seats and tab.count(css(".apparition")) == 0
@@ -147,10 +144,13 @@ test "the page agrees with a plain model of the rules" {
         word = rng.choice(pairs.filter(it => minus(here, it) is not none and not words.has(it)))
           else panic("every pair is a word")
         teach(tab, word)
-        model.added[model.river] = model.mine() + [word]
-        model.pars[model.river] = model.solve(words + model.mine())
-        expect_to_show(tab, model)
-        try_word(tab, edit model, word)
+        keeps_par = model.solve(words + model.mine() + [word]) == model.river.par
+        expect my_words(tab).has(word) == keeps_par
+        if keeps_par {
+          model.added[model.river] = model.mine() + [word]
+          expect_to_show(tab, model)
+          try_word(tab, edit model, word)
+        }
       }
       :undo => {
         tab.press("ctrl+z")

@@ -1,6 +1,7 @@
 // Adding a word never changes a par, costs a star, or gives a friend another par than mine.
+import random
 import test_tabs { BrowserTab, css, open_tab, wait }
-import ./player { add_word, choose_river, launch, my_words, open_with, refusal, score, win }
+import ./player { add_word, choose_river, launch, my_words, open_with, teach, refusal, score, win }
 
 with test_tabs
 
@@ -80,4 +81,29 @@ test "a word from an earlier version still lowers par, and Copy link says what m
   tab.click("Copy link to SECRET LETTER")
   wait(1s)
   expect tab.texts(css("dialog [role=status]")).join(" ") == warned
+}
+
+// Short words are the likeliest to open a shorter way, and these rivers have the most room for one.
+// A word that's waiting to be saved is one that the other tab can't know of.
+test "whatever words two tabs add, with room to save them or without, par stays as it was" {
+  set_time_limit(5m)
+  (letters, seats, troubles, par) = each(
+    ("MARBLECHEESE", 4, "BEAR BEES EEL", "11"),
+    ("COFFEEWILLOW", 5, "EEL ICE WOLF", "9"),
+    ("SECRETLETTER", 4, "EEL", "17"),
+  )
+  var rng = random.new(each(0..2))
+  first = open_tab("/")
+  launch(first, letters, seats, troubles)
+  tabs = [first, open_tab("/")]
+  for step in 0..8 {
+    is_full = step < 6 and rng.below(3) > 0
+    for tab in tabs { tab.set_storage_full(is_full) }
+    teach(tabs[step % 2], rng.sample(letters.bytes, 2).utf8_lossy())
+    for tab in tabs { expect score(tab) == ["0", par] }
+  }
+
+  first.reload()
+  expect score(first) == ["0", par]
+  if first.is_visible("Copy link") { expect send(first) == (copied, par) }
 }
