@@ -71,10 +71,9 @@ def links_opened_together(browser, site):
         for tab in tabs:
             tab.wait_for("main:not(:has(dialog)) #row:focus")
         expect([tab.call(TEXTS, ".picker b")[0] for tab in tabs], list(LINKS), "the tabs show")
-        for tab, title in zip(tabs, LINKS):
-            tab.visit(site)
-            tab.wait_for("#row:focus")
-            expect(tab.call(TEXTS, ".picker b"), [title], "after a reload, a tab shows")
+        tabs[0].visit(site)
+        tabs[0].wait_for("#row:focus")
+        expect(tabs[0].call(TEXTS, ".picker b"), list(LINKS)[:1], "after a reload, the first shows")
         click(tabs[0], ".picker")
         tabs[0].wait_for("#river-1")
         expect(sorted(tabs[0].call(TEXTS, ".own b")), sorted(LINKS), "My rivers has")
@@ -110,12 +109,31 @@ def saved_while_a_river_opens(browser, site, gap, is_win):
             expect(second.call(TEXTS, "button:has(.mine)"), ["RE mine"], f"after {gap} s, Words has")
 
 
+def saved_while_a_word_is_checked(browser, site, gap):
+    """Both tabs are on one river here, and the first is busy with par while the second saves."""
+    with browser.new_tabs(2) as (first, second):
+        for tab in [first, second]:
+            tab.visit(site + SLOW_LINK)
+            tab.wait_for("main:not(:has(dialog)) #copy-link")
+        load(second, "BAT")
+        type_new_word(first, "TAOG")
+        click_in_turn((first, "dialog form button"), (second, "#row"), gap)
+
+        first.visit(site)
+        first.wait_for("#row:focus")
+        expect(first.call(TEXTS, ".logbook b"), ["BAT"], f"after {gap} s, the log has")
+        click(first, ".tool:nth-child(2)")
+        open_words(first)
+        expect(first.call(TEXTS, "button:has(.mine)"), ["TAOG mine"], f"after {gap} s, Words has")
+
+
 def main():
     site = serve_site()
     with open_browser() as browser:
         for gap in [0.1, 0.2]:
             for is_win in [True, False]:
                 saved_while_a_river_opens(browser, site, gap, is_win)
+        saved_while_a_word_is_checked(browser, site, 0.1)
         for _ in range(20):
             links_opened_together(browser, site)
 

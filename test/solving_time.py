@@ -1,5 +1,5 @@
 #!/usr/bin/env python3
-"""Checks that a launch, a surprise, a hint and an added word each take five seconds at most.
+"""Checks that a launch, a surprise, a hint, an added word and a link each take five seconds at most.
 
 A page test's clock and workers are simulated, so it can't tell how long they take, or whether the
 page responds meanwhile. This uses the built site.
@@ -20,6 +20,14 @@ RIVERS = [
     ("ZODXFJ GPATBK", 4, ["GOAT"], 19),
     ("NVXEZE ZZXLLX", 4, ["EEL"], 57),
 ]
+
+# Words to add, and whether each leaves par as it is.
+WORDS = {
+    "MODERN PLAITS": {"REDOM": True},
+    SLOWEST: {"TDMU": True},
+    "ZODXFJ GPATBK": {"XDOZ": False, "TAOG": True},
+    "NVXEZE ZZXLLX": {"EXVN": False},
+}
 
 HELPERS = """() => {
   window.pause = () => new Promise(done => setTimeout(done, 10));
@@ -60,7 +68,8 @@ TYPE_WORD = """async word => {
   await pause();
 }"""
 
-ADD = "() => time('Add', () => text('dialog [role=status]').includes('is added'))"
+ADD = "() => time('Add', () => /is added|would shorten par/.test(text('dialog')))"
+COPY = "() => time('Copy link', () => /is copied|wouldn’t copy/.test(text('dialog')))"
 HINT = "() => time('Hint', () => text('.helm p').startsWith('You can finish'))"
 
 
@@ -101,9 +110,14 @@ def main():
             expect(remark.startswith(f"You can finish in {par}."), f"{letters}: {remark}")
             expect(tab.call("() => text('.score div:last-child dd')") == str(par), f"{letters} has the wrong par")
 
-            # A full boatload of nonsense seldom lowers par, so every shorter way has to be ruled out.
-            tab.call(TYPE_WORD, letters[:seats][::-1])
-            timed(tab, f"adding a word to {letters}", ADD)
+            # To accept a word, every shorter way has to be ruled out.
+            for word, is_accepted in WORDS[letters].items():
+                tab.call(TYPE_WORD, word)
+                timed(tab, f"adding {word} to {letters}", ADD)
+                expect(("is added" in tab.call("() => text('dialog')")) == is_accepted, f"{word} has the wrong answer")
+                tab.call("() => press('Close')")
+
+            timed(tab, f"copying a link to {letters}", COPY)
             tab.call("() => press('Close')")
 
         open_form(tab)

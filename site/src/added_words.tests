@@ -1,8 +1,8 @@
 // Keeping added words, in several tabs and from saves that can't be trusted.
 import test_tabs { BrowserTab, css, open_tab, wait }
 import ./player {
-  add_word, carry, choose_river, fill_in, launch, log, my_rivers, my_words, remark, river_title,
-  save_unheard, saved, score, spelled_by, teach, type_word,
+  add_word, carry, choose_river, fill_in, launch, log, my_rivers, my_words, open_with, remark,
+  river_title, save_unheard, saved, score, spelled_by, teach, type_word,
 }
 
 with test_tabs
@@ -40,7 +40,8 @@ test "another tab's word leaves this tab's boat and Undo alone, and changes its 
   first.click("Hint")
   expect remark(first).starts_with("You can finish in 11.")
 
-  teach(open_tab("/"), "EL")
+  // Only an earlier version could add this word.
+  first.store(:local, "progress", `{"taught":{"honey_mouth":{"words":["EL"],"last_par":9}}}`)
   expect score(first) == ["0", "9"] and spelled_by(first, "aboard") == "EL"
   first.click("Hint")
   expect remark(first).starts_with("You can finish in 9.")
@@ -82,11 +83,10 @@ test "a word that's added and rowed while another tab is launching its river sta
   }
 }
 
-test "my own river's par follows its words, on its card too, but its link doesn't carry them" {
+test "my own river's par follows its saved words, on its card too, but its link doesn't carry them" {
   set_time_limit(120s)
-  tab = open_tab("/")
+  tab = open_with(`{"taught":{"CEEEELRRSTTT/4/EEL":{"words":["RE"],"last_par":11}}}`)
   launch(tab, "SECRET LETTER", 4, "EEL")
-  teach(tab, "RE")
   tab.reload()
   expect score(tab) == ["0", "11"] and my_rivers(tab) == ["SECRET LETTER: 4 seats · par 11"]
   tab.click("Copy link")

@@ -1,6 +1,6 @@
 // A game, with its river and the par that it's judged by.
 import ./game { Game, Outcome, Tile }
-import ./hints { best_route }
+import ./hints { best_route, needs_over }
 import ./par { is_impassable, is_par, par_of }
 import ./puzzle { follow_wider, wins }
 import ./rivers { Classic, River }
@@ -16,6 +16,8 @@ pub type Attempt { pub readonly river: River, pub readonly par: Int, pub readonl
     is_par(@game.puzzle, @par)
   }
   claim every method { @river == (old self).river }
+  // Only words that are saved already can change par.
+  claim every method except [learn] { @par == (old self).par }
 
 pub fn Attempt.new(classic: Classic) -> Attempt {
   claim result.river == :classic(classic) and result.game.puzzle.added.is_empty()
@@ -43,7 +45,8 @@ pub fn Attempt.open(river: River, added: [Text]) -> Attempt? {
   Attempt { river, par: try par_of(puzzle), game: Game(puzzle) }
 }
 
-// Takes these as the river's added words, which have to include those that it has.
+// Takes these as the river's added words, which have to include those that it has. Par counts them
+// all, and an earlier version may have saved some that lower it.
 pub fn Attempt.learn(edit self, added: [Text]) {
   require @game.puzzle.adds_only(added)
   claim @game.puzzle.added == added
@@ -52,6 +55,9 @@ pub fn Attempt.learn(edit self, added: [Text]) {
   claim @game.route == old @game.route and @game.boat == old @game.boat
   claim @game.here == old @game.here and @game.there == old @game.there
   claim @par <= old @par
+  claim if added != old @game.puzzle.added {
+    (@par == old @par) == needs_over(@game.puzzle, @game.puzzle.start(), old @par - 1)
+  }
 
   if added == @game.puzzle.added { return }
 
@@ -68,6 +74,22 @@ pub fn Attempt.learn(edit self, added: [Text]) {
 
   @game.widen(puzzle)
   if best_route(puzzle, puzzle.start(), @par - 1) is some(shorter) { @par = shorter.size }
+}
+
+// Takes one more word, unless the river could then be crossed in under par.
+pub fn Attempt.add_word(edit self, word: Text) -> Bool {
+  spec before = old self
+  spec wider = before.river.puzzle(before.game.puzzle.added + [word])
+  claim result == needs_over(wider, wider.start(), before.par - 1)
+  claim if result { @game.puzzle == wider } else { identical(self, before) }
+  claim @game.route == before.game.route and @game.boat == before.game.boat
+  claim @game.here == before.game.here and @game.there == before.game.there
+
+  var taught = copy self
+  taught.learn(@game.puzzle.added + [word])
+  if taught.par < @par { return false }
+  self = taught
+  true
 }
 
 // Goes back to an earlier game on this river, but keeps the words that were added since.

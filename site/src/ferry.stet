@@ -140,13 +140,22 @@ pub fn restart() {
   save()
 }
 
-// Adds a word to this river, and returns it. If it's refused, nothing has changed.
-pub fn add_word(typed: Str) -> Text fails Objection {
-  word = new_word.read(@game.puzzle, typed)
+// Adds a word to this river, and returns it. If it's refused, nothing has changed. Returns none if
+// the river turns out to have been removed.
+pub fn add_word(typed: Str) -> Text? fails Objection {
+  // Par has to count any words that this tab has missed.
+  name = @river.name()
+  @saved.follow()
+  if @river.name() != name { return none }
 
-  // It's saved before the new par is worked out, which may take a second.
-  save(new_words: [word])
-  save_par()
+  word = new_word.add(edit @trip.attempt, typed)
+  @notice = none
+  (attempt, known) = (copy @trip.attempt, @progress.route(@river))
+  @saved.change_after_solving(it => {
+    it.add_word(attempt.river, word)
+    it.record(attempt, known)
+  })
+
   word
 }
 
@@ -190,9 +199,7 @@ fn linked_river() -> River? { @progress.find(try Storage.get(:session, linked_ke
 pub fn remove(plan: Plan) { @saved.change(it => it.remove(plan)) }
 
 // The page solved its river as it loaded, and the chart should have the par that it found.
-task correct_last_par { save_par() }
-
-fn save_par() {
+task correct_last_par {
   if @progress.par(@river) != @par { save() }
 }
 
@@ -230,13 +237,9 @@ fn moor() {
   @notice = none
 }
 
-fn save(new_words: [Text] = []) {
-  attempt = copy @trip.attempt
-  known = @progress.route(@river)
-  @saved.change(it => {
-    it.record(attempt, known)
-    for word in new_words { it.add_word(attempt.river, word) }
-  })
+fn save() {
+  (attempt, known) = (copy @trip.attempt, @progress.route(@river))
+  @saved.change(it => it.record(attempt, known))
 }
 
 // A river has one game, so if another tab has moved it on, this one plays on from there.

@@ -38,7 +38,7 @@ pub view Help(on.close) {
     <p>
       "Is a word missing? Open Words, and use "
       <b>"Add a word."</b>
-      " It needs two letters or more from this river’s twelve, and has to fit the boat. It’s then a word on this river alone, for good, and is marked “mine”. Adding it isn’t a move, but if it opens a shorter way across, par falls, and your stars go by the new par."
+      " It needs two letters or more from this river’s twelve, and has to fit the boat. It’s then a word on this river alone, for good, and is marked “mine”. Adding it isn’t a move, and never changes par or costs a star, since a word that would shorten par is refused."
     </p>
     <p>
       "For more, open the chart of rivers and press "
@@ -49,7 +49,10 @@ pub view Help(on.close) {
     </p>
     <p>
       <b>"Copy link"</b>
-      " gives a friend the same river, and nothing of your game or your words. Their par is the same, unless an added word has lowered it for one of you."
+      " gives a friend the same river and par, and nothing of your game or your words. If a word that you added in an earlier version has lowered your par, it says what theirs will be."
+    </p>
+    <p>
+      "Your games, bests, rivers and words are saved in this browser, and shared by its tabs. If a change can’t be saved, a notice says so, and it’s saved with your next change once there’s room."
     </p>
     <shortcuts.Sheet class="wide-only" commands={keys.commands}/>
   </Panel>

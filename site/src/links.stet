@@ -1,6 +1,8 @@
 // Sending a river to a friend, and opening one that was sent.
 import browser
 import router
+import worker
+import ./attempt { Attempt }
 import ./ferry
 import ./helm
 import ./panel { Panel }
@@ -9,6 +11,7 @@ import ./plan { Entries, Plan }
 // The link that's being shown, and whether the browser has copied it, once that's known.
 var shown: Text? = none
 var is_copied: Bool? = none
+var caveat: Text? = none
 
 // The river in the address that the page was opened at.
 var sent = entries_in_address()
@@ -17,8 +20,24 @@ pub action copy_link(plan: Plan) {
   restart if running
 
   link = "{window.location.origin}{window.location.pathname}?{query_for(plan.entries())}"
-  (@shown, @is_copied) = (link, none)
-  @is_copied = await Clipboard.write(link)
+  (@shown, @is_copied, @caveat) = (link, none, none)
+  was_copied = await Clipboard.write(link)
+  added = ferry.progress.added(:own(plan))
+  if not added.is_empty() {
+    @caveat = await worker.run(() => about_par(plan, added)) else about_par(plan, added)
+  }
+
+  @is_copied = was_copied
+}
+
+// A link carries no words, and an earlier version took some that lower par.
+fn about_par(plan: Plan, added: [Text]) -> Text? {
+  var attempt = Attempt.open(:own(plan), [])
+    else return "Without your added words, your friend can’t cross this river."
+  theirs = attempt.par
+  attempt.learn(added)
+  if attempt.par == theirs { return none }
+  "Your added words make your par {attempt.par}, but your friend’s par will be {theirs}."
 }
 
 // A plan's entries have only letters and a space, so nothing else needs escaping.
@@ -50,6 +69,7 @@ pub view LinkPanels() {
           some(false) => "This browser wouldn’t copy the link, so copy it from here."
         }
       </p>
+      if @caveat is some(words) { <p role="status">{words}</p> }
       <p class="address">{link}</p>
     </Panel>
   }

@@ -4,19 +4,34 @@ import ./progress { Progress, RiverSave, Taught }
 
 pub fn merged(earlier: Progress, mine: Progress, theirs: Progress) -> Progress {
   claim every name: Text {
-    result.save_of(name)
-      == merged_river(earlier.save_of(name), mine.save_of(name), theirs.save_of(name))
+    if merged_river(
+      name,
+      earlier.save_of(name),
+      mine.save_of(name),
+      theirs.save_of(name),
+    ) returns save {
+      result.save_of(name) == save
+    }
   }
 
   var saves = Map<Text, RiverSave>()
-  for name in Set.of(theirs.names() + mine.names()) {
-    saves[name] = merged_river(earlier.save_of(name), mine.save_of(name), theirs.save_of(name))
+  names = Set.of(theirs.names() + mine.names()).keys()
+  for at, name in names {
+    invariant every done: Text { saves.has(done) == names[..at].has(done) }
+    invariant every done, save in saves {
+      save == merged_river(done, earlier.save_of(done), mine.save_of(done), theirs.save_of(done))
+    }
+
+    saves[name] =
+      merged_river(name, earlier.save_of(name), mine.save_of(name), theirs.save_of(name))
   }
 
   Progress.of(latest(earlier.river, mine.river, theirs.river), saves)
 }
 
-fn merged_river(earlier: RiverSave, mine: RiverSave, theirs: RiverSave) -> RiverSave {
+fn merged_river(name: Str, earlier: RiverSave, mine: RiverSave, theirs: RiverSave) -> RiverSave {
+  claim if mine == RiverSave {} and theirs == mine { result == mine }
+
   // A river that only one side has touched is just as that side left it.
   claim if theirs == earlier { result == mine }
   claim if mine == earlier { result == theirs }
@@ -27,9 +42,11 @@ fn merged_river(earlier: RiverSave, mine: RiverSave, theirs: RiverSave) -> River
     (result.own is none) == (mine.own is none and theirs.own is none)
   }
 
-  claim every word in mine.words() + theirs.words() {
+  claim every word in theirs.words() {
     if is_kept and not earlier.words().has(word) { result.words().has(word) }
   }
+
+  claim if is_kept and theirs.words() == earlier.words() { result.words() == mine.words() }
 
   claim every side in [mine, theirs] {
     if is_kept and side.best is some(won) and side.best != earlier.best {
@@ -50,7 +67,7 @@ fn merged_river(earlier: RiverSave, mine: RiverSave, theirs: RiverSave) -> River
     best: [mine.best, theirs.best].filter(it => it != earlier.best).filter_map(it => it).min()
       else latest(earlier.best, mine.best, theirs.best),
     own: latest(earlier.own, mine.own, theirs.own),
-    taught: merged_words(earlier, mine, theirs),
+    taught: merged_words(name, earlier, mine, theirs),
   }
 }
 
@@ -59,11 +76,36 @@ fn latest<T: Equal + Copy + Owned>(earlier: T, mine: T, theirs: T) -> T {
   if theirs == earlier { mine } else { theirs }
 }
 
-fn merged_words(earlier: RiverSave, mine: RiverSave, theirs: RiverSave) -> Taught? {
-  if theirs.taught == earlier.taught { return mine.taught }
-  waiting = mine.taught else return theirs.taught
+// A word that's waiting was checked against par without the other side's new words.
+fn merged_words(name: Str, earlier: RiverSave, mine: RiverSave, theirs: RiverSave) -> Taught? {
+  spec words = result?.words else []
+  claim if theirs.words() == earlier.words() {
+    result == mine.taught
+  } else {
+    every word in theirs.words() { words.has(word) }
+  }
+
+  if theirs.words() == earlier.words() { return mine.taught }
   known = Set.of(earlier.words() + theirs.words())
-  words = theirs.words() + waiting.words.filter(word => not known.has(word))
-  if words == theirs.words() { return theirs.taught }
-  Taught { ..waiting, words }
+  waiting = mine.words().filter(word => not known.has(word))
+  if waiting.is_empty() { return theirs.taught }
+
+  var attempt = theirs.open(name) else return theirs.taught
+  for word in waiting {
+    invariant every saved in theirs.words() { attempt.game.puzzle.added.has(saved) }
+
+    _ = attempt.add_word(word)
+  }
+
+  Taught { words: attempt.game.puzzle.added, last_par: attempt.par }
+}
+
+// The words that were waiting, and that merging has left out of a river that's still there.
+pub fn words_left_out(earlier: Progress, mine: Progress, joined: Progress) -> List<Text> {
+  Set.of(mine.names()).keys().flat_map(name => {
+    waiting = mine.save_of(name).words()
+    if waiting == joined.save_of(name).words() or joined.find(name) is none { return [] }
+    known = Set.of(earlier.save_of(name).words() + joined.save_of(name).words())
+    waiting.filter(word => not known.has(word))
+  })
 }

@@ -1,4 +1,6 @@
 // The rules for a word that the player wants to add to a river.
+import ./attempt { Attempt }
+import ./hints { needs_over }
 import ./puzzle { Puzzle }
 import ./spelling { can_spell, shortest_word }
 
@@ -8,9 +10,34 @@ pub type Objection =
   | too_long(seats: Int)
   | unspellable(word: Text)
   | taken(word: Text)
+  | shortens_par(word: Text)
 
-// Returns what was typed as a word to add.
-pub fn read(puzzle: Puzzle, typed: Str) -> Text fails Objection {
+// Adds what was typed to the attempt's words, and returns it as a word.
+pub fn add(edit attempt: Attempt, typed: Str) -> Text fails Objection {
+  spec before = old attempt
+  claim attempt.par == before.par
+  claim if fails {
+    identical(attempt, before)
+  } else {
+    attempt.game.puzzle.added == before.game.puzzle.added + [result]
+  }
+
+  claim if read(before.game.puzzle, typed) returns word {
+    wider = before.river.puzzle(before.game.puzzle.added + [word])
+    succeeds == needs_over(wider, wider.start(), before.par - 1)
+  }
+
+  claim if succeeds {
+    read(before.game.puzzle, typed) returns word and result == word
+  }
+
+  word = read(attempt.game.puzzle, typed)
+  if not attempt.add_word(word) { fail Objection.shortens_par(word) }
+  word
+}
+
+// Checks what was typed by every rule but that of par.
+fn read(puzzle: Puzzle, typed: Str) -> Text fails Objection {
   spec letters = typed.trim().bytes.upper_ascii()
   claim succeeds
     == ((every letter in letters { letter is 'A'..='Z' })
@@ -47,5 +74,6 @@ pub fn Objection.reason(self) -> Text {
     :too_long(seats) => "That doesn’t fit the boat, which has {seats} seats."
     :unspellable(word) => "{word} can’t be spelled from this river’s letters."
     :taken(word) => "{word} is a word on this river already."
+    :shortens_par(word) => "{word} would shorten par on this river."
   }
 }

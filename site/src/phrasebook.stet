@@ -39,15 +39,14 @@ view AddWord() {
 
   fn add() {
     forget_answer()
-    par_before = ferry.par
-    word = ferry.add_word(@typed) catch objection {
+    added = ferry.add_word(@typed) catch objection {
       @refusal = objection.reason()
       return
     }
 
+    word = added else return
     @typed = ""
     @news = "{word} is added to this river."
-    if ferry.par < par_before { @news += " Par is now {ferry.par}." }
   }
 
   fn forget_answer() { (@refusal, @news) = (none, "") }

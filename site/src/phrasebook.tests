@@ -152,20 +152,15 @@ fn card(tab: BrowserTab, number: Int) -> Text {
   "{facts}, {stars}"
 }
 
-test "a word that opens a shorter way lowers par, keeps the best, and lets a shorter win count" {
+test "a saved word that opens a shorter way lowers par, keeps the best, and lets a shorter win count" {
   set_time_limit(120s)
   tab = open_tab("/")
   tab.store(
     :local,
     "progress",
-    `{"river":"honey_mouth","routes":{},"bests":{"honey_mouth":11},"own":{}}`,
+    `{"river":"honey_mouth","routes":{},"bests":{"honey_mouth":11},"own":{},"taught":{"honey_mouth":{"words":["EL"],"last_par":11}}}`,
   )
   tab.reload()
-  expect card(tab, 11) == "4 seats · par 11 · best 11, 3 of 3 stars"
-  tab.click("Words")
-  add_word(tab, "EL")
-  expect news(tab) == "EL is added to this river. Par is now 9."
-  tab.click("Close")
   expect score(tab) == ["0", "9"] and card(tab, 11) == "4 seats · par 9 · best 11, 2 of 3 stars"
 
   carry(tab, "ABLE BE BEES EL HERE AS ACES AS ALMS")
@@ -180,7 +175,7 @@ test "a word that opens a shorter way lowers par, keeps the best, and lets a sho
 test "the rules cover adding a word, and what that does to par" {
   tab = open_tab("/")
   tab.click("Rules")
-  for words in ["Add a word", "this river alone", "par falls"] {
+  for words in ["Add a word", "this river alone", "never changes par", "the same river and par"] {
     expect tab.has_text(css("dialog"), words)
   }
 }

@@ -30,6 +30,15 @@ pub RiverSave is Json { is_saved = true }
 
 pub fn RiverSave.words(self) -> List<Text> { @taught?.words else [] }
 
+// Solves the river that this is saved for, with its words. Returns none if it can't be played.
+pub fn RiverSave.open(self, name: Str) -> Attempt? {
+  claim if result is some(attempt) { attempt.game.puzzle.added == @words() }
+
+  var own = Map<Text, Kept>()
+  if @own is some(kept) { own[name] = kept }
+  Attempt.open(try Progress { own }.find(name), @words())
+}
+
 pub type Progress {
   pub readonly river: Text = "",
   routes: Map<Text, List<Text>> = Map(),

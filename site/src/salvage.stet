@@ -1,6 +1,5 @@
 // Reads a save a value at a time, so that a damaged one is all that's left out.
 import json { Doc, Member, Node }
-import ./attempt { Attempt }
 import ./plan { Entries }
 import ./progress { Kept, Progress, RiverSave, Taught }
 
@@ -98,9 +97,7 @@ fn taught_in(node: Node) -> Taught? {
 // The chart judges a best by its river's last par, so the best would be lost along with that.
 fn restore_par(name: Str, edit save: RiverSave) {
   if (save.taught?.last_par else save.own?.last_par) != lost_par { return }
-  progress = Progress.of(name, Map.of([name], it => (Text(it), copy save)))
-  river = progress.find(name) else return
-  attempt = Attempt.open(river, progress.added(river)) else return
+  attempt = save.open(name) else return
   if edit save.taught is some(taught) {
     taught.last_par = attempt.par
   } else if edit save.own is some(kept) {

@@ -1,7 +1,10 @@
 // Adding a word never changes a par, costs a star, or gives a friend another par than mine.
 import random
 import test_tabs { BrowserTab, css, open_tab, wait }
-import ./player { add_word, choose_river, launch, my_words, open_with, teach, refusal, score, win }
+import ./player {
+  add_word, choose_river, launch, my_words, notices, open_with, save_unheard, teach, refusal, score,
+  win,
+}
 
 with test_tabs
 
@@ -55,6 +58,32 @@ test "of two words that together would shorten par, the second is refused" {
   tab = open_tab("/")
   choose_river(tab, 12)
   expect offer(tab, first) and not offer(tab, second) and score(tab) == ["0", "9"]
+}
+
+test "a word is checked against one that its tab had missed" {
+  tab = open_tab("/")
+  choose_river(tab, 12)
+  save_unheard(tab, "last_crossing", `{"taught":{"words":["EL"],"last_par":9}}`)
+  expect not offer(tab, "CO") and score(tab) == ["0", "9"] and my_words(tab) == ["EL"]
+}
+
+test "a word that's waiting is taken back if it would shorten par along with one that's saved" {
+  set_time_limit(120s)
+  first = open_tab("/")
+  choose_river(first, 12)
+  second = open_tab("/")
+  first.set_storage_full(true)
+  for word in ["CO", "WWFFC"] { teach(first, word) }
+  first.click("Dismiss")
+  first.set_storage_full(false)
+  teach(second, "EL")
+  expect notices(first)
+    == ["CO is taken back. With a word that another tab has added, it would shorten par."]
+
+  choose_river(first, 12)
+  for tab in [first, second] {
+    expect score(tab) == ["0", "9"] and my_words(tab) == ["WWFFC", "EL"]
+  }
 }
 
 test "a link gives my friend the same par, though I've added a word" {

@@ -1,7 +1,7 @@
 // Keeps the player's progress in the browser, and the same in every tab.
 import storage
 import widgets/toasts
-import ./merge { merged }
+import ./merge { merged, words_left_out }
 import ./progress { Progress }
 import ./salvage { is_readable, read_progress }
 import ./stored { Stored }
@@ -39,6 +39,20 @@ pub helper saved_progress(on.change) {
     on.change()
   }
 
+  // A tab doesn't see what others save while it's busy, so this lets it catch up before it writes.
+  pub fn change_after_solving(make_change: fn(edit Progress)) {
+    make_change(edit @value)
+    on.change()
+    save_soon()
+  }
+
+  action save_soon() {
+    restart if running
+
+    await sleep(0s)
+    change(_ => {})
+  }
+
   action report_failure() {
     skip if running
 
@@ -49,7 +63,8 @@ pub helper saved_progress(on.change) {
     }
   }
 
-  fn follow() {
+  // Takes in whatever other tabs have saved, even if this one wasn't told.
+  pub fn follow() {
     read_again()
     on.change()
   }
@@ -58,8 +73,13 @@ pub helper saved_progress(on.change) {
     @whole.read_again()
     readable = if @whole.is_unreadable { none } else { some(copy @whole.value) }
     newest = @stored.with_texts(readable, last_river(), river_texts())
-    @value = merged(@stored.progress, @value, newest.progress)
-    @stored = newest
+    joined = merged(@stored.progress, @value, newest.progress)
+    for word in words_left_out(@stored.progress, @value, joined) {
+      reason = "With a word that another tab has added, it would shorten par."
+      toasts.show("{word} is taken back. {reason}", kind: :warning, duration: 0s)
+    }
+
+    (@value, @stored) = (joined, newest)
   }
 
   // Returns false if a change is still waiting.
