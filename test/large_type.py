@@ -4,13 +4,58 @@
 A page test can't set that, so this uses the built site.
 """
 import json, sys
+from concurrent.futures import ThreadPoolExecutor
 
 from support.chromium import open_tab, serve_site
 
+FONT_SIZES = [16, 18, 20, 24]
+
+# The game supports windows from 320x480 and from 560x340.
+WINDOWS = [
+    (320, 480), (320, 568), (360, 640), (560, 340), (667, 375), (375, 553), (844, 390), (899, 700),
+    (900, 340), (932, 430), (1280, 479), (1280, 560), (1280, 800), (1920, 1080),
+]
+
+
+def edges(font_size):
+    """The smallest window for each layout, whose limits grow with the type."""
+    usual = [(320, 480), (360, 480), (521, 560), (560, 340), (560, 560), (320, 640), (900, 340), (900, 480), (1101, 480)]
+    return [(-(-width * font_size // 16), -(-height * font_size // 16)) for width, height in usual]
+
+
+def own(letters, troubles):
+    name = f"{''.join(sorted(letters.replace(' ', '')))}/5/{','.join(troubles)}"
+    return {"river": name, "own": {name: {"entries": {"letters": letters, "seats": 5, "troubles": troubles}}}}
+
+
+# Each has a save, and perhaps a word that brings a mishap.
+SCENES = {
+    "Bedlam Rapids": ({"river": "bedlam_rapids"}, ""),
+    "a win": ({"routes": {"wolfs_ford": "OF OF OF OF AFT AT ABETS AS ALOES SO WORKS".split()}}, ""),
+    "the longest name": ({"river": "thunder_sound", "routes": {"thunder_sound": ["FROG"]}}, ""),
+    "the widest name": (own("WMWMWMWM WRAT", ["RAT"]), ""),
+    "the longest posters": (own("CROW GHSTAMLF", ["CROW", "GHOST", "GOAT", "STORM", "WOLF"]), ""),
+    "the longest remark": (own("MYFIREOG HSTA", ["FIRE", "FOG", "GHOST", "GOAT", "RAT"]), "MY"),
+}
+
+# The buttons that lead to each.
+DIALOGS = {
+    "the chart": [".picker"],
+    "the form": [".picker", ".total button"],
+    "the question": [".picker", ".errands button:last-child"],
+    "Words": [".tool:nth-child(4)"],
+    "Rules": [".tool:nth-child(6)"],
+    "the link": ["#copy-link"],
+}
+
+HOLD_STILL = """() => {
+  const sheet = new CSSStyleSheet();
+  sheet.replaceSync("* { animation: none !important; transition: none !important }");
+  document.adoptedStyleSheets.push(sheet);
+}"""
+
 # Looks at every text, control and tile of the page, or of the dialog that's open.
-FAULTS = """async () => {
-  for (let frame = 0; frame < 2; frame++) await new Promise(requestAnimationFrame);
-  for (const animation of document.getAnimations()) animation.finish();
+FAULTS = """() => {
   const root = [...document.querySelectorAll("dialog[open]")].pop() ?? document.body;
   const page = document.documentElement, faults = new Set();
   const sticksOut = (inner, outer, ways = "xy") =>
@@ -71,6 +116,7 @@ def open_game(tab, site, font_size, save):
     tab.send("Page.setFontSizes", fontSizes={"standard": font_size})
     tab.visit(site)
     tab.wait_for("#row:focus")
+    tab.call(HOLD_STILL)
     if tab.call("() => getComputedStyle(document.documentElement).fontSize") != f"{font_size}px":
         sys.exit("the page doesn't follow the browser's font size")
 
@@ -82,16 +128,39 @@ def faults_in(tab, what, windows):
             yield f"{what} at {width}x{height}: {'; '.join(faults[:4])}"
 
 
-def main():
-    site = serve_site()
-    faults = []
+def click(tab, selector):
+    tab.wait_for(selector)
+    tab.call("selector => document.querySelector(selector).click()", selector)
+
+
+def check(font_size):
+    """Returns the faults of each scene in each window, and of each dialog in the smallest."""
+    site, faults = serve_site(), []
     with open_tab() as tab:
-        tab.send("Emulation.setEmulatedMedia", features=[{"name": "prefers-reduced-motion", "value": "reduce"}])
-        for font_size in [20, 24]:
-            open_game(tab, site, font_size, {"river": "bedlam_rapids"})
-            windows = [(320, 568), (360, 640), (667, 375), (1280, 800)]
-            faults += faults_in(tab, f"Bedlam Rapids in {font_size} px", windows)
-    sys.exit("\n".join(faults) or None)
+        for name, (save, mishap) in SCENES.items():
+            open_game(tab, site, font_size, save)
+            if mishap:
+                for key in mishap:
+                    tab.send("Input.dispatchKeyEvent", type="keyDown", key=key)
+                click(tab, "#row")
+                tab.wait_for(".helm.alarm")
+            faults += faults_in(tab, f"{name} in {font_size} px", WINDOWS + edges(font_size))
+
+        for name, buttons in DIALOGS.items():
+            open_game(tab, site, font_size, SCENES["the longest posters"][0])
+            for button in buttons:
+                click(tab, button)
+            tab.wait_for("dialog[open]")
+            if name == "the form":
+                tab.call("() => document.querySelector('input.letters').focus()")
+                tab.send("Input.insertText", text="FARM GHOSTIES")
+            faults += faults_in(tab, f"{name} in {font_size} px", WINDOWS[:5] + [(1280, 800)])
+    return faults
+
+
+def main():
+    with ThreadPoolExecutor(2) as pool:
+        sys.exit("\n".join(sum(pool.map(check, FONT_SIZES), [])) or None)
 
 
 main()
