@@ -23,8 +23,8 @@ button:where(:not(.primary, .danger, .ghost, .plain)) { background-color: #f0e2b
 button:not(.primary, .ghost, .plain):hover:enabled { filter: brightness(0.96) }
 
 /* At the foot of a phone's screen a notice would cover the main button, and at its top a dialog's Close. */
-@media (max-width: 899px) {
-  body:not(:has(dialog[open])) .toasts { --toasts-inset: 8px 8px auto auto; max-width: calc(100vw - 16px) }
+@media (width < 56.25em) {
+  .toasts:not(dialog *) { --toasts-inset: 8px 8px auto auto; max-width: calc(100vw - 16px) }
 }
 
 dialog.confirm { background: var(--paper); color: var(--ink) }

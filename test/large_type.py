@@ -8,7 +8,8 @@ from concurrent.futures import ThreadPoolExecutor
 
 from support.chromium import open_tab, serve_site
 
-FONT_SIZES = [16, 18, 20, 24]
+# Each font size, and whether it's on a touch screen, which has larger buttons and no scroll bars.
+DEVICES = [(12, False), (16, True), (16, False), (20, False), (24, True), (24, False)]
 
 # The game supports windows from 320x480 and from 560x340.
 WINDOWS = [
@@ -20,7 +21,7 @@ WINDOWS = [
 def edges(font_size):
     """The smallest window for each layout, whose limits grow with the type."""
     usual = [(320, 480), (360, 480), (521, 560), (560, 340), (560, 560), (320, 640), (900, 340), (900, 480), (1101, 480)]
-    return [(-(-width * font_size // 16), -(-height * font_size // 16)) for width, height in usual]
+    return [(-(-width * font_size // 16), -(-height * font_size // 16)) for width, height in usual if font_size >= 16]
 
 
 def own(letters, troubles):
@@ -111,10 +112,10 @@ FAULTS = """() => {
 
 
 def open_game(tab, site, font_size, save):
-    tab.visit(site)
+    # There's no such page, but what's served in its place shares the site's storage.
+    tab.visit(site + "blank")
     tab.call("save => { localStorage.clear(); localStorage.progress = save; localStorage.lookout = true }", json.dumps(save))
-    tab.send("Page.setFontSizes", fontSizes={"standard": font_size})
-    tab.visit(site)
+    tab.visit_in_frame(site, 667, 375)
     tab.wait_for("#row:focus")
     tab.call(HOLD_STILL)
     if tab.call("() => getComputedStyle(document.documentElement).fontSize") != f"{font_size}px":
@@ -123,7 +124,7 @@ def open_game(tab, site, font_size, save):
 
 def faults_in(tab, what, windows):
     for width, height in windows:
-        tab.send("Emulation.setDeviceMetricsOverride", width=width, height=height, deviceScaleFactor=1, mobile=False)
+        tab.call("(width, height) => void Object.assign(frameElement, { width, height })", width, height)
         if faults := tab.call(FAULTS):
             yield f"{what} at {width}x{height}: {'; '.join(faults[:4])}"
 
@@ -133,10 +134,12 @@ def click(tab, selector):
     tab.call("selector => document.querySelector(selector).click()", selector)
 
 
-def check(font_size):
+def check(device):
     """Returns the faults of each scene in each window, and of each dialog in the smallest."""
-    site, faults = serve_site(), []
-    with open_tab() as tab:
+    site, faults, (font_size, is_touch) = serve_site(), [], device
+    with open_tab(f"--blink-settings=defaultFontSize={font_size}") as tab:
+        tab.send("Emulation.setTouchEmulationEnabled", enabled=is_touch)
+        tab.send("Emulation.setScrollbarsHidden", hidden=is_touch)
         for name, (save, mishap) in SCENES.items():
             open_game(tab, site, font_size, save)
             if mishap:
@@ -144,7 +147,9 @@ def check(font_size):
                     tab.send("Input.dispatchKeyEvent", type="keyDown", key=key)
                 click(tab, "#row")
                 tab.wait_for(".helm.alarm")
-            faults += faults_in(tab, f"{name} in {font_size} px", WINDOWS + edges(font_size))
+            if tab.call("() => scrollY") != 0:
+                faults.append(f"{name} on {device}: the page has jumped to the main button")
+            faults += faults_in(tab, f"{name} on {device}", WINDOWS + edges(font_size))
 
         for name, buttons in DIALOGS.items():
             open_game(tab, site, font_size, SCENES["the longest posters"][0])
@@ -154,13 +159,13 @@ def check(font_size):
             if name == "the form":
                 tab.call("() => document.querySelector('input.letters').focus()")
                 tab.send("Input.insertText", text="FARM GHOSTIES")
-            faults += faults_in(tab, f"{name} in {font_size} px", WINDOWS[:5] + [(1280, 800)])
+            faults += faults_in(tab, f"{name} on {device}", WINDOWS[:5] + [(1280, 800)])
     return faults
 
 
 def main():
     with ThreadPoolExecutor(2) as pool:
-        sys.exit("\n".join(sum(pool.map(check, FONT_SIZES), [])) or None)
+        sys.exit("\n".join(sum(pool.map(check, DEVICES), [])) or None)
 
 
 main()

@@ -3,10 +3,10 @@
 small { font-size: 0.78rem; font-weight: 400; color: #6b5842 }
 b { font: 700 1.15rem/1.2 var(--font-heading) }
 
-/* An own river's name is in capitals, which can be very wide. The tiles spell all of it. */
-.capitals { overflow: hidden; font-size: 0.88rem; line-height: 1.38rem; text-overflow: ellipsis }
+/* An own river's name is in capitals, which can be so wide that it takes two lines. */
+.capitals { align-content: center; min-height: 1.38rem; font-size: 0.88rem; line-height: 1; white-space: normal }
 
-.rivers { display: grid; grid-template-columns: repeat(auto-fill, minmax(min(184px, 44%), 1fr)); gap: 10px }
+.rivers { display: grid; grid-template-columns: repeat(auto-fill, minmax(min(11.5rem, 44%), 1fr)); gap: 10px }
 
 .river-card { display: grid; justify-items: center; gap: 6px; padding: 12px 6px; border: 1px solid var(--paper-edge); border-radius: 10px; background: #efdfb8; text-align: center }
 .river-card:hover { background: #f6e9c8 }
@@ -23,10 +23,14 @@ h3 { margin: 18px 0 10px; font: 700 1.3rem var(--font-heading) }
 .errands { display: flex; flex-wrap: wrap; gap: 4px }
 .errands > * { flex: 1 }
 
-@media (max-width: 899px) {
+@media (width < 56.25em) {
   .picker { position: relative; grid-area: picker; padding-block: 3px; background: var(--paper) }
 }
 
-@media (max-width: 359px) {
+@media (width < 22.5em) {
   .capitals { font-size: 0.78rem }
+}
+
+@media (width < 20em) {
+  .rivers { grid-template-columns: minmax(0, 1fr) }
 }

@@ -1,4 +1,5 @@
 // The bar under the picture, which says what's going on and has the main button.
+import browser
 import icons { Icon }
 import ./ferry
 import ./remarks { remark }
@@ -28,7 +29,7 @@ pub view Helm() {
     <p role="status" class.notice={ferry.notice is some(notice) and notice is not :hint(_, _)}>
       {remark(ferry.game, ferry.phase, ferry.is_under_way, ferry.notice)}
     </p>
-    <button id="row" class="primary" class.ready={@is_ready} autofocus on.click={press()}>
+    <button id="row" class="primary" class.ready={@is_ready} on.mount={focus()} on.click={press()}>
       <Icon name={@order.icon}/>{@order.label}
     </button>
   </div>
@@ -45,7 +46,10 @@ pub fn press() {
 }
 
 // The main button keeps the focus, so that Enter rows whichever way the word was loaded.
-pub fn focus() { Window.focus("row") }
+// With larger type it may be out of sight, and the page mustn't jump to it at every tap.
+pub fn focus() {
+  document.get_element_by_id("row")?.as<HTMLElement>()?.focus(prevent_scroll: true)
+}
 
 // A dialog that closes gives the focus back to whatever opened it, so this waits for that.
 pub action focus_after_dialog() {

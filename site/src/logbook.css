@@ -6,7 +6,7 @@ dd { margin: 0; font: 700 2.1rem/1 var(--font-heading); font-variant-numeric: li
 
 .logbook { display: flex; flex-direction: column; overflow-y: auto }
 ol { flex: none; margin: 0; padding: 0; list-style: none }
-li { display: flex; align-items: center; gap: 10px; height: 30px; margin: 0; padding: 0 8px; border-top: 1px solid var(--paper-edge); color: #2c6479 }
+li { display: flex; align-items: center; gap: 10px; height: 1.875rem; margin: 0; padding: 0 8px; border-top: 1px solid var(--paper-edge); color: #2c6479 }
 .back { flex-direction: row-reverse; color: #8a5430 }
 b { font: 700 1.1rem var(--font-heading); letter-spacing: 0.1em }
 
@@ -14,7 +14,7 @@ b { font: 700 1.1rem var(--font-heading); letter-spacing: 0.1em }
 .blanks { flex: 0 1 auto; overflow: hidden; border-bottom: 1px solid var(--paper-edge) }
 .blanks li { color: var(--paper-edge) }
 
-@media (max-width: 899px) {
+@media (width < 56.25em) {
   .score, .logbook { position: relative; border-radius: 10px; background: var(--paper) }
   .score { grid-area: score; align-items: center; gap: 18px; padding: 0 16px }
   dd { font-size: 1.35rem }

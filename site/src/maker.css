@@ -11,6 +11,6 @@ small { color: #6b5842 }
 .likeness { width: 32px }
 
 /* A refusal has to be seen, even where the form is taller than the window. */
-footer { position: sticky; bottom: -24px; padding-block: 8px; background: var(--paper); display: flex; flex-wrap: wrap; align-items: center; justify-content: end; gap: 8px }
+footer { position: sticky; bottom: -1.5rem; padding-block: 8px; background: var(--paper); display: flex; flex-wrap: wrap; align-items: center; justify-content: end; gap: 8px }
 footer p { flex: 1 0 100%; margin: 0 }
 footer p:empty { position: absolute }

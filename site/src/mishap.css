@@ -2,7 +2,7 @@
 .entrance { --motion: running; animation: burst 0.5s cubic-bezier(0.3, 1.5, 0.6, 1) var(--crossing) backwards }
 
 /* Here the posters hang over the top of the picture, which a trouble on the far bank would reach. */
-@media (max-width: 899px) {
+@media (width < 56.25em) {
   .entrance { scale: 0.9 }
 }
 

@@ -5,7 +5,7 @@
   display: grid;
   justify-items: center;
   gap: 4px;
-  width: min(92%, 360px);
+  width: min(92%, 22.5rem);
   margin: auto;
   padding: 14px;
   border-radius: 14px;
@@ -19,11 +19,11 @@ h2 { margin: 0; font: 700 1.8rem var(--font-heading) }
 p { margin: 0 0 6px }
 
 /* The card has to fit below the boat, in the bottom two fifths of the picture. */
-@container (max-height: 439px) {
+@container (height < 27.5rem) {
   .victory { bottom: 6px }
 }
 
-@container (max-height: 414px) {
+@container (height < 25.9375rem) {
   .victory { --star-size: 1.3rem; display: flex; flex-wrap: wrap; justify-content: center; align-items: center; gap: 2px 10px; padding: 6px }
   h2 { font-size: 1.2rem }
   p { width: 100%; margin: 0; font-size: 0.82rem }

@@ -34,7 +34,7 @@ class Browser:
 
 class Tab:
     def __init__(self, browser, **options):
-        self.browser = browser
+        self.browser, self.context = browser, {}
         target = browser.send("Target.createTarget", url="about:blank", **options)
         self.session = browser.send("Target.attachToTarget", flatten=True, **target)
         self.send("Page.enable")
@@ -44,12 +44,23 @@ class Tab:
 
     def call(self, function, *arguments):
         code = f"({function})(...{json.dumps(arguments)})"
-        reply = self.send("Runtime.evaluate", expression=code, awaitPromise=True, returnByValue=True)
+        reply = self.send("Runtime.evaluate", expression=code, awaitPromise=True, returnByValue=True, **self.context)
         return sys.exit(str(reply)) if "exceptionDetails" in reply else reply["result"].get("value")
 
     def visit(self, address):
+        self.context = {}
         self.send("Page.navigate", url=address)
         self.browser.receive(lambda it: it.get("method") == "Page.loadEventFired" and self.session.items() <= it.items())
+
+    def visit_in_frame(self, site, width, height):
+        """Opens the site in a frame, where later calls run. Unlike a window, that can be resized
+        hundreds of times in a row without Chromium hanging."""
+        self.call("""(site, width, height) => new Promise(onload => {
+          const frame = Object.assign(document.createElement("iframe"), { src: site, width, height, onload });
+          document.body.replaceChildren(frame);
+        })""", site, width, height)
+        frame = self.send("Page.getFrameTree")["frameTree"]["childFrames"][0]["frame"]
+        self.context = {"contextId": self.send("Page.createIsolatedWorld", frameId=frame["id"])["executionContextId"]}
 
     def wait_for(self, selector):
         self.call("""async selector => {
@@ -61,12 +72,12 @@ class Tab:
 
 
 @contextlib.contextmanager
-def open_browser():
+def open_browser(*more_flags):
     chromium = os.environ.get("CHROME_PATH") or shutil.which("chromium") or sys.exit("no Chromium")
     # Chromium's own sandbox can't start as root.
     flags = ["--headless", "--remote-debugging-pipe"] + ["--no-sandbox"] * (os.geteuid() == 0)
     with tempfile.TemporaryDirectory(ignore_cleanup_errors=True) as profile, subprocess.Popen(
-        ["sh", "-c", 'exec "$@" 3<&0 4>&1 >/dev/null 2>&1', "sh", chromium, *flags, f"--user-data-dir={profile}"],
+        ["sh", "-c", 'exec "$@" 3<&0 4>&1 >/dev/null 2>&1', "sh", chromium, *flags, *more_flags, f"--user-data-dir={profile}"],
         stdin=subprocess.PIPE, stdout=subprocess.PIPE,
     ) as process:
         try:
@@ -76,8 +87,8 @@ def open_browser():
 
 
 @contextlib.contextmanager
-def open_tab():
-    with open_browser() as browser:
+def open_tab(*more_flags):
+    with open_browser(*more_flags) as browser:
         yield Tab(browser)
 
 
