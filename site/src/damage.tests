@@ -1,5 +1,5 @@
 // Saves that are damaged, in one value or all through.
-import test_tabs { BrowserTab, css, open_tab }
+import test_tabs { BrowserTab, css, open_blank_tab, open_tab }
 import ./player { carry, choose_river, log, my_words, notices, open_with, river_title }
 
 with test_tabs
@@ -150,5 +150,24 @@ test "if one river can't be read at all, the page says so once, and the others a
   carry(tab, "SO")
   tab.reload()
   expect notices(tab) == [] and log(tab) == "FLOWS SO"
+  expect tab.stored(:local, "progress.unread/candle_brook") == `{"route":["FR`
+}
+
+test "two texts that can't be read bring one notice, and each is set aside at the next change" {
+  tab = open_blank_tab()
+  tab.store(:local, "progress", `{"river":"tinder_cr`)
+  tab.store(:local, "progress/candle_brook", `{"route":["FR`)
+  tab.store(:local, "progress/tinder_creek", `{"route":["FLOWS"],"best":9}`)
+  tab.visit("/")
+  expect river_title(tab) == "Wolf’s Ford"
+  expect notices(tab) == ["Some of your saved progress couldn't be read."]
+
+  choose_river(tab, 7)
+  carry(tab, "FROG")
+  tab.reload()
+  expect log(tab) == "FROG" and notices(tab) == []
+  tab.click("Choose a river")
+  expect tab.texts(css("#river-2 small")) == ["5 seats · par 7 · best 9"]
+  expect tab.stored(:local, "progress.unread") == `{"river":"tinder_cr`
   expect tab.stored(:local, "progress.unread/candle_brook") == `{"route":["FR`
 }

@@ -1,7 +1,10 @@
 // Changes that couldn't be saved, and are waiting for room.
 import random
 import test_tabs { BrowserTab, css, open_tab }
-import ./player { carry, choose_river, launch, log, my_rivers, my_words, notices, teach }
+import ./player {
+  carry, choose_river, launch, log, my_rivers, my_words, notices, open_with, remove, river_title,
+  teach,
+}
 
 with test_tabs
 
@@ -102,4 +105,51 @@ test "the notice stays until the change is saved, which its button tries again" 
   expect notices(tab) == []
   tab.reload()
   expect log(tab) == "FLOWS SO"
+}
+
+test "a saved game stays in place of one that's waiting, whose win still counts" {
+  set_time_limit(120s)
+  first = open_tab("/")
+  carry(first, "AFT AT ABETS AS ALOES SO")
+  second = open_tab("/")
+  first.set_storage_full(true)
+  carry(first, "WORKS")
+  expect notices(first) == not_saved
+  first.set_storage_full(false)
+
+  second.click("Restart")
+  carry(second, "FLOWS")
+  expect log(first) == "FLOWS" and log(second) == "FLOWS"
+  second.click("Choose a river")
+  expect second.texts(css("#river-1 small")) == ["5 seats · par 7"]
+
+  first.click("Save again")
+  expect notices(first) == []
+  expect second.texts(css("#river-1 small")) == ["5 seats · par 7 · best 7"]
+  for tab in [first, second] {
+    tab.reload()
+    expect log(tab) == "FLOWS"
+  }
+}
+
+test "a removal that's waiting stands, though another tab plays on that river meanwhile" {
+  set_time_limit(120s)
+  first = open_with(
+    `{"river":"CCEEFFIIKOTT/5/ICE","own":{"CCEEFFIIKOTT/5/ICE":{"entries":{"letters":"TICKET OFFICE","seats":5,"troubles":["ICE"]},"last_par":9}},"bests":{"CCEEFFIIKOTT/5/ICE":11}}`
+  )
+  second = open_tab("/")
+  first.set_storage_full(true)
+  remove(first, "TICKET OFFICE", "Remove")
+  expect river_title(first) == "Wolf’s Ford" and notices(first) == not_saved
+  first.set_storage_full(false)
+
+  carry(second, "TIKI")
+  expect log(second) == "TIKI" and my_rivers(first) == []
+  first.click("Save again")
+  for _ in 0..2 {
+    for tab in [first, second] {
+      expect river_title(tab) == "Wolf’s Ford" and my_rivers(tab) == []
+      tab.reload()
+    }
+  }
 }
