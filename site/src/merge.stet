@@ -1,6 +1,7 @@
 // Joins changes that a tab couldn't save with those that other tabs have saved meanwhile. `mine`
 // and `theirs` have both been made from `earlier`.
-import ./progress { Progress, RiverSave, Taught }
+import ./progress { Progress }
+import ./river_save { RiverSave, Taught, nothing_saved }
 
 pub fn merged(earlier: Progress, mine: Progress, theirs: Progress) -> Progress {
   claim every name: Text {
@@ -14,23 +15,17 @@ pub fn merged(earlier: Progress, mine: Progress, theirs: Progress) -> Progress {
     }
   }
 
-  var saves = Map<Text, RiverSave>()
-  names = Set.of(theirs.names() + mine.names()).keys()
-  for at, name in names {
-    invariant every done: Text { saves.has(done) == names[..at].has(done) }
-    invariant every done, save in saves {
-      save == merged_river(done, earlier.save_of(done), mine.save_of(done), theirs.save_of(done))
-    }
-
+  var saves = copy theirs.saves
+  for name in mine.changed_since(earlier) {
     saves[name] =
       merged_river(name, earlier.save_of(name), mine.save_of(name), theirs.save_of(name))
   }
 
-  Progress.of(latest(earlier.river, mine.river, theirs.river), saves)
+  Progress(latest(earlier.river, mine.river, theirs.river), saves)
 }
 
 fn merged_river(name: Str, earlier: RiverSave, mine: RiverSave, theirs: RiverSave) -> RiverSave {
-  claim if mine == RiverSave {} and theirs == mine { result == mine }
+  claim if mine == nothing_saved and theirs == mine { result == mine }
 
   // A river that only one side has touched is just as that side left it.
   claim if theirs == earlier { result == mine }
@@ -61,7 +56,7 @@ fn merged_river(name: Str, earlier: RiverSave, mine: RiverSave, theirs: RiverSav
 
   if theirs == earlier { return mine }
   if mine == earlier { return theirs }
-  if earlier.own is not none and (mine.own is none or theirs.own is none) { return RiverSave {} }
+  if earlier.own is not none and (mine.own is none or theirs.own is none) { return nothing_saved }
   RiverSave {
     route: latest(earlier.route, mine.route, theirs.route),
     best: [mine.best, theirs.best].filter(it => it != earlier.best).filter_map(it => it).min()
@@ -102,7 +97,7 @@ fn merged_words(name: Str, earlier: RiverSave, mine: RiverSave, theirs: RiverSav
 
 // The words that were waiting, and that merging has left out of a river that's still there.
 pub fn words_left_out(earlier: Progress, mine: Progress, joined: Progress) -> List<Text> {
-  Set.of(mine.names()).keys().flat_map(name => {
+  mine.changed_since(earlier).flat_map(name => {
     waiting = mine.save_of(name).words()
     if waiting == joined.save_of(name).words() or joined.find(name) is none { return [] }
     known = Set.of(earlier.save_of(name).words() + joined.save_of(name).words())

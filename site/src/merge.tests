@@ -1,5 +1,5 @@
 import ./plan { Entries }
-import ./progress { Kept }
+import ./river_save { Kept }
 
 fn played(route: Str, best: Int?, words: Str) -> RiverSave {
   added = words.words().map(word => Text(word))
@@ -15,7 +15,7 @@ fn played(route: Str, best: Int?, words: Str) -> RiverSave {
 }
 
 fn on_office(save: RiverSave) -> Progress {
-  Progress.of("", Map.of([save], it => (Text("CCEEFFIIKOTT/5/ICE"), copy it)))
+  Progress("", Map.of([save], it => (Text("CCEEFFIIKOTT/5/ICE"), copy it)))
 }
 
 fn expect_merged(earlier: RiverSave, mine: RiverSave, theirs: RiverSave, expected: RiverSave) {

@@ -1,112 +1,64 @@
 // What's kept between visits. Rivers are saved by name, so they can be added to or reordered.
-import json { Json }
 import ./attempt { Attempt }
-import ./plan { Entries, Plan }
+import ./plan { Plan }
+import ./river_save { Kept, RiverSave, Taught, nothing_saved }
 import ./rivers { Classic, River, name_of }
 
-// One of the player's own rivers. It's checked as it's used, so a damaged one spoils no other.
-pub data Kept {
-  entries: Entries = Entries {},
-  last_par: Int = 0,
-  // A newer river's is higher. Those from before there were numbers are in order already.
-  number: Int = 0,
-}
-
-pub Kept is Json
-
-// The words that the player has added to a river, and its last par with them.
-pub data Taught { words: List<Text> = [], last_par: Int = 0 }
-pub Taught is Json
-
-// All that's saved under one river's name.
-pub data RiverSave {
-  route: List<Text> = [],
-  best: Int? = none,
-  own: Kept? = none,
-  taught: Taught? = none,
-}
-
-pub RiverSave is Json { is_saved = true }
-
-pub fn RiverSave.words(self) -> List<Text> { @taught?.words else [] }
-
-// Solves the river that this is saved for, with its words. Returns none if it can't be played.
-pub fn RiverSave.open(self, name: Str) -> Attempt? {
-  claim if result is some(attempt) { attempt.game.puzzle.added == @words() }
-
-  var own = Map<Text, Kept>()
-  if @own is some(kept) { own[name] = kept }
-  Attempt.open(try Progress { own }.find(name), @words())
-}
-
 pub type Progress {
-  pub readonly river: Text = "",
-  routes: Map<Text, List<Text>> = Map(),
-  bests: Map<Text, Int> = Map(),
-  own: Map<Text, Kept> = Map(),
-  taught: Map<Text, Taught> = Map(),
+  // The name of the river that was played last.
+  pub readonly river: Text,
+  // By their rivers' names. One that's missing is the same as one that has nothing saved.
+  pub readonly saves: Map<Text, RiverSave>,
 }
   // Unless it's under par, a best score is never lost, never gets worse, and never goes under par.
   // Only removing its river takes it away.
   claim every method except [remove] {
-    every name, best in (old self).bests {
-      is_under_par(@own, @taught, name, best)
-        or (@bests.get(name) is some(now)
+    every name, earlier in (old self).saves {
+      if earlier.best is some(best) and not is_under_par(name, @save_of(name), best) {
+        @save_of(name).best is some(now)
           and now <= best
-          and not is_under_par(@own, @taught, name, now))
+          and not is_under_par(name, @save_of(name), now)
+      }
     }
   }
   // Only removing its river takes an added word away.
   claim every method except [remove] {
-    every name, earlier in (old self).taught {
-      @taught.get(name) is some(now) and every word in earlier.words { now.words.has(word) }
+    every name, earlier in (old self).saves {
+      every word in earlier.words() { @save_of(name).words().has(word) }
     }
   }
 
-pub Progress is Json
-
-spec fn is_under_par(
-  own: Map<Text, Kept>,
-  taught: Map<Text, Taught>,
-  name: Text,
-  crossings: Int,
-) -> Bool {
-  if taught.get(name) is some(it) { return crossings < it.last_par }
+spec fn is_under_par(name: Text, save: RiverSave, crossings: Int) -> Bool {
+  if save.taught is some(it) { return crossings < it.last_par }
   if Classic.from_name(name) is some(classic) { return crossings < classic.par }
-  own.get(name) is some(kept) and crossings < kept.last_par
+  save.own is some(kept) and crossings < kept.last_par
 }
 
-pub fn Progress.new() -> Progress { Progress {} }
-
-pub fn Progress.of(river: Str, saves: Map<Text, RiverSave>) -> Progress {
-  claim every name: Text { result.save_of(name) == (saves.get(name) else RiverSave {}) }
-
-  var routes = Map<Text, List<Text>>(), bests = Map<Text, Int>()
-  var own = Map<Text, Kept>(), taught = Map<Text, Taught>()
-  for name, save in saves {
-    if not save.route.is_empty() { routes[name] = save.route }
-    if save.best is some(best) { bests[name] = best }
-    if save.own is some(kept) { own[name] = kept }
-    if save.taught is some(words) { taught[name] = words }
-  }
-
-  Progress { river, routes, bests, own, taught }
-}
-
-pub fn Progress.save_of(self, name: Str) -> RiverSave {
-  RiverSave {
-    route: @routes.get(name) else [],
-    best: @bests.get(name),
-    own: @own.get(name),
-    taught: @taught.get(name),
+// Whatever is saved under any other name is as it was, even if no river has that name now.
+spec fn differ_only_in(name: Text, before: Progress, after: Progress) -> Bool {
+  every other: Text {
+    other == name or after.save_of(other) == before.save_of(other)
   }
 }
 
-// Each name that anything is saved under is here at least once.
-pub fn Progress.names(self) -> List<Text> {
-  claim every name: Text { result.has(name) or @save_of(name) == RiverSave {} }
+pub fn Progress.new(river: Text = "", take saves: Map<Text, RiverSave> = Map()) -> Progress {
+  claim every name: Text { result.save_of(name) == (saves.get(name) else nothing_saved) }
 
-  @own.keys() + @routes.keys() + @bests.keys() + @taught.keys()
+  Progress { river, saves }
+}
+
+pub fn Progress.save_of(self, name: Str) -> read RiverSave { @saves.get(name) else nothing_saved }
+
+pub fn Progress.is_empty(self) -> Bool { @saves.all((_, save) => save == nothing_saved) }
+
+// The names of the rivers whose saves aren't as they were.
+pub fn Progress.changed_since(self, earlier: Progress) -> List<Text> {
+  claim every name: Text {
+    result.has(name) == (@save_of(name) != earlier.save_of(name))
+  }
+
+  names = @saves.keys() + earlier.saves.keys().filter(name => not @saves.has(name))
+  names.filter(name => @save_of(name) != earlier.save_of(name))
 }
 
 pub fn Progress.current(self) -> River { @find(@river) else :classic(:wolfs_ford) }
@@ -115,16 +67,12 @@ pub fn Progress.current(self) -> River { @find(@river) else :classic(:wolfs_ford
 pub fn Progress.find(self, name: Str) -> River? {
   claim if result is some(river) { river.name() == name }
 
-  if Classic.from_name(name) is some(classic) { return :classic(classic) }
-  kept = try @own.get(name)
-  plan = Plan.read(kept.entries) catch _ { return none }
-  river = River.own(plan)
-  if river.name() == name and Classic.matching(plan) is none { river } else { none }
+  @save_of(name).river(name)
 }
 
 // Oldest first.
 pub fn Progress.own_rivers(self) -> List<River> {
-  names = @own.keys().sorted_by(name => @own.get(name)?.number else 0)
+  names = @saves.keys().sorted_by(name => @save_of(name).own?.number else 0)
   names.filter_map(name => @find(name)).filter(river => river is :own(_))
 }
 
@@ -146,85 +94,76 @@ pub fn Progress.keep(edit self, attempt: Attempt) {
   spec name = attempt.river.name()
   claim @has(attempt.river)
   claim if (old self).find(name) is not none { identical(self, old self) }
-  claim @routes == old @routes and @bests == old @bests and @taught == old @taught
-  claim every other: Text { other == name or @own.get(other) == (old @own).get(other) }
+  claim @save_of(name) == RiverSave { ..(old self).save_of(name), own: @save_of(name).own }
+  claim differ_only_in(name, old self, self)
 
   if attempt.river is :own(plan) and @find(attempt.river.name()) is none {
-    newest = @own.values().map(kept => kept.number).max() else 0
+    newest = @saves.filter_map((_, save) => save.own?.number).max() else 0
     number = newest.checked_add(1) else newest
-    @own[attempt.river.name()] = Kept { entries: plan.entries(), last_par: attempt.par, number }
+    edit save = @saves.get_or_insert(attempt.river.name(), nothing_saved)
+    save.own = Kept { entries: plan.entries(), last_par: attempt.par, number }
   }
 }
 
 // Takes one of the player's own rivers off the chart, with its game, its best and its words.
 pub fn Progress.remove(edit self, plan: Plan) {
-  spec removed = name_of(plan)
-  claim not @own.has(removed) and not @routes.has(removed) and not @bests.has(removed)
-  claim not @taught.has(removed)
-  claim every name: Text {
-    name == removed
-      or (@routes.get(name) == (old @routes).get(name)
-        and @bests.get(name) == (old @bests).get(name)
-        and @own.get(name) == (old @own).get(name)
-        and @taught.get(name) == (old @taught).get(name))
-  }
+  claim @save_of(name_of(plan)) == nothing_saved
+  claim differ_only_in(name_of(plan), old self, self)
 
   gone = name_of(plan)
-  @own.retain((name, _) => name != gone)
-  @routes.retain((name, _) => name != gone)
-  @bests.retain((name, _) => name != gone)
-  @taught.retain((name, _) => name != gone)
+  @saves.retain((name, _) => name != gone)
 }
 
-fn Progress.has(self, river: River) -> Bool { river is :classic(_) or @own.has(river.name()) }
+fn Progress.has(self, river: River) -> Bool {
+  river is :classic(_) or @save_of(river.name()).own is not none
+}
 
-pub fn Progress.route(self, river: River) -> List<Text> { @routes.get(river.name()) else [] }
+pub fn Progress.route(self, river: River) -> List<Text> { @save_of(river.name()).route }
 
-pub fn Progress.added(self, river: River) -> List<Text> { @taught.get(river.name())?.words else [] }
+pub fn Progress.added(self, river: River) -> List<Text> { @save_of(river.name()).words() }
 
 // Adds a word to a river, unless it's there already or the river has been removed.
 pub fn Progress.add_word(edit self, river: River, word: Text) {
+  spec name = river.name()
   claim every any_word: Text {
     @added(river).has(any_word)
       == ((old self).added(river).has(any_word) or (any_word == word and @has(river)))
   }
 
-  claim every other: River {
-    other.name() == river.name() or @added(other) == (old self).added(other)
-  }
-
-  claim identical(self, Progress { ..old self, taught: @taught })
+  claim @save_of(name) == RiverSave { ..(old self).save_of(name), taught: @save_of(name).taught }
+  claim @river == old @river and differ_only_in(name, old self, self)
   claim every any_river: River { @best(any_river) == (old self).best(any_river) }
 
   if not @has(river) { return }
   last_par = @par(river) else panic("a river on the chart has a par")
-  edit taught = @taught.get_or_insert(river.name(), Taught { last_par })
-  if not taught.words.has(word) { taught.words.push(word) }
+  var words = @added(river)
+  if not words.has(word) { words.push(word) }
+  @saves.get_or_insert(river.name(), nothing_saved).taught = Taught { words, last_par }
 }
 
 // Unless it's one of the twelve with no added words, a river's par is the last that was worked out,
 // which only an Attempt knows to be true. One that has been removed has none.
 pub fn Progress.par(self, river: River) -> Int? {
   claim if @has(river) { result is not none }
-  claim if river is :classic(classic) and not @taught.has(classic.name) { result == classic.par }
+  claim if river is :classic(classic) and @save_of(classic.name).taught is none {
+    result == classic.par
+  }
 
-  if @taught.get(river.name()) is some(taught) { return taught.last_par }
+  save = @save_of(river.name())
+  if save.taught is some(taught) { return taught.last_par }
   if river is :classic(classic) { return classic.par }
-  @own.get(river.name())?.last_par
+  save.own?.last_par
 }
 
 // Par is the fewest crossings possible, so a saved best that's under it is no score.
 pub fn Progress.best(self, river: River) -> Int? {
+  spec saved = @save_of(river.name()).best
+
   // No best is under par, whatever has been saved, and any other that's saved is given as it is.
-  claim if result is some(best) {
-    @par(river) is some(par) and best >= par and @bests.get(river.name()) == best
-  }
+  claim if result is some(best) { @par(river) is some(par) and best >= par and saved == best }
+  claim if saved is some(best) and @par(river) is some(par) and best >= par { result == best }
 
-  claim if @bests.get(river.name()) is some(saved) and @par(river) is some(par) and saved >= par {
-    result == saved
-  }
-
-  crossings = try @bests.get(river.name())
+  crossings = try @save_of(river.name()).best
   if crossings < try @par(river) { none } else { crossings }
 }
 
@@ -232,13 +171,13 @@ pub fn Progress.best(self, river: River) -> Int? {
 pub fn Progress.record(edit self, attempt: Attempt, known: [Text]) {
   spec river = attempt.river
   spec game = attempt.game
-  spec earlier = (old self).route(river)
+  spec earlier = (old self).save_of(river.name())
   spec is_charted = (old self).has(river)
 
   // A river that isn't on the chart has been removed, and nothing of it comes back.
   claim if is_charted { @river == river.name() } else { identical(self, old self) }
   claim if river is :classic(_) { @current() == river }
-  claim @own.get(river.name())?.entries == (old @own).get(river.name())?.entries
+  claim @save_of(river.name()).own?.entries == earlier.own?.entries
   claim @added(river) == (old self).added(river)
 
   // A tab that missed a word may have too high a par, which would put an honest best under it.
@@ -250,48 +189,39 @@ pub fn Progress.record(edit self, attempt: Attempt, known: [Text]) {
     }
 
   // The game is saved, unless that would erase one that its tab has never heard of.
-  claim @route(river) == if is_charted and earlier == known { game.route } else { earlier }
+  claim @route(river)
+    == if is_charted and earlier.route == known { game.route } else { earlier.route }
 
   // A win sets the best unless an earlier one was shorter, and nothing else does. That no win is
   // under par is only tested, so this says that one would leave the best alone.
   claim if is_charted and game.is_won() and @par(river) is some(par) and game.route.size >= par {
-    if (old @bests).get(river.name()) is some(best) and par <= best < game.route.size {
+    if earlier.best is some(best) and par <= best < game.route.size {
       @best(river) == best
     } else {
       @best(river) == game.route.size
     }
   } else {
-    @bests == old @bests
+    @save_of(river.name()).best == earlier.best
   }
 
-  // What's saved under any other name is left alone, even if no river has that name now.
-  claim every name: Text {
-    name == river.name()
-      or (@routes.get(name) == (old @routes).get(name)
-        and @bests.get(name) == (old @bests).get(name)
-        and @own.get(name) == (old @own).get(name)
-        and @taught.get(name) == (old @taught).get(name))
-  }
-
-  claim every other: River {
-    other.name() == river.name()
-      or (@route(other) == (old self).route(other) and @best(other) == (old self).best(other))
-  }
+  claim differ_only_in(river.name(), old self, self)
 
   if not @has(attempt.river) { return }
   (name, crossings) = (attempt.river.name(), attempt.game.route.size)
   @river = name
-  if attempt.game.puzzle.added == @added(attempt.river) {
-    if edit @taught.get(name) is some(taught) {
+  edit save = @saves.get_or_insert(name, nothing_saved)
+  if attempt.game.puzzle.added == save.words() {
+    if edit save.taught is some(taught) {
       taught.last_par = attempt.par
-    } else if edit @own.get(name) is some(kept) {
+    } else if edit save.own is some(kept) {
       kept.last_par = attempt.par
     }
   }
 
-  if @route(attempt.river) == known { @routes[name] = attempt.game.route }
+  if save.route == known { save.route = attempt.game.route }
   if attempt.game.is_won() and @par(attempt.river) is some(par) and crossings >= par {
-    @bests[name] = min(crossings, @best(attempt.river) else crossings)
+    best = min(crossings, @best(attempt.river) else crossings)
+    @saves[name].best = best
   }
 }
 

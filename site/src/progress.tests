@@ -1,6 +1,7 @@
-import json
 import ./attempt { launched }
 import ./hints { way_on }
+import ./plan { Entries }
+import ./stored { Stored }
 import ./trip { Trip }
 
 expect [7, 9, 11, 41].map(crossings => stars_for(crossings, 7)) == [3, 2, 1, 1]
@@ -36,6 +37,13 @@ test "moving on to another river keeps the last one's route and best" {
     and progress.best(:classic(:wolfs_ford)) == 9
 }
 
+// Writes each river's text, and reads them all back.
+fn reloaded(progress: Progress) -> Progress {
+  stored = Stored(Progress())
+  texts = progress.saves.filter_map((name, it) => (copy name, try stored.text_for(name, it)))
+  stored.with_texts(none, progress.river, Map.of_pairs(texts)).progress
+}
+
 fn titles(rivers: [River]) -> List<Text> { rivers.map(river => river.title()) }
 
 test "own rivers are kept once each, oldest first, and lead from one to the next" {
@@ -45,7 +53,7 @@ test "own rivers are kept once each, oldest first, and lead from one to the next
   progress.keep(launched("OFFICE TICKET", 5, "ICE"))
   progress.keep(launched("BASKET FLOWER", 5, "WOLF"))
   progress.keep(launched("EERIE ICICLES", 5, "EEL"))
-  read_back = json.decode<Progress>(json.encode(progress))
+  read_back = reloaded(progress)
   rivers = read_back.own_rivers()
   expect titles(rivers) == ["TICKET OFFICE", "SECRET LETTER", "EERIE ICICLES"]
   expect rivers.filter_map(river => read_back.par(river)) == [9, 9, 7]
@@ -69,10 +77,11 @@ test "a damaged own river is left off the chart, and the rest are kept" {
     ("ABEEFKLORSTW/5/WOLF", "FLOWER BASKET", 5, "WOLF"),
     ("wolfs_ford", "SECRET LETTER", 4, "EEL"),
   )
-  var progress = Progress { river: name }
-  progress.own[name] = Kept { entries: Entries { letters, seats, troubles: [trouble] } }
+  var progress = Progress(name)
+  entries = Entries { letters, seats, troubles: [trouble] }
+  progress.saves[name] = RiverSave { own: Kept { entries } }
   progress.keep(launched("TICKET OFFICE", 5, "ICE"))
-  read_back = json.decode<Progress>(json.encode(progress))
+  read_back = reloaded(progress)
   expect titles(read_back.own_rivers()) == ["TICKET OFFICE"]
   expect read_back.current() == :classic(:wolfs_ford)
 }
@@ -98,7 +107,8 @@ test "removing a river takes its game and best, and leaves the others in their o
   :own(plan) = rivers[gone].river else panic("it's one of the twelve")
   with_it.remove(plan)
   expect with_it.own_rivers() == without_it.own_rivers()
-  expect with_it.routes == without_it.routes and with_it.bests == without_it.bests
+  games = [with_it, without_it].map(it => it.saves.map((name, s) => (copy name, s.route, s.best)))
+  expect games[0] == games[1]
 }
 
 fn won_with(river: River, added: [Text]) -> Attempt {
@@ -113,7 +123,7 @@ test "a word is added once, to its own river, and only removing that deletes it"
   for word in ["TI", "OI", "TI"] { progress.add_word(office.river, word) }
   progress.add_word(icicles.river, "RE")
   progress.add_word(:classic(:wolfs_ford), "KOLA")
-  progress = json.decode<Progress>(json.encode(progress))
+  progress = reloaded(progress)
   rivers = [office.river, icicles.river, :classic(:wolfs_ford), :classic(:tinder_creek)]
   expect rivers.map(river => progress.added(river).join(" ")) == ["TI OI", "RE", "KOLA", ""]
 

@@ -1,7 +1,7 @@
 // Reads a save a value at a time, so that a damaged one is all that's left out.
-import json { Doc, Member, Node }
+import json { Doc, Node }
 import ./plan { Entries }
-import ./progress { Kept, Progress, RiverSave, Taught }
+import ./river_save { Kept, RiverSave, Taught }
 
 // This stands for a par that has to be worked out again.
 const lost_par = 0
@@ -26,56 +26,26 @@ fn salvage_river(name: Str, text: Str) -> RiverSave? {
   save
 }
 
-// Reads what an earlier version saved, which has every river.
-pub fn read_progress(text: Str) -> Progress? {
-  json.decode_saved<Progress>(text) catch _ { return salvage_progress(text) }
-}
-
-fn salvage_progress(text: Str) -> Progress? {
-  doc = try object_in(text)
-  var saves = Map<Text, RiverSave>()
-  for it in members(doc.at("own")) {
-    saves.get_or_insert(it.name, RiverSave {}).own = kept_in(it.value)
-  }
-
-  for it in members(doc.at("routes")) {
-    saves.get_or_insert(it.name, RiverSave {}).route = route_in(it.value)
-  }
-
-  for it in members(doc.at("bests")) {
-    saves.get_or_insert(it.name, RiverSave {}).best = int_in(it.value)
-  }
-
-  for it in members(doc.at("taught")) {
-    saves.get_or_insert(it.name, RiverSave {}).taught = taught_in(it.value)
-  }
-
-  for name, edit save in saves { restore_par(name, edit save) }
-  Progress.of(doc.at("river").as_text() else "", saves)
-}
-
-fn object_in(text: Str) -> Doc? {
+pub fn object_in(text: Str) -> Doc? {
   options = json.Options { allow_duplicates: true, keep_deeper_raw: true }
   doc = json.parse_with(text, options) catch _ { return none }
   if doc.root().as_object() is none { none } else { doc }
 }
 
-fn members(node: Node) -> List<Member> { node.as_object()?.list() else [] }
-
 fn items(node: Node) -> List<Node> { node.as_list()?.list() else [] }
 
-fn int_in(node: Node) -> Int? {
+pub fn int_in(node: Node) -> Int? {
   node.decode<Int>() catch _ { return none }
 }
 
 // The crossings after a damaged one don't follow from those before it.
-fn route_in(node: Node) -> List<Text> {
+pub fn route_in(node: Node) -> List<Text> {
   var route = List<Text>()
   for item in items(node) { route.push(item.as_text() else break) }
   route
 }
 
-fn kept_in(node: Node) -> Kept? {
+pub fn kept_in(node: Node) -> Kept? {
   entries = node.at("entries").decode<Entries>() catch _ { return none }
   Kept {
     entries,
@@ -84,7 +54,7 @@ fn kept_in(node: Node) -> Kept? {
   }
 }
 
-fn taught_in(node: Node) -> Taught? {
+pub fn taught_in(node: Node) -> Taught? {
   listed = items(node.at("words"))
   words = listed.filter_map(item => item.as_text().map(word => Text(word)))
   if words.is_empty() { return none }
@@ -95,7 +65,7 @@ fn taught_in(node: Node) -> Taught? {
 }
 
 // The chart judges a best by its river's last par, so the best would be lost along with that.
-fn restore_par(name: Str, edit save: RiverSave) {
+pub fn restore_par(name: Str, edit save: RiverSave) {
   if (save.taught?.last_par else save.own?.last_par) != lost_par { return }
   attempt = save.open(name) else return
   if edit save.taught is some(taught) {

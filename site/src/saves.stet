@@ -2,32 +2,34 @@
 import storage
 import widgets/toasts
 import ./merge { merged, words_left_out }
+import ./old_save { OldSave, read_old_save }
 import ./progress { Progress }
-import ./salvage { is_readable, read_progress }
+import ./salvage { is_readable }
 import ./stored { Stored }
 
 // Earlier versions saved everything under this key, and the other keys all begin with it.
-const whole_key = "progress"
+const old_key = "progress"
 const last_river_key = "progress.river"
 const river_prefix = "progress/"
 
 // `on.change` runs whenever the progress may have changed, in this tab or another.
 pub helper saved_progress(on.change) {
   // This is never written, since two tabs that did so at once would undo each other's changes.
-  live whole = storage.slot(whole_key, Progress(), from_text: read_progress)
-  var stored = Stored(@whole.value).with_texts(none, last_river(), river_texts())
+  live old_save = storage.slot(old_key, OldSave(), from_text: read_old_save)
+  live old_progress = @old_save.value.progress()
+  var stored = Stored(@old_progress).with_texts(none, last_river(), river_texts())
 
   // Wherever this differs from what's stored, a change is waiting.
   pub var value = @stored.progress
 
   // The keys that couldn't be read as the page opened, and whose texts have yet to be set aside.
-  var unread = unread_keys(@whole.is_unreadable)
+  var unread = unread_keys(@old_save.is_unreadable)
 
-  live other_tabs = storage.watch(whole_key, on.outside_change: follow())
+  live other_tabs = storage.watch(old_key, on.outside_change: follow())
 
   task report_unread {
     if @unread.is_empty() { return }
-    how_much = if @value.names().is_empty() { "Your" } else { "Some of your" }
+    how_much = if @value.is_empty() { "Your" } else { "Some of your" }
     toasts.show("{how_much} saved progress couldn't be read.", kind: :warning, duration: 0s)
   }
 
@@ -70,8 +72,8 @@ pub helper saved_progress(on.change) {
   }
 
   fn read_again() {
-    @whole.read_again()
-    readable = if @whole.is_unreadable { none } else { some(copy @whole.value) }
+    @old_save.read_again()
+    readable = if @old_save.is_unreadable { none } else { some(copy @old_progress) }
     newest = @stored.with_texts(readable, last_river(), river_texts())
     joined = merged(@stored.progress, @value, newest.progress)
     for word in words_left_out(@stored.progress, @value, joined) {
@@ -88,7 +90,7 @@ pub helper saved_progress(on.change) {
       _ = Storage.set(:local, aside_key(key), Storage.get(:local, key))
     }
 
-    var writes = @stored.changed_in(@value)
+    var writes = @value.changed_since(@stored.progress)
       .map(name => (river_prefix + name, @stored.text_for(name, @value.save_of(name))))
     if @value.river != @stored.progress.river { writes.push((last_river_key, @value.river)) }
     failures = writes.count(((key, text)) => not Storage.set(:local, key, text))
@@ -109,8 +111,8 @@ fn river_texts() -> Map<Text, Text> {
   texts
 }
 
-fn unread_keys(is_whole_unreadable: Bool) -> List<Text> {
-  var keys: List<Text> = if is_whole_unreadable { [whole_key] } else { [] }
+fn unread_keys(is_old_unreadable: Bool) -> List<Text> {
+  var keys: List<Text> = if is_old_unreadable { [old_key] } else { [] }
   for name, text in river_texts() {
     if not is_readable(text) { keys.push(river_prefix + name) }
   }
@@ -118,4 +120,4 @@ fn unread_keys(is_whole_unreadable: Bool) -> List<Text> {
   keys.filter(key => Storage.get(:local, key) != Storage.get(:local, aside_key(key)))
 }
 
-fn aside_key(key: Str) -> Text { "{whole_key}.unread{key[whole_key.size..]}" }
+fn aside_key(key: Str) -> Text { "{old_key}.unread{key[old_key.size..]}" }

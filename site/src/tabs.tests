@@ -3,7 +3,7 @@ import json
 import random
 import test_tabs { BrowserTab, css, open_tab }
 import ./player { carry, choose_river, picture, save_unheard, type_word }
-import ./progress { RiverSave }
+import ./river_save { RiverSave }
 
 with test_tabs
 

@@ -1,0 +1,51 @@
+// What's saved of one river.
+import json { Json }
+import ./attempt { Attempt }
+import ./plan { Entries, Plan }
+import ./rivers { Classic, River }
+
+// One of the player's own rivers. It's checked as it's used, so a damaged one spoils no other.
+pub data Kept {
+  entries: Entries = Entries {},
+  last_par: Int = 0,
+  // A newer river's is higher. Those from before there were numbers are in order already.
+  number: Int = 0,
+}
+
+pub Kept is Json
+
+// The words that the player has added to a river, and its last par with them.
+pub data Taught { words: List<Text> = [], last_par: Int = 0 }
+pub Taught is Json
+
+// All that's saved under one river's name.
+pub data RiverSave {
+  route: List<Text> = [],
+  best: Int? = none,
+  own: Kept? = none,
+  taught: Taught? = none,
+}
+
+pub RiverSave is Json { is_saved = true }
+
+pub const nothing_saved = RiverSave {}
+
+pub fn RiverSave.words(self) -> List<Text> { @taught?.words else [] }
+
+// Returns the river on the chart that has this name and this save, if there is one.
+pub fn RiverSave.river(self, name: Str) -> River? {
+  claim if result is some(river) { river.name() == name }
+
+  if Classic.from_name(name) is some(classic) { return :classic(classic) }
+  kept = try @own
+  plan = Plan.read(kept.entries) catch _ { return none }
+  river = River.own(plan)
+  if river.name() == name and Classic.matching(plan) is none { river } else { none }
+}
+
+// Solves the river that this is saved for, with its words. Returns none if it can't be played.
+pub fn RiverSave.open(self, name: Str) -> Attempt? {
+  claim if result is some(attempt) { attempt.game.puzzle.added == @words() }
+
+  Attempt.open(try @river(name), @words())
+}
