@@ -25,13 +25,23 @@ pub fn Stored.with_texts(
   texts: Map<Text, Text>,
 ) -> Stored {
   base = old_save else @old_save
-  var saves = copy base.saves
+
+  // At most moves no text has come or gone, so only one that differs has to be read.
+  is_same_shape = texts.keys() == @texts.keys() and base == @old_save
+  var saves = if is_same_shape { copy @progress.saves } else { @laid_over(base, texts.keys()) }
   for name, text in texts {
-    newer = if @texts.get(name) == text { none } else { read_river(name, text) }
-    saves[name] = newer else @progress.save_of(name)
+    if @texts.get(name) != text and read_river(name, text) is some(save) { saves[name] = save }
   }
 
   Stored { old_save: base, texts, progress: Progress(river else base.river, saves) }
+}
+
+// The old save's rivers, with each of these in its place or after them, as it was last read. That
+// order decides between own rivers that have the same number, so every tab has to find the same.
+fn Stored.laid_over(self, old_save: Progress, names: [Text]) -> Map<Text, RiverSave> {
+  var saves = copy old_save.saves
+  for name in names { saves[name] = @progress.save_of(name) }
+  saves
 }
 
 // A removed river has no text, unless that would let an earlier version's save show through.
