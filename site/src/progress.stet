@@ -141,19 +141,7 @@ pub fn Progress.add_word(edit self, river: River, word: Text) {
   @saves.get_or_insert(river.name(), nothing_saved).taught = Taught { words, last_par }
 }
 
-// Unless it's one of the twelve with no added words, a river's par is the last that was worked out,
-// which only an Attempt knows to be true. One that has been removed has none.
-pub fn Progress.par(self, river: River) -> Int? {
-  claim if @has(river) { result is not none }
-  claim if river is :classic(classic) and @save_of(classic.name).taught is none {
-    result == classic.par
-  }
-
-  save = @save_of(river.name())
-  if save.taught is some(taught) { return taught.last_par }
-  if river is :classic(classic) { return classic.par }
-  save.own?.last_par
-}
+pub fn Progress.par(self, river: River) -> Int? { @save_of(river.name()).par(river) }
 
 // Par is the fewest crossings possible, so a saved best that's under it is no score.
 pub fn Progress.best(self, river: River) -> Int? {
@@ -210,12 +198,8 @@ pub fn Progress.record(edit self, attempt: Attempt, known: [Text]) {
   (name, crossings) = (attempt.river.name(), attempt.game.route.size)
   @river = name
   edit save = @saves.get_or_insert(name, nothing_saved)
-  if attempt.game.puzzle.added == save.words() {
-    if edit save.taught is some(taught) {
-      taught.last_par = attempt.par
-    } else if edit save.own is some(kept) {
-      kept.last_par = attempt.par
-    }
+  if attempt.game.puzzle.added == save.words() and edit save.last_par() is some(par) {
+    par = attempt.par
   }
 
   if save.route == known { save.route = attempt.game.route }

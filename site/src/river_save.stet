@@ -32,6 +32,27 @@ pub const nothing_saved = RiverSave {}
 
 pub fn RiverSave.words(self) -> List<Text> { @taught?.words else [] }
 
+// The par that was last worked out, which the chart shows so that it needn't solve every river.
+//
+// There are two places for it. An own river has had one in `own` since before there were added
+// words, and one of the twelve has no `own`, so added words came with a par of their own. Where a
+// river has both, that one counts. The one in `own` then goes stale, and is never read again.
+pub fn RiverSave.last_par(self) -> edit Int? {
+  if edit @taught is some(taught) { return taught.last_par }
+  if edit @own is some(kept) { return kept.last_par }
+  none
+}
+
+// One of the twelve has its written par until a word is added. Any other goes by its last par,
+// which only an Attempt knows to be true. A river that has been removed has none.
+pub fn RiverSave.par(self, river: River) -> Int? {
+  claim if river is :classic(_) or @own is not none { result is not none }
+  claim if river is :classic(classic) and @taught is none { result == classic.par }
+
+  if river is :classic(classic) and @taught is none { return classic.par }
+  try @last_par()
+}
+
 // Returns the river on the chart that has this name and this save, if there is one.
 pub fn RiverSave.river(self, name: Str) -> River? {
   claim if result is some(river) { river.name() == name }

@@ -66,11 +66,7 @@ pub fn taught_in(node: Node) -> Taught? {
 
 // The chart judges a best by its river's last par, so the best would be lost along with that.
 pub fn restore_par(name: Str, edit save: RiverSave) {
-  if (save.taught?.last_par else save.own?.last_par) != lost_par { return }
+  if save.last_par() != lost_par { return }
   attempt = save.open(name) else return
-  if edit save.taught is some(taught) {
-    taught.last_par = attempt.par
-  } else if edit save.own is some(kept) {
-    kept.last_par = attempt.par
-  }
+  if edit save.last_par() is some(par) { par = attempt.par }
 }
