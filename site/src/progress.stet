@@ -114,13 +114,15 @@ pub fn Progress.remove(edit self, plan: Plan) {
   @saves.retain((name, _) => name != gone)
 }
 
-fn Progress.has(self, river: River) -> Bool {
-  river is :classic(_) or @save_of(river.name()).own is not none
-}
+fn Progress.has(self, river: River) -> Bool { @save_of(river.name()).is_charted(river) }
 
 pub fn Progress.route(self, river: River) -> List<Text> { @save_of(river.name()).route }
 
 pub fn Progress.added(self, river: River) -> List<Text> { @save_of(river.name()).words() }
+
+pub fn Progress.par(self, river: River) -> Int? { @save_of(river.name()).par(river) }
+
+pub fn Progress.best(self, river: River) -> Int? { @save_of(river.name()).valid_best(river) }
 
 // Adds a word to a river, unless it's there already or the river has been removed.
 pub fn Progress.add_word(edit self, river: River, word: Text) {
@@ -141,72 +143,29 @@ pub fn Progress.add_word(edit self, river: River, word: Text) {
   @saves.get_or_insert(river.name(), nothing_saved).taught = Taught { words, last_par }
 }
 
-pub fn Progress.par(self, river: River) -> Int? { @save_of(river.name()).par(river) }
-
-// Par is the fewest crossings possible, so a saved best that's under it is no score.
-pub fn Progress.best(self, river: River) -> Int? {
-  spec saved = @save_of(river.name()).best
-
-  // No best is under par, whatever has been saved, and any other that's saved is given as it is.
-  claim if result is some(best) { @par(river) is some(par) and best >= par and saved == best }
-  claim if saved is some(best) and @par(river) is some(par) and best >= par { result == best }
-
-  crossings = try @save_of(river.name()).best
-  if crossings < try @par(river) { none } else { crossings }
-}
-
-// `known` is the river's saved route as the player's tab last heard of it.
+// Saves an attempt's par, its game and any win, and notes its river as the last one played.
 pub fn Progress.record(edit self, attempt: Attempt, known: [Text]) {
   spec river = attempt.river
-  spec game = attempt.game
   spec earlier = (old self).save_of(river.name())
-  spec is_charted = (old self).has(river)
 
   // A river that isn't on the chart has been removed, and nothing of it comes back.
-  claim if is_charted { @river == river.name() } else { identical(self, old self) }
-  claim if river is :classic(_) { @current() == river }
-  claim @save_of(river.name()).own?.entries == earlier.own?.entries
-  claim @added(river) == (old self).added(river)
-
-  // A tab that missed a word may have too high a par, which would put an honest best under it.
-  claim @par(river)
-    == if is_charted and game.puzzle.added == @added(river) {
-      some(attempt.par)
-    } else {
-      (old self).par(river)
-    }
-
-  // The game is saved, unless that would erase one that its tab has never heard of.
-  claim @route(river)
-    == if is_charted and earlier.route == known { game.route } else { earlier.route }
-
-  // A win sets the best unless an earlier one was shorter, and nothing else does. That no win is
-  // under par is only tested, so this says that one would leave the best alone.
-  claim if is_charted and game.is_won() and @par(river) is some(par) and game.route.size >= par {
-    if earlier.best is some(best) and par <= best < game.route.size {
-      @best(river) == best
-    } else {
-      @best(river) == game.route.size
-    }
+  claim if (old self).has(river) {
+    @river == river.name()
+      and @save_of(river.name())
+        == earlier.with_par(attempt).with_game(attempt, known).with_win(attempt)
   } else {
-    @save_of(river.name()).best == earlier.best
+    identical(self, old self)
   }
 
+  claim if river is :classic(_) { @current() == river }
   claim differ_only_in(river.name(), old self, self)
 
   if not @has(attempt.river) { return }
-  (name, crossings) = (attempt.river.name(), attempt.game.route.size)
-  @river = name
-  edit save = @saves.get_or_insert(name, nothing_saved)
-  if attempt.game.puzzle.added == save.words() and edit save.last_par() is some(par) {
-    par = attempt.par
-  }
+  @river = attempt.river.name()
 
-  if save.route == known { save.route = attempt.game.route }
-  if attempt.game.is_won() and @par(attempt.river) is some(par) and crossings >= par {
-    best = min(crossings, @best(attempt.river) else crossings)
-    @saves[name].best = best
-  }
+  // A win is judged by the newest par, so that goes first.
+  save = @save_of(@river).with_par(attempt).with_game(attempt, known).with_win(attempt)
+  @saves[@river] = save
 }
 
 pub const most_stars = 3
