@@ -85,10 +85,10 @@ pub fn Attempt.add_word(edit self, word: Text) -> Bool {
   claim @game.route == before.game.route and @game.boat == before.game.boat
   claim @game.here == before.game.here and @game.there == before.game.there
 
-  var taught = copy self
-  taught.learn(@game.puzzle.added + [word])
-  if taught.par < @par { return false }
-  self = taught
+  var widened = copy self
+  widened.learn(@game.puzzle.added + [word])
+  if widened.par < @par { return false }
+  self = widened
   true
 }
 

@@ -176,7 +176,7 @@ pub fn go_on() {
 pub fn launch(entries: Entries) -> Text? {
   typed = Plan.read(entries) catch fault { return fault.reason() }
   planned = River.of(@progress.as_kept(typed))
-  added = @progress.added(planned)
+  added = @progress.added_words(planned)
 
   // A worker's script can't be loaded once the page is offline.
   solved = await worker.run(() => Attempt.open(planned, added)) else Attempt.open(planned, added)
@@ -184,7 +184,7 @@ pub fn launch(entries: Entries) -> Text? {
   @saved.change(it => it.keep(start))
   if start.river.name() != @river.name() {
     // Another tab may have added a word meanwhile, and rowed it.
-    resume(if @progress.added(planned) == added { start } else { open_or_first(planned) })
+    resume(if @progress.added_words(planned) == added { start } else { open_or_first(planned) })
   }
 
   save()
@@ -247,7 +247,7 @@ fn catch_up() {
   // The river may have been removed, and even launched again without its words, or with its letters
   // in another order.
   listed = @progress.find(@river.name()) else :classic(:wolfs_ford)
-  added = @progress.added(listed)
+  added = @progress.added_words(listed)
   if listed.title() != @river.title() or not @game.puzzle.adds_only(added) {
     resume(open_or_first(listed))
     return
@@ -263,7 +263,7 @@ fn catch_up() {
   if @progress.route(@river) != @game.route { resume(copy @trip.attempt) }
 }
 
-fn open(listed: River) -> Attempt? { Attempt.open(listed, @progress.added(listed)) }
+fn open(listed: River) -> Attempt? { Attempt.open(listed, @progress.added_words(listed)) }
 
 fn open_or_first(listed: River) -> Attempt {
   open(listed) else open(:classic(:wolfs_ford)) else panic("the twelve always open")

@@ -22,7 +22,7 @@ pub action copy_link(plan: Plan) {
   link = "{window.location.origin}{window.location.pathname}?{query_for(plan.entries())}"
   (@shown, @is_copied, @caveat) = (link, none, none)
   was_copied = await Clipboard.write(link)
-  added = ferry.progress.added(:own(plan))
+  added = ferry.progress.added_words(:own(plan))
   if not added.is_empty() {
     @caveat = await worker.run(() => about_par(plan, added)) else about_par(plan, added)
   }

@@ -1,7 +1,7 @@
 // Joins changes that a tab couldn't save with those that other tabs have saved meanwhile. `mine`
 // and `theirs` have both been made from `earlier`.
 import ./progress { Progress }
-import ./river_save { RiverSave, Taught, nothing_saved }
+import ./river_save { Added, RiverSave, nothing_saved }
 
 pub fn merged(earlier: Progress, mine: Progress, theirs: Progress) -> Progress {
   claim every name: Text {
@@ -37,11 +37,13 @@ fn merged_river(name: Str, earlier: RiverSave, mine: RiverSave, theirs: RiverSav
     (result.own is none) == (mine.own is none and theirs.own is none)
   }
 
-  claim every word in theirs.words() {
-    if is_kept and not earlier.words().has(word) { result.words().has(word) }
+  claim every word in theirs.added_words() {
+    if is_kept and not earlier.added_words().has(word) { result.added_words().has(word) }
   }
 
-  claim if is_kept and theirs.words() == earlier.words() { result.words() == mine.words() }
+  claim if is_kept and theirs.added_words() == earlier.added_words() {
+    result.added_words() == mine.added_words()
+  }
 
   claim every side in [mine, theirs] {
     if is_kept and side.best is some(won) and side.best != earlier.best {
@@ -62,7 +64,7 @@ fn merged_river(name: Str, earlier: RiverSave, mine: RiverSave, theirs: RiverSav
     best: [mine.best, theirs.best].filter(it => it != earlier.best).filter_map(it => it).min()
       else latest(earlier.best, mine.best, theirs.best),
     own: latest(earlier.own, mine.own, theirs.own),
-    taught: merged_words(name, earlier, mine, theirs),
+    added: merged_words(name, earlier, mine, theirs),
   }
 }
 
@@ -72,35 +74,35 @@ fn latest<T: Equal + Copy + Owned>(earlier: T, mine: T, theirs: T) -> T {
 }
 
 // A word that's waiting was checked against par without the other side's new words.
-fn merged_words(name: Str, earlier: RiverSave, mine: RiverSave, theirs: RiverSave) -> Taught? {
+fn merged_words(name: Str, earlier: RiverSave, mine: RiverSave, theirs: RiverSave) -> Added? {
   spec words = result?.words else []
-  claim if theirs.words() == earlier.words() {
-    result == mine.taught
+  claim if theirs.added_words() == earlier.added_words() {
+    result == mine.added
   } else {
-    every word in theirs.words() { words.has(word) }
+    every word in theirs.added_words() { words.has(word) }
   }
 
-  if theirs.words() == earlier.words() { return mine.taught }
-  known = Set.of(earlier.words() + theirs.words())
-  waiting = mine.words().filter(word => not known.has(word))
-  if waiting.is_empty() { return theirs.taught }
+  if theirs.added_words() == earlier.added_words() { return mine.added }
+  known = Set.of(earlier.added_words() + theirs.added_words())
+  waiting = mine.added_words().filter(word => not known.has(word))
+  if waiting.is_empty() { return theirs.added }
 
-  var attempt = theirs.open(name) else return theirs.taught
+  var attempt = theirs.open(name) else return theirs.added
   for word in waiting {
-    invariant every saved in theirs.words() { attempt.game.puzzle.added.has(saved) }
+    invariant every saved in theirs.added_words() { attempt.game.puzzle.added.has(saved) }
 
     _ = attempt.add_word(word)
   }
 
-  Taught { words: attempt.game.puzzle.added, last_par: attempt.par }
+  Added { words: attempt.game.puzzle.added, last_par: attempt.par }
 }
 
 // The words that were waiting, and that merging has left out of a river that's still there.
 pub fn words_left_out(earlier: Progress, mine: Progress, joined: Progress) -> List<Text> {
   mine.changed_since(earlier).flat_map(name => {
-    waiting = mine.save_of(name).words()
-    if waiting == joined.save_of(name).words() or joined.find(name) is none { return [] }
-    known = Set.of(earlier.save_of(name).words() + joined.save_of(name).words())
+    waiting = mine.save_of(name).added_words()
+    if waiting == joined.save_of(name).added_words() or joined.find(name) is none { return [] }
+    known = Set.of(earlier.save_of(name).added_words() + joined.save_of(name).added_words())
     waiting.filter(word => not known.has(word))
   })
 }

@@ -10,7 +10,7 @@ fn played(route: Str, best: Int?, words: Str) -> RiverSave {
       entries: Entries { letters: "TICKET OFFICE", seats: 5, troubles: ["ICE"] },
       last_par: 9,
     },
-    taught: if added.is_empty() { none } else { Taught { words: added, last_par: 9 } },
+    added: if added.is_empty() { none } else { Added { words: added, last_par: 9 } },
   }
 }
 

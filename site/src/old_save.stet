@@ -2,20 +2,23 @@
 // read, but never written, and only this file knows its form.
 import json { Json, Node }
 import ./progress { Progress }
-import ./river_save { Kept, RiverSave, Taught, nothing_saved }
-import ./salvage { int_in, kept_in, object_in, restore_par, route_in, taught_in }
+import ./river_save { Added, Kept, RiverSave, nothing_saved }
+import ./salvage { int_in, kept_in, object_in, restore_par, route_in, added_in }
 
 pub type OldSave {
   river: Text = "",
   routes: Map<Text, List<Text>> = Map(),
   bests: Map<Text, Int> = Map(),
   own: Map<Text, Kept> = Map(),
-  taught: Map<Text, Taught> = Map(),
+  added: Map<Text, Added> = Map(),
   // Whether the text had to be read a value at a time, and so may have lost a par.
   is_salvaged: Bool = false,
 }
 
-pub OldSave is Json { skip is_salvaged }
+pub OldSave is Json {
+  added as "taught"
+  skip is_salvaged
+}
 
 pub fn OldSave.new() -> OldSave { OldSave {} }
 
@@ -31,7 +34,7 @@ fn salvage_old_save(text: Str) -> OldSave? {
     routes: values_in(doc.at("routes"), node => route_in(node)),
     bests: values_in(doc.at("bests"), int_in),
     own: values_in(doc.at("own"), kept_in),
-    taught: values_in(doc.at("taught"), taught_in),
+    added: values_in(doc.at("taught"), added_in),
     is_salvaged: true,
   }
 }
@@ -55,7 +58,7 @@ pub fn OldSave.progress(self) -> Progress {
   for name, kept in @own { saves.get_or_insert(name, nothing_saved).own = kept }
   for name, route in @routes { saves.get_or_insert(name, nothing_saved).route = route }
   for name, best in @bests { saves.get_or_insert(name, nothing_saved).best = best }
-  for name, taught in @taught { saves.get_or_insert(name, nothing_saved).taught = taught }
+  for name, added in @added { saves.get_or_insert(name, nothing_saved).added = added }
   if @is_salvaged {
     for name, edit save in saves { restore_par(name, edit save) }
   }

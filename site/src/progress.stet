@@ -1,7 +1,7 @@
 // What's kept between visits. Rivers are saved by name, so they can be added to or reordered.
 import ./attempt { Attempt }
 import ./plan { Plan }
-import ./river_save { Kept, RiverSave, Taught, nothing_saved }
+import ./river_save { Added, Kept, RiverSave, nothing_saved }
 import ./rivers { Classic, River, name_of }
 
 pub type Progress {
@@ -24,12 +24,12 @@ pub type Progress {
   // Only removing its river takes an added word away.
   claim every method except [remove] {
     every name, earlier in (old self).saves {
-      every word in earlier.words() { @save_of(name).words().has(word) }
+      every word in earlier.added_words() { @save_of(name).added_words().has(word) }
     }
   }
 
 spec fn is_under_par(name: Text, save: RiverSave, crossings: Int) -> Bool {
-  if save.taught is some(it) { return crossings < it.last_par }
+  if save.added is some(it) { return crossings < it.last_par }
   if Classic.from_name(name) is some(classic) { return crossings < classic.par }
   save.own is some(kept) and crossings < kept.last_par
 }
@@ -118,7 +118,9 @@ fn Progress.has(self, river: River) -> Bool { @save_of(river.name()).is_charted(
 
 pub fn Progress.route(self, river: River) -> List<Text> { @save_of(river.name()).route }
 
-pub fn Progress.added(self, river: River) -> List<Text> { @save_of(river.name()).words() }
+pub fn Progress.added_words(self, river: River) -> List<Text> {
+  @save_of(river.name()).added_words()
+}
 
 pub fn Progress.par(self, river: River) -> Int? { @save_of(river.name()).par(river) }
 
@@ -128,19 +130,19 @@ pub fn Progress.best(self, river: River) -> Int? { @save_of(river.name()).valid_
 pub fn Progress.add_word(edit self, river: River, word: Text) {
   spec name = river.name()
   claim every any_word: Text {
-    @added(river).has(any_word)
-      == ((old self).added(river).has(any_word) or (any_word == word and @has(river)))
+    @added_words(river).has(any_word)
+      == ((old self).added_words(river).has(any_word) or (any_word == word and @has(river)))
   }
 
-  claim @save_of(name) == RiverSave { ..(old self).save_of(name), taught: @save_of(name).taught }
+  claim @save_of(name) == RiverSave { ..(old self).save_of(name), added: @save_of(name).added }
   claim @river == old @river and differ_only_in(name, old self, self)
   claim every any_river: River { @best(any_river) == (old self).best(any_river) }
 
   if not @has(river) { return }
   last_par = @par(river) else panic("a river on the chart has a par")
-  var words = @added(river)
+  var words = @added_words(river)
   if not words.has(word) { words.push(word) }
-  @saves.get_or_insert(river.name(), nothing_saved).taught = Taught { words, last_par }
+  @saves.get_or_insert(river.name(), nothing_saved).added = Added { words, last_par }
 }
 
 // Saves an attempt's par, its game and any win, and notes its river as the last one played.

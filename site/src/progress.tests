@@ -125,13 +125,13 @@ test "a word is added once, to its own river, and only removing that deletes it"
   progress.add_word(:classic(:wolfs_ford), "KOLA")
   progress = reloaded(progress)
   rivers = [office.river, icicles.river, :classic(:wolfs_ford), :classic(:tinder_creek)]
-  expect rivers.map(river => progress.added(river).join(" ")) == ["TI OI", "RE", "KOLA", ""]
+  expect rivers.map(river => progress.added_words(river).join(" ")) == ["TI OI", "RE", "KOLA", ""]
 
   :own(plan) = office.river else panic("it's one of the twelve")
   progress.remove(plan)
   progress.add_word(office.river, "TI")
   progress.keep(office)
-  expect rivers.map(river => progress.added(river).join(" ")) == ["", "RE", "KOLA", ""]
+  expect rivers.map(river => progress.added_words(river).join(" ")) == ["", "RE", "KOLA", ""]
 }
 
 test "a best outlasts a fall in par, and a shorter win outlasts a tab that missed the word" {
@@ -155,5 +155,5 @@ test "a best outlasts a fall in par, and a shorter win outlasts a tab that misse
   save(edit progress, aware)
   save(edit progress, unaware)
   expect progress.par(river) == after and progress.best(river) == after
-  expect progress.added(river) == [word] and progress.stars(river) == 3
+  expect progress.added_words(river) == [word] and progress.stars(river) == 3
 }

@@ -15,22 +15,26 @@ pub data Kept {
 pub Kept is Json
 
 // The words that the player has added to a river, and its last par with them.
-pub data Taught { words: List<Text> = [], last_par: Int = 0 }
-pub Taught is Json
+pub data Added { words: List<Text> = [], last_par: Int = 0 }
+pub Added is Json
 
 // All that's saved under one river's name.
 pub data RiverSave {
   route: List<Text> = [],
   best: Int? = none,
   own: Kept? = none,
-  taught: Taught? = none,
+  added: Added? = none,
 }
 
-pub RiverSave is Json { is_saved = true }
+// Added words keep the name that players' saves have for them.
+pub RiverSave is Json {
+  is_saved = true
+  added as "taught"
+}
 
 pub const nothing_saved = RiverSave {}
 
-pub fn RiverSave.words(self) -> List<Text> { @taught?.words else [] }
+pub fn RiverSave.added_words(self) -> List<Text> { @added?.words else [] }
 
 // Returns the river on the chart that has this name and this save, if there is one.
 pub fn RiverSave.river(self, name: Str) -> River? {
@@ -45,9 +49,9 @@ pub fn RiverSave.river(self, name: Str) -> River? {
 
 // Solves the river that this is saved for, with its words. Returns none if it can't be played.
 pub fn RiverSave.open(self, name: Str) -> Attempt? {
-  claim if result is some(attempt) { attempt.game.puzzle.added == @words() }
+  claim if result is some(attempt) { attempt.game.puzzle.added == @added_words() }
 
-  Attempt.open(try @river(name), @words())
+  Attempt.open(try @river(name), @added_words())
 }
 
 // A river of the player's own is on the chart until it's removed.
@@ -59,7 +63,7 @@ pub fn RiverSave.is_charted(self, river: River) -> Bool { river is :classic(_) o
 // words, and one of the twelve has no `own`, so added words came with a par of their own. Where a
 // river has both, that one counts. The one in `own` then goes stale, and is never read again.
 pub fn RiverSave.last_par(self) -> edit Int? {
-  if edit @taught is some(taught) { return taught.last_par }
+  if edit @added is some(added) { return added.last_par }
   if edit @own is some(kept) { return kept.last_par }
   none
 }
@@ -68,9 +72,9 @@ pub fn RiverSave.last_par(self) -> edit Int? {
 // which only an Attempt knows to be true. A river that has been removed has none.
 pub fn RiverSave.par(self, river: River) -> Int? {
   claim if @is_charted(river) { result is not none }
-  claim if river is :classic(classic) and @taught is none { result == classic.par }
+  claim if river is :classic(classic) and @added is none { result == classic.par }
 
-  if river is :classic(classic) and @taught is none { return classic.par }
+  if river is :classic(classic) and @added is none { return classic.par }
   try @last_par()
 }
 
@@ -90,14 +94,14 @@ pub fn RiverSave.with_par(self, attempt: Attempt) -> RiverSave {
   spec river = attempt.river
   claim if @is_charted(river) {
     result.par(river)
-      == if attempt.game.puzzle.added == @words() { some(attempt.par) } else { @par(river) }
+      == if attempt.game.puzzle.added == @added_words() { some(attempt.par) } else { @par(river) }
   }
 
   claim result.route == @route and result.best == @best
-  claim result.words() == @words() and result.own?.entries == @own?.entries
+  claim result.added_words() == @added_words() and result.own?.entries == @own?.entries
 
   var save = copy self
-  if attempt.game.puzzle.added == @words() and edit save.last_par() is some(par) {
+  if attempt.game.puzzle.added == @added_words() and edit save.last_par() is some(par) {
     par = attempt.par
   }
 

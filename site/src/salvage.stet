@@ -1,7 +1,7 @@
 // Reads a save a value at a time, so that a damaged one is all that's left out.
 import json { Doc, Node }
 import ./plan { Entries }
-import ./river_save { Kept, RiverSave, Taught }
+import ./river_save { Added, Kept, RiverSave }
 
 // This stands for a par that has to be worked out again.
 const lost_par = 0
@@ -19,7 +19,7 @@ fn salvage_river(name: Str, text: Str) -> RiverSave? {
     route: route_in(doc.at("route")),
     best: int_in(doc.at("best")),
     own: kept_in(doc.at("own")),
-    taught: taught_in(doc.at("taught")),
+    added: added_in(doc.at("taught")),
   }
 
   restore_par(name, edit save)
@@ -54,14 +54,14 @@ pub fn kept_in(node: Node) -> Kept? {
   }
 }
 
-pub fn taught_in(node: Node) -> Taught? {
+pub fn added_in(node: Node) -> Added? {
   listed = items(node.at("words"))
   words = listed.filter_map(item => item.as_text().map(word => Text(word)))
   if words.is_empty() { return none }
 
   // The last par may have counted a word that's left out.
   last_par = if words.size == listed.size { int_in(node.at("last_par")) } else { none }
-  Taught { words, last_par: last_par else lost_par }
+  Added { words, last_par: last_par else lost_par }
 }
 
 // The chart judges a best by its river's last par, so the best would be lost along with that.
