@@ -17,7 +17,7 @@ pub type Attempt { pub readonly river: River, pub readonly par: Int, pub readonl
   }
   claim every method { @river == (old self).river }
   // Only words that are saved already can change par.
-  claim every method except [learn] { @par == (old self).par }
+  claim every method except [widen] { @par == (old self).par }
 
 pub fn Attempt.new(classic: Classic) -> Attempt {
   claim result.river == :classic(classic) and result.game.puzzle.added.is_empty()
@@ -37,7 +37,7 @@ pub fn Attempt.open(river: River, added: [Text]) -> Attempt? {
 
   if river is :classic(classic) {
     var attempt = Attempt(classic)
-    attempt.learn(added)
+    attempt.widen(added)
     return attempt
   }
 
@@ -47,7 +47,7 @@ pub fn Attempt.open(river: River, added: [Text]) -> Attempt? {
 
 // Takes these as the river's added words, which have to include those that it has. Par counts them
 // all, and an earlier version may have saved some that lower it.
-pub fn Attempt.learn(edit self, added: [Text]) {
+pub fn Attempt.widen(edit self, added: [Text]) {
   require @game.puzzle.adds_only(added)
   claim @game.puzzle.added == added
 
@@ -77,7 +77,7 @@ pub fn Attempt.learn(edit self, added: [Text]) {
 }
 
 // Takes one more word, unless the river could then be crossed in under par.
-pub fn Attempt.add_word(edit self, word: Text) -> Bool {
+pub fn Attempt.widen_unless_shorter(edit self, word: Text) -> Bool {
   spec before = old self
   spec wider = before.river.puzzle(before.game.puzzle.added + [word])
   claim result == needs_over(wider, wider.start(), before.par - 1)
@@ -86,7 +86,7 @@ pub fn Attempt.add_word(edit self, word: Text) -> Bool {
   claim @game.here == before.game.here and @game.there == before.game.there
 
   var widened = copy self
-  widened.learn(@game.puzzle.added + [word])
+  widened.widen(@game.puzzle.added + [word])
   if widened.par < @par { return false }
   self = widened
   true

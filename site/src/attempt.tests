@@ -59,7 +59,7 @@ test "par falls if an added word opens a shorter way, and is then what the solve
   )
   var attempt = Attempt.open(river, []) else panic("it can't be crossed")
   expect attempt.par == before
-  attempt.learn([word])
+  attempt.widen([word])
   expect attempt.par == after and Attempt.open(river, [word]) == attempt
   expect solve(attempt.game.puzzle, attempt.game.position).map(route => route.size) == after
 }

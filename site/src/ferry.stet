@@ -148,11 +148,11 @@ pub fn add_word(typed: Str) -> Text? fails Objection {
   @saved.follow()
   if @river.name() != name { return none }
 
-  word = new_word.add(edit @trip.attempt, typed)
+  word = new_word.accept(edit @trip.attempt, typed)
   @notice = none
   (attempt, known) = (copy @trip.attempt, @progress.route(@river))
   @saved.change_after_solving(it => {
-    it.add_word(attempt.river, word)
+    it.record_word(attempt.river, word)
     it.record(attempt, known)
   })
 
@@ -254,7 +254,7 @@ fn catch_up() {
   }
 
   if added != @game.puzzle.added {
-    @trip.attempt.learn(added)
+    @trip.attempt.widen(added)
 
     // A hint or a refusal may no longer be true.
     @notice = none

@@ -35,7 +35,7 @@ fn about_par(plan: Plan, added: [Text]) -> Text? {
   var attempt = Attempt.open(:own(plan), [])
     else return "Without your added words, your friend can’t cross this river."
   theirs = attempt.par
-  attempt.learn(added)
+  attempt.widen(added)
   if attempt.par == theirs { return none }
   "Your added words make your par {attempt.par}, but your friend’s par will be {theirs}."
 }

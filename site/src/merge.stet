@@ -91,7 +91,7 @@ fn merged_words(name: Str, earlier: RiverSave, mine: RiverSave, theirs: RiverSav
   for word in waiting {
     invariant every saved in theirs.added_words() { attempt.game.puzzle.added.has(saved) }
 
-    _ = attempt.add_word(word)
+    _ = attempt.widen_unless_shorter(word)
   }
 
   Added { words: attempt.game.puzzle.added, last_par: attempt.par }

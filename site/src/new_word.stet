@@ -13,7 +13,7 @@ pub type Objection =
   | shortens_par(word: Text)
 
 // Adds what was typed to the attempt's words, and returns it as a word.
-pub fn add(edit attempt: Attempt, typed: Str) -> Text fails Objection {
+pub fn accept(edit attempt: Attempt, typed: Str) -> Text fails Objection {
   spec before = old attempt
   claim attempt.par == before.par
   claim if fails {
@@ -32,7 +32,7 @@ pub fn add(edit attempt: Attempt, typed: Str) -> Text fails Objection {
   }
 
   word = read(attempt.game.puzzle, typed)
-  if not attempt.add_word(word) { fail Objection.shortens_par(word) }
+  if not attempt.widen_unless_shorter(word) { fail Objection.shortens_par(word) }
   word
 }
 

@@ -35,12 +35,12 @@ test "whatever is typed is either refused with a reason, or then taken by the bo
 
 test "par's objection comes last, and a word that only shortens the way from here is taken" {
   var attempt = Attempt(:honey_mouth)
-  expect add(edit attempt, "el") fails Objection.shortens_par("EL")
-  expect add(edit attempt, "ELZ") fails Objection.unspellable("ELZ")
-  attempt.learn(["EL"])
-  expect add(edit attempt, "el") fails Objection.taken("EL")
+  expect accept(edit attempt, "el") fails Objection.shortens_par("EL")
+  expect accept(edit attempt, "ELZ") fails Objection.unspellable("ELZ")
+  attempt.widen(["EL"])
+  expect accept(edit attempt, "el") fails Objection.taken("EL")
 
   attempt = Attempt(:candle_brook)
   expect attempt.load_word("FRET") and attempt.row() == :landed and way_on(attempt)?.size == 10
-  expect add(edit attempt, "RE") == "RE" and way_on(attempt)?.size == 8 and attempt.par == 9
+  expect accept(edit attempt, "RE") == "RE" and way_on(attempt)?.size == 8 and attempt.par == 9
 }

@@ -127,7 +127,7 @@ pub fn Progress.par(self, river: River) -> Int? { @save_of(river.name()).par(riv
 pub fn Progress.best(self, river: River) -> Int? { @save_of(river.name()).valid_best(river) }
 
 // Adds a word to a river, unless it's there already or the river has been removed.
-pub fn Progress.add_word(edit self, river: River, word: Text) {
+pub fn Progress.record_word(edit self, river: River, word: Text) {
   spec name = river.name()
   claim every any_word: Text {
     @added_words(river).has(any_word)

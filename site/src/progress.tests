@@ -120,16 +120,16 @@ test "a word is added once, to its own river, and only removing that deletes it"
   (office, icicles) = (launched("TICKET OFFICE", 5, "ICE"), launched("EERIE ICICLES", 5, "ICE"))
   var progress = Progress()
   for attempt in [office, icicles] { progress.keep(attempt) }
-  for word in ["TI", "OI", "TI"] { progress.add_word(office.river, word) }
-  progress.add_word(icicles.river, "RE")
-  progress.add_word(:classic(:wolfs_ford), "KOLA")
+  for word in ["TI", "OI", "TI"] { progress.record_word(office.river, word) }
+  progress.record_word(icicles.river, "RE")
+  progress.record_word(:classic(:wolfs_ford), "KOLA")
   progress = reloaded(progress)
   rivers = [office.river, icicles.river, :classic(:wolfs_ford), :classic(:tinder_creek)]
   expect rivers.map(river => progress.added_words(river).join(" ")) == ["TI OI", "RE", "KOLA", ""]
 
   :own(plan) = office.river else panic("it's one of the twelve")
   progress.remove(plan)
-  progress.add_word(office.river, "TI")
+  progress.record_word(office.river, "TI")
   progress.keep(office)
   expect rivers.map(river => progress.added_words(river).join(" ")) == ["", "RE", "KOLA", ""]
 }
@@ -144,7 +144,7 @@ test "a best outlasts a fall in par, and a shorter win outlasts a tab that misse
   var progress = Progress()
   progress.keep(unaware)
   save(edit progress, unaware)
-  progress.add_word(river, word)
+  progress.record_word(river, word)
   expect progress.best(river) == before and progress.stars(river) == 3
 
   aware = won_with(river, [word])

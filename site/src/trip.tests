@@ -32,7 +32,7 @@ test "Undo goes back through each crossing and restart, on the same river and wi
       :teach => {
         before = copy trip.attempt.game
         added.push(word.bytes.reversed().utf8_lossy())
-        trip.attempt.learn(added)
+        trip.attempt.widen(added)
         expect trip.attempt.game.boat == before.boat and trip.attempt.game.here == before.here
       }
     }
