@@ -1,8 +1,8 @@
 // A game, with its river and the par that it's judged by.
 import ./game { Game, Outcome, Tile }
-import ./hints { best_route, needs_over }
 import ./par { is_impassable, is_par, par_of }
-import ./puzzle { follow_wider, wins }
+import ./puzzle { follow_wider, needs_over, wins }
+import ./quick_search { best_route }
 import ./rivers { Classic, River }
 
 pub type Attempt { pub readonly river: River, pub readonly par: Int, pub readonly game: Game }

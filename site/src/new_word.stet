@@ -1,7 +1,6 @@
 // The rules for a word that the player wants to add to a river.
 import ./attempt { Attempt }
-import ./hints { needs_over }
-import ./puzzle { Puzzle }
+import ./puzzle { Puzzle, needs_over }
 import ./spelling { can_spell, shortest_word }
 
 pub type Objection =

@@ -1,7 +1,7 @@
 // Works out the par of a river that wasn't solved in advance.
-import ./hints { best_route, fewest_conceivable, needs_over }
-import ./puzzle { Puzzle, follow, letter_count, wins }
-import ./solver { Route, solve }
+import ./puzzle { Puzzle, Route, follow, letter_count, needs_over, wins }
+import ./quick_search { best_route, fewest_conceivable }
+import ./solver { solve }
 import ./spelling { shortest_word }
 
 // The puzzle can be won in this many crossings, and in no fewer.
@@ -30,7 +30,7 @@ pub fn par_of(puzzle: Puzzle) -> Int? {
   }
 
   // The solver is slowest where there are most words. Those are the puzzles that can be won with
-  // hardly a seat to spare, and the hints' search finds such a route at once.
+  // hardly a seat to spare, and the quick search finds such a route at once.
   ideal = fewest_conceivable(puzzle, :near, letter_count)
   if best_route(puzzle, puzzle.start(), ideal) is some(route) { return route.size }
   solve(puzzle, puzzle.start()).map(route => route.size)

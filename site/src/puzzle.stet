@@ -7,6 +7,9 @@ pub const letter_count = 12
 
 pub type Cargo = List<u8> where it.size == letter_count
 
+// The words that cross, in turn.
+pub type Route = List<Text>
+
 pub table Side | other: Side {
   near         | :far
   far          | :near
@@ -100,6 +103,13 @@ pub spec fn follow(puzzle: Puzzle, from: Position, route: [Text]) -> Position? {
 
 pub spec fn wins(puzzle: Puzzle, from: Position, route: [Text]) -> Bool {
   follow(puzzle, from, route) is some(end) and end.is_finished()
+}
+
+// No route of this many crossings or fewer finishes from this position.
+pub spec fn needs_over(puzzle: Puzzle, from: Position, crossings: Int) -> Bool {
+  every route: Route {
+    if wins(puzzle, from, route) { route.size > crossings }
+  }
 }
 
 // `follow` takes a route from its end, and this takes it from its start.

@@ -1,7 +1,5 @@
 // Finds the fewest crossings that finish a puzzle, by a breadth-first search.
-import ./puzzle { Position, Puzzle, follow, wins }
-
-pub type Route = List<Text>
+import ./puzzle { Position, Puzzle, Route, follow, wins }
 
 // The positions that were first reached at one depth of the search, each with a route to it.
 type Frontier = Map<Position, Route>

@@ -6,7 +6,7 @@ pub const shortest_word = 2
 
 // The words are in capitals, shortest first, and then in alphabetical order.
 pub fn dictionary() -> List<Text> {
-  // The hints count on this to know how few letters can come back.
+  // The quick search counts on this to know how few letters can come back.
   claim every word in result { word.size >= shortest_word }
 
   words = word_file.words().map(word => word.utf8_lossy())
