@@ -1,7 +1,7 @@
 // The rules for a word that the player wants to add to a river.
 import ./attempt { Attempt }
 import ./puzzle { Puzzle, needs_over }
-import ./spelling { can_spell, shortest_word }
+import ./spelling { about_stray, can_spell, first_stray, shortest_word }
 
 pub type Objection =
   | not_a_letter(Char)
@@ -57,18 +57,9 @@ fn read(puzzle: Puzzle, typed: Str) -> Text fails Objection {
   word
 }
 
-fn first_stray(word: Str) -> Char {
-  for character in word.chars {
-    if character is not 'A'..='Z' { return character }
-  }
-
-  panic("there are only letters")
-}
-
 pub fn Objection.reason(self) -> Text {
   match self {
-    :not_a_letter(' ') => "A space isn’t a letter from A to Z."
-    :not_a_letter(character) => "“{character}” isn’t a letter from A to Z."
+    :not_a_letter(character) => about_stray(character)
     :too_short => "That’s too short. A word needs at least {shortest_word} letters."
     :too_long(seats) => "That doesn’t fit the boat, which has {seats} seats."
     :unspellable(word) => "{word} can’t be spelled from this river’s letters."

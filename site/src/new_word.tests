@@ -24,6 +24,8 @@ test "each rule has its own objection" {
   expect read(puzzle, "Kola") fails Objection.taken("KOLA")
 }
 
+expect Objection.not_a_letter(' ').reason() == "A space isn’t a letter from A to Z."
+
 test "whatever is typed is either refused with a reason, or then taken by the boat" (typed: Text) {
   word = read(basket(5), typed) catch objection {
     expect not objection.reason().is_empty()

@@ -2,6 +2,7 @@
 import ./ferry
 import ./helm
 import ./panel { Panel }
+import ./spelling { shortest_word }
 
 pub view Phrasebook(on.close) {
   live choices = ferry.game.choices()
@@ -16,7 +17,7 @@ pub view Phrasebook(on.close) {
   <Panel title="Words on this bank" is_wide={true} on.close={on.close()}>
     <AddWord key={ferry.river.name()}/>
     <p>"The boat will take any of these, but not all of them are safe. Pick one to load it."</p>
-    for size in reverse 2..=ferry.game.puzzle.seats {
+    for size in reverse shortest_word..=ferry.game.puzzle.seats {
       words = @choices.filter(word => word.size == size)
       if words.is_empty() { continue }
       <h3>"{size} letters"</h3>

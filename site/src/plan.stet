@@ -1,7 +1,7 @@
 // A player's plan for a river, and the rules that the form, a link and a save are all read by.
 import json { Json }
 import ./puzzle { Cargo, letter_count }
-import ./spelling { can_spell }
+import ./spelling { about_stray, can_spell, first_stray }
 import ./trouble { Trouble, alphabetical, brewing, holds_all }
 
 pub const fewest_seats = 4
@@ -50,7 +50,7 @@ pub fn Plan.read(entries: Entries) -> Plan fails Fault {
 
   letters = letters_in(entries.letters)
   if letters.any(letter => letter is not 'A'..='Z') {
-    fail Fault.not_a_letter(first_stray(entries.letters))
+    fail Fault.not_a_letter(first_stray(letters.utf8_lossy()))
   }
 
   cargo = Cargo.of(letters) else fail Fault.wrong_count(letters.size)
@@ -84,14 +84,6 @@ pub fn offered(typed: Str) -> List<Trouble> {
 }
 
 fn letters_in(typed: Str) -> List<u8> { typed.bytes.upper_ascii().filter(letter => letter != ' ') }
-
-fn first_stray(typed: Str) -> Char {
-  for character in typed.chars {
-    if character is not 'A'..='Z' | 'a'..='z' | ' ' { return character }
-  }
-
-  panic("there are only letters and spaces")
-}
 
 fn first_row_in(typed: Str) -> RowSize {
   if typed.words().list() is [first, _] and RowSize.of(first.size) is some(size) { return size }
@@ -127,7 +119,7 @@ pub proof fn reads_back(plan: Plan) {
 
 pub fn Fault.reason(self) -> Text {
   match self {
-    :not_a_letter(character) => "“{character}” isn’t a letter from A to Z."
+    :not_a_letter(character) => about_stray(character)
     :wrong_count(letters) => "A river needs {letter_count} letters, and this has {letters}."
     :wrong_seats => "The boat needs {fewest_seats} seats or {most_seats}."
     :spells_no_trouble => "These letters can’t spell any trouble."

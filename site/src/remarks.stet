@@ -2,6 +2,7 @@
 import ./game { Game, Tile, letters_of }
 import ./layout { Phase }
 import ./puzzle { Side }
+import ./spelling { shortest_word }
 import ./trouble { Trouble }
 
 pub type Notice =
@@ -40,7 +41,8 @@ fn rowing(game: Game, cargo: [Tile], to: Side) -> Text {
 
 fn explain(game: Game, notice: Notice) -> Text {
   match notice {
-    :refused if game.boat.size < 2 => "The boat won’t go without a word of at least 2 letters."
+    :refused if game.boat.size < shortest_word =>
+      "The boat won’t go without a word of at least {shortest_word} letters."
     :refused => "{spelled(game, game.boat)} isn’t in the ferryman’s word list."
     :boat_full => "The boat has only {game.puzzle.seats} seats."
     :no_such_letter(letter) => "There’s no {Char(letter)} to load on this bank."

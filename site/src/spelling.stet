@@ -14,6 +14,20 @@ pub fn dictionary() -> List<Text> {
   words
 }
 
+// The text has to be in capitals, and to have something besides them.
+pub fn first_stray(text: Str) -> Char {
+  for character in text.chars {
+    if character is not 'A'..='Z' { return character }
+  }
+
+  panic("there are only letters")
+}
+
+pub fn about_stray(character: Char) -> Text {
+  shown = if character == ' ' { "A space" } else { "“{character}”" }
+  "{shown} isn’t a letter from A to Z."
+}
+
 // A letter that the word repeats has to be in the heap that many times.
 pub fn can_spell(letters: [u8], word: [u8]) -> Bool {
   claim result == every letter: u8 { word.count_of(letter) <= letters.count_of(letter) }
