@@ -7,6 +7,7 @@ import json, sys
 from concurrent.futures import ThreadPoolExecutor
 
 from support.chromium import open_tab, serve_site
+from support.player import WOLFS_FORD_AT_PAR, click, load, press, type_in_dialog
 
 # Each font size, and whether it's on a touch screen, which has larger buttons and no scroll bars.
 DEVICES = [(12, False), (16, True), (16, False), (20, False), (24, True), (24, False)]
@@ -26,14 +27,14 @@ def edges(font_size):
 
 def own(letters, troubles):
     name = f"{''.join(sorted(letters.replace(' ', '')))}/5/{','.join(troubles)}"
-    return {"river": name, "own": {name: {"entries": {"letters": letters, "seats": 5, "troubles": troubles}}}}
+    return name, {"own": {"entries": {"letters": letters, "seats": 5, "troubles": troubles}}}
 
 
-# Each has a save, and perhaps a word that brings a mishap.
+# Each has a river's name with its save, and perhaps a word that brings a mishap.
 SCENES = {
-    "Bedlam Rapids": ({"river": "bedlam_rapids"}, ""),
-    "a win": ({"routes": {"wolfs_ford": "OF OF OF OF AFT AT ABETS AS ALOES SO WORKS".split()}}, ""),
-    "the longest name": ({"river": "thunder_sound", "routes": {"thunder_sound": ["FROG"]}}, ""),
+    "Bedlam Rapids": (("bedlam_rapids", {}), ""),
+    "a win": (("wolfs_ford", {"route": ["OF"] * 4 + WOLFS_FORD_AT_PAR}), ""),
+    "the longest name": (("thunder_sound", {"route": ["FROG"]}), ""),
     "the widest name": (own("WMWMWMWM WRAT", ["RAT"]), ""),
     "the longest posters": (own("CROW GHSTAMLF", ["CROW", "GHOST", "GOAT", "STORM", "WOLF"]), ""),
     "the longest remark": (own("MYFIREOG HSTA", ["FIRE", "FOG", "GHOST", "GOAT", "RAT"]), "MY"),
@@ -41,12 +42,12 @@ SCENES = {
 
 # The buttons that lead to each.
 DIALOGS = {
-    "the chart": [".picker"],
-    "the form": [".picker", ".total button"],
-    "the question": [".picker", ".errands button:last-child"],
-    "Words": [".tool:nth-child(4)"],
-    "Rules": [".tool:nth-child(6)"],
-    "the link": ["#copy-link"],
+    "the chart": ["Choose a river"],
+    "the form": ["Choose a river", "Make a river"],
+    "the question": ["Choose a river", "Remove CROW GHSTAMLF"],
+    "Words": ["Words"],
+    "Rules": ["Rules"],
+    "the link": ["Copy link"],
 }
 
 HOLD_STILL = """() => {
@@ -111,10 +112,12 @@ FAULTS = """() => {
 }"""
 
 
-def open_game(tab, site, font_size, save):
+def open_game(tab, site, font_size, river):
+    name, save = river
     # There's no such page, but what's served in its place shares the site's storage.
     tab.visit(site + "blank")
-    tab.call("save => { localStorage.clear(); localStorage.progress = save; localStorage.lookout = true }", json.dumps(save))
+    stored = {"progress.river": name, f"progress/{name}": json.dumps(save), "lookout": "true"}
+    tab.call("stored => { localStorage.clear(); Object.assign(localStorage, stored) }", stored)
     tab.visit_in_frame(site, 667, 375)
     tab.wait_for("#row:focus")
     tab.call(HOLD_STILL)
@@ -129,22 +132,16 @@ def faults_in(tab, what, windows):
             yield f"{what} at {width}x{height}: {'; '.join(faults[:4])}"
 
 
-def click(tab, selector):
-    tab.wait_for(selector)
-    tab.call("selector => document.querySelector(selector).click()", selector)
-
-
 def check(device):
     """Returns the faults of each scene in each window, and of each dialog in the smallest."""
     site, faults, (font_size, is_touch) = serve_site(), [], device
     with open_tab(f"--blink-settings=defaultFontSize={font_size}") as tab:
         tab.send("Emulation.setTouchEmulationEnabled", enabled=is_touch)
         tab.send("Emulation.setScrollbarsHidden", hidden=is_touch)
-        for name, (save, mishap) in SCENES.items():
-            open_game(tab, site, font_size, save)
+        for name, (river, mishap) in SCENES.items():
+            open_game(tab, site, font_size, river)
             if mishap:
-                for key in mishap:
-                    tab.send("Input.dispatchKeyEvent", type="keyDown", key=key)
+                load(tab, mishap)
                 click(tab, "#row")
                 tab.wait_for(".helm.alarm")
             if tab.call("() => scrollY") != 0:
@@ -154,11 +151,10 @@ def check(device):
         for name, buttons in DIALOGS.items():
             open_game(tab, site, font_size, SCENES["the longest posters"][0])
             for button in buttons:
-                click(tab, button)
+                press(tab, button)
             tab.wait_for("dialog[open]")
             if name == "the form":
-                tab.call("() => document.querySelector('input.letters').focus()")
-                tab.send("Input.insertText", text="FARM GHOSTIES")
+                type_in_dialog(tab, "FARM GHOSTIES")
             faults += faults_in(tab, f"{name} on {device}", WINDOWS[:5] + [(1280, 800)])
     return faults
 

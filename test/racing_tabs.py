@@ -4,9 +4,10 @@
 Each of Chromium's tabs has its own copy of the storage, which falls behind while the tab is busy.
 A page test's tabs take turns, so this uses the built site.
 """
-import sys, time
+import time
 
 from support.chromium import open_browser, serve_site
+from support.player import WOLFS_FORD_AT_PAR, click, expect, load, press, texts, type_in_dialog
 
 LINKS = {
     "BRIGHT COMETS": "?letters=BRIGHT+COMETS&seats=5&troubles=GHOST,ICE,STORM",
@@ -15,22 +16,10 @@ LINKS = {
     "FARM GHOSTIES": "?letters=FARM+GHOSTIES&seats=5&troubles=FIRE,FOG",
 }
 SLOW_LINK = "?letters=ZODXFJ+GPATBK&seats=4&troubles=GOAT"
-WAY_ACROSS = "AFT AT ABETS AS ALOES SO WORKS".split()
 
-TEXTS = "selector => [...document.querySelectorAll(selector)].map(it => it.textContent.trim())"
 CLICK_AT = """(selector, moment) => {
   window.clicked = new Promise(done => setTimeout(() => done(document.querySelector(selector).click()), moment - Date.now()));
 }"""
-
-
-def expect(found, wanted, what):
-    if found != wanted:
-        sys.exit(f"{what}: {found}, and not {wanted}")
-
-
-def click(tab, selector):
-    tab.wait_for(selector)
-    tab.call("selector => document.querySelector(selector).click()", selector)
 
 
 def choose_river(tab, card):
@@ -39,20 +28,14 @@ def choose_river(tab, card):
     tab.wait_for("#row:focus")
 
 
-def load(tab, word):
-    for key in word:
-        tab.send("Input.dispatchKeyEvent", type="keyDown", key=key)
-
-
 def open_words(tab):
-    click(tab, ".tool:nth-child(4)")
+    press(tab, "Words")
     tab.wait_for("dialog input:enabled")
 
 
 def type_new_word(tab, word):
     open_words(tab)
-    tab.call("() => document.querySelector('dialog input').focus()")
-    tab.send("Input.insertText", text=word)
+    type_in_dialog(tab, word)
 
 
 def click_in_turn(first, second, gap):
@@ -70,13 +53,13 @@ def links_opened_together(browser, site):
             tab.send("Page.navigate", url=site + link)
         for tab in tabs:
             tab.wait_for("main:not(:has(dialog)) #row:focus")
-        expect([tab.call(TEXTS, ".picker b")[0] for tab in tabs], list(LINKS), "the tabs show")
+        expect([texts(tab, ".picker b")[0] for tab in tabs], list(LINKS), "the tabs show")
         tabs[0].visit(site)
         tabs[0].wait_for("#row:focus")
-        expect(tabs[0].call(TEXTS, ".picker b"), list(LINKS)[:1], "after a reload, the first shows")
+        expect(texts(tabs[0], ".picker b"), list(LINKS)[:1], "after a reload, the first shows")
         click(tabs[0], ".picker")
         tabs[0].wait_for("#river-1")
-        expect(sorted(tabs[0].call(TEXTS, ".own b")), sorted(LINKS), "My rivers has")
+        expect(sorted(texts(tabs[0], ".own b")), sorted(LINKS), "My rivers has")
 
 
 def saved_while_a_river_opens(browser, site, gap, is_win):
@@ -87,10 +70,10 @@ def saved_while_a_river_opens(browser, site, gap, is_win):
         second.visit(site)
         choose_river(second, "#river-1")
         if is_win:
-            for word in WAY_ACROSS[:-1]:
+            for word in WOLFS_FORD_AT_PAR[:-1]:
                 load(second, word)
                 click(second, "#row")
-            load(second, WAY_ACROSS[-1])
+            load(second, WOLFS_FORD_AT_PAR[-1])
         else:
             type_new_word(second, "RE")
         click(first, ".picker")
@@ -100,13 +83,13 @@ def saved_while_a_river_opens(browser, site, gap, is_win):
         second.visit(site)
         choose_river(second, "#river-1")
         if is_win:
-            expect(second.call(TEXTS, ".logbook b"), WAY_ACROSS, f"after {gap} s, the log has")
+            expect(texts(second, ".logbook b"), WOLFS_FORD_AT_PAR, f"after {gap} s, the log has")
             click(second, ".picker")
             second.wait_for("#river-1")
-            expect(second.call(TEXTS, "#river-1 small"), ["5 seats · par 7 · best 7"], "the card has")
+            expect(texts(second, "#river-1 small"), ["5 seats · par 7 · best 7"], "the card has")
         else:
             open_words(second)
-            expect(second.call(TEXTS, "button:has(.mine)"), ["RE mine"], f"after {gap} s, Words has")
+            expect(texts(second, "button:has(.mine)"), ["RE mine"], f"after {gap} s, Words has")
 
 
 def saved_while_a_word_is_checked(browser, site, gap):
@@ -121,10 +104,10 @@ def saved_while_a_word_is_checked(browser, site, gap):
 
         first.visit(site)
         first.wait_for("#row:focus")
-        expect(first.call(TEXTS, ".logbook b"), ["BAT"], f"after {gap} s, the log has")
-        click(first, ".tool:nth-child(2)")
+        expect(texts(first, ".logbook b"), ["BAT"], f"after {gap} s, the log has")
+        press(first, "Restart")
         open_words(first)
-        expect(first.call(TEXTS, "button:has(.mine)"), ["TAOG mine"], f"after {gap} s, Words has")
+        expect(texts(first, "button:has(.mine)"), ["TAOG mine"], f"after {gap} s, Words has")
 
 
 def main():

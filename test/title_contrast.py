@@ -7,6 +7,7 @@ pictures of it with and without their ink.
 import sys
 
 from support.chromium import open_tab, serve_site
+from support.player import click, load
 
 WINDOWS = [(844, 390), (667, 375), (375, 553), (320, 568), (360, 640), (899, 700), (1280, 800)]
 
@@ -57,9 +58,8 @@ def stage(tab, address, trouble):
     tab.call("saved => localStorage.setItem('progress.river', saved)", river)
     tab.visit(address)
     tab.wait_for("#row:focus")
-    for key in word:
-        tab.send("Input.dispatchKeyEvent", type="keyDown", key=key)
-    tab.call("() => document.querySelector('#row').click()")
+    load(tab, word)
+    click(tab, "#row")
     tab.wait_for(f".scene.mishap-{trouble}")
     tab.call("() => document.querySelector('.gloom')?.getAnimations().forEach(it => it.finish())")
 

@@ -1,6 +1,6 @@
 // The state of play, and everything that the player can do to it.
-import worker
 import ./attempt { Attempt }
+import ./background
 import ./game { Tile }
 import ./hints { way_on }
 import ./layout { Phase }
@@ -177,10 +177,7 @@ pub fn launch(entries: Entries) -> Text? {
   typed = Plan.read(entries) catch fault { return fault.reason() }
   planned = River.of(@progress.as_kept(typed))
   added = @progress.added_words(planned)
-
-  // A worker's script can't be loaded once the page is offline.
-  solved = await worker.run(() => Attempt.open(planned, added)) else Attempt.open(planned, added)
-  start = solved else return impassable
+  start = await background.run(() => Attempt.open(planned, added)) else return impassable
   @saved.change(it => it.keep(start))
   if start.river.name() != @river.name() {
     // Another tab may have added a word meanwhile, and rowed it.

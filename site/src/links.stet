@@ -1,8 +1,8 @@
 // Sending a river to a friend, and opening one that was sent.
 import browser
 import router
-import worker
 import ./attempt { Attempt }
+import ./background
 import ./ferry
 import ./helm
 import ./panel { Panel }
@@ -23,9 +23,7 @@ pub action copy_link(plan: Plan) {
   (@shown, @is_copied, @caveat) = (link, none, none)
   was_copied = await Clipboard.write(link)
   added = ferry.progress.added_words(:own(plan))
-  if not added.is_empty() {
-    @caveat = await worker.run(() => about_par(plan, added)) else about_par(plan, added)
-  }
+  if not added.is_empty() { @caveat = await background.run(() => about_par(plan, added)) }
 
   @is_copied = was_copied
 }

@@ -1,5 +1,5 @@
 // The form for making a river.
-import worker
+import ./background
 import ./ferry
 import ./helm
 import ./panel { Panel }
@@ -36,7 +36,7 @@ pub view Maker(on.close) {
     launch.stop()
     @refusal = none
     (seed, progress) = (Random.below(1 << 48), copy ferry.progress)
-    drawn = await worker.run(() => surprise.draw(seed, progress)) else surprise.draw(seed, progress)
+    drawn = await background.run(() => surprise.draw(seed, progress))
     (@letters, @seats, @ticked) = (drawn.title(), drawn.seats, copy drawn.troubles)
   }
 

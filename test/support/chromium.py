@@ -62,13 +62,16 @@ class Tab:
         frame = self.send("Page.getFrameTree")["frameTree"]["childFrames"][0]["frame"]
         self.context = {"contextId": self.send("Page.createIsolatedWorld", frameId=frame["id"])["executionContextId"]}
 
-    def wait_for(self, selector):
-        self.call("""async selector => {
-          for (let tries = 0; !document.querySelector(selector); tries++) {
-            if (tries == 600) throw new Error("there's no " + selector);
+    def wait_until(self, function, argument):
+        self.call(f"""async argument => {{
+          for (let tries = 0; !({function})(argument); tries++) {{
+            if (tries == 600) throw new Error("there's no " + argument);
             await new Promise(done => setTimeout(done, 50));
-          }
-        }""", selector)
+          }}
+        }}""", argument)
+
+    def wait_for(self, selector):
+        self.wait_until("selector => document.querySelector(selector)", selector)
 
 
 @contextlib.contextmanager
