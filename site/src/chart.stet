@@ -1,7 +1,9 @@
 // Choosing a river, and seeing how well each has been crossed.
 import icons { Icon }
 import widgets/dialog
+import ./autosave
 import ./ferry
+import ./harbor
 import ./helm
 import ./links
 import ./maker { Maker }
@@ -11,6 +13,7 @@ import ./posters { Portrait }
 import ./progress { most_stars }
 import ./remarks { impassable }
 import ./rivers { Classic, River }
+import ./saves
 import ./stars { Stars }
 
 type Showing = game | chart | maker
@@ -37,14 +40,14 @@ pub view RiverPicker() {
 }
 
 view Chart(on.make, on.close) {
-  live earned = Classic.all.sum(classic => ferry.progress.stars(:classic(classic)))
-  live own_rivers = ferry.progress.own_rivers()
+  live earned = Classic.all.sum(classic => saves.progress.stars(:classic(classic)))
+  live own_rivers = saves.progress.own_rivers()
 
   // The name of a river that was chosen, and couldn't be crossed.
   var refused: Text? = none
 
   fn choose(river: River) {
-    if ferry.go_to(river) {
+    if harbor.go_to(river) {
       on.close()
       helm.focus_after_dialog()
     } else {
@@ -109,12 +112,12 @@ action remove(plan: Plan) {
     decline: "Keep it",
     is_destructive: true,
   )
-  if is_sure { ferry.remove(plan) }
+  if is_sure { autosave.remove(plan) }
 }
 
 view RiverCard(river: River, label: Str, on.choose, ...button) {
-  live par = ferry.progress.par(river).map(crossings => " · par {crossings}") else ""
-  live best = ferry.progress.best(river).map(crossings => " · best {crossings}") else ""
+  live par = saves.progress.par(river).map(crossings => " · par {crossings}") else ""
+  live best = saves.progress.best(river).map(crossings => " · best {crossings}") else ""
   live is_current = river.name() == ferry.river.name()
 
   <button
@@ -131,6 +134,6 @@ view RiverCard(river: River, label: Str, on.choose, ...button) {
       }
     </span>
     <small>"{river.seats()} seats{@par}{@best}"</small>
-    <Stars count={ferry.progress.stars(river)}/>
+    <Stars count={saves.progress.stars(river)}/>
   </button>
 }

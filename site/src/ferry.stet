@@ -1,14 +1,13 @@
-// The state of play, and everything that the player can do to it.
+// The game that's in play: the player's moves, and how long each takes to play out.
 import ./attempt { Attempt }
-import ./background
+import ./autosave
 import ./game { Tile }
+import ./harbor
 import ./hints { way_on }
 import ./layout { Phase }
 import ./new_word { Objection }
-import ./plan { Entries, Plan }
-import ./remarks { Notice, impassable }
-import ./rivers { River }
-import ./saves { saved_progress }
+import ./remarks { Notice }
+import ./saves
 import ./sound
 import ./trip { Trip }
 import ./trouble { Trouble }
@@ -18,14 +17,8 @@ pub const crossing_time = 1100ms
 // Long enough for a trouble to reach its full size, and for a typist to stop.
 const entrance_time = 700ms
 
-live saved = saved_progress(on.change: catch_up())
-
-pub live progress = @saved.value
-
-// A link is gone from the address once it's open, so its tab notes the river here until it leaves.
-const linked_key = "linked"
-
-var trip = trip_on(open_or_first(linked_river() else @progress.current()))
+var trip = trip_on(harbor.first_attempt())
+pub live attempt = @trip.attempt
 pub live river = @trip.attempt.river
 pub live par = @trip.attempt.par
 pub live game = @trip.attempt.game
@@ -122,7 +115,7 @@ pub fn row() {
     :trouble(troubles) => set_off(:adrift(troubles))
     :landed => {
       set_off(:crossing(cargo))
-      save()
+      autosave.save_game()
     }
   }
 }
@@ -131,13 +124,13 @@ pub fn row() {
 pub fn undo() {
   if not @is_adrift { @trip.undo() }
   moor()
-  save()
+  autosave.save_game()
 }
 
 pub fn restart() {
   moor()
   @trip.restart()
-  save()
+  autosave.save_game()
 }
 
 // Adds a word to this river, and returns it. If it's refused, nothing has changed. Returns none if
@@ -145,60 +138,30 @@ pub fn restart() {
 pub fn add_word(typed: Str) -> Text? fails Objection {
   // Par has to count any words that this tab has missed.
   name = @river.name()
-  @saved.follow()
+  autosave.follow_other_tabs()
   if @river.name() != name { return none }
 
   word = new_word.accept(edit @trip.attempt, typed)
   @notice = none
-  (attempt, known) = (copy @trip.attempt, @progress.route(@river))
-  @saved.change_after_solving(it => {
-    it.record_word(attempt.river, word)
-    it.record(attempt, known)
-  })
-
+  autosave.save_word(word)
   word
 }
 
-// Returns false if the river can't be crossed, as may be so of one in an edited save.
-pub fn go_to(destination: River) -> Bool {
-  if destination.name() != @river.name() { resume(open(destination) else return false) }
-  save()
-  true
+// Takes in words that another tab has added.
+pub fn widen(added: [Text]) {
+  @trip.attempt.widen(added)
+
+  // A hint or a refusal may no longer be true.
+  @notice = none
 }
 
-pub fn go_on() {
-  for next in @progress.after(@river) {
-    if go_to(next) { return }
-  }
+// Plays on from the saved game of this attempt's river.
+pub fn resume(start: Attempt) {
+  moor()
+  @trip = trip_on(start)
 }
 
-// Solves a river, keeps it and opens it. If it can't, it returns why, and has changed nothing.
-pub fn launch(entries: Entries) -> Text? {
-  typed = Plan.read(entries) catch fault { return fault.reason() }
-  planned = River.of(@progress.as_kept(typed))
-  added = @progress.added_words(planned)
-  start = await background.run(() => Attempt.open(planned, added)) else return impassable
-  @saved.change(it => it.keep(start))
-  if start.river.name() != @river.name() {
-    // Another tab may have added a word meanwhile, and rowed it.
-    resume(if @progress.added_words(planned) == added { start } else { open_or_first(planned) })
-  }
-
-  save()
-  none
-}
-
-// Has a reload come back to this river, whichever one another tab has saved last.
-pub fn stay_on_river() { _ = Storage.set(:session, linked_key, @river.name()) }
-
-fn linked_river() -> River? { @progress.find(try Storage.get(:session, linked_key)) }
-
-pub fn remove(plan: Plan) { @saved.change(it => it.remove(plan)) }
-
-// The page solved its river as it loaded, and the chart should have the par that it found.
-task correct_last_par {
-  if @progress.par(@river) != @par { save() }
-}
+fn trip_on(start: Attempt) -> Trip { Trip.resume(start, saves.progress.route(start.river)) }
 
 action set_off(voyage: Phase) {
   restart if running
@@ -233,43 +196,3 @@ fn moor() {
   @phase = :moored
   @notice = none
 }
-
-fn save() {
-  (attempt, known) = (copy @trip.attempt, @progress.route(@river))
-  @saved.change(it => it.record(attempt, known))
-}
-
-// A river has one game, so if another tab has moved it on, this one plays on from there.
-fn catch_up() {
-  // The river may have been removed, and even launched again without its words, or with its letters
-  // in another order.
-  listed = @progress.find(@river.name()) else :classic(:wolfs_ford)
-  added = @progress.added_words(listed)
-  if listed.title() != @river.title() or not @game.puzzle.adds_only(added) {
-    resume(open_or_first(listed))
-    return
-  }
-
-  if added != @game.puzzle.added {
-    @trip.attempt.widen(added)
-
-    // A hint or a refusal may no longer be true.
-    @notice = none
-  }
-
-  if @progress.route(@river) != @game.route { resume(copy @trip.attempt) }
-}
-
-fn open(listed: River) -> Attempt? { Attempt.open(listed, @progress.added_words(listed)) }
-
-fn open_or_first(listed: River) -> Attempt {
-  open(listed) else open(:classic(:wolfs_ford)) else panic("the twelve always open")
-}
-
-fn resume(start: Attempt) {
-  if start.river.name() != @river.name() { _ = Storage.set(:session, linked_key, none) }
-  moor()
-  @trip = trip_on(start)
-}
-
-fn trip_on(start: Attempt) -> Trip { Trip.resume(start, @progress.route(start.river)) }

@@ -2,6 +2,7 @@
 import browser
 import icons { Icon }
 import ./ferry
+import ./harbor
 import ./remarks { remark }
 
 // What the main button will do.
@@ -41,7 +42,7 @@ pub fn press() {
   match @order {
     :row_across | :row_back => ferry.row()
     :try_again => ferry.empty_boat()
-    :next_river => ferry.go_on()
+    :next_river => harbor.go_on()
   }
 }
 

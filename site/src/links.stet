@@ -4,9 +4,12 @@ import router
 import ./attempt { Attempt }
 import ./background
 import ./ferry
+import ./harbor
 import ./helm
+import ./linked_river
 import ./panel { Panel }
 import ./plan { Entries, Plan }
+import ./saves
 
 // The link that's being shown, and whether the browser has copied it, once that's known.
 var shown: Text? = none
@@ -22,7 +25,7 @@ pub action copy_link(plan: Plan) {
   link = "{window.location.origin}{window.location.pathname}?{query_for(plan.entries())}"
   (@shown, @is_copied, @caveat) = (link, none, none)
   was_copied = await Clipboard.write(link)
-  added = ferry.progress.added_words(:own(plan))
+  added = saves.progress.added_words(:own(plan))
   if not added.is_empty() { @caveat = await background.run(() => about_par(plan, added)) }
 
   @is_copied = was_copied
@@ -80,12 +83,14 @@ view Arrival(entries: Entries, on.close) {
   // A task ends with its view, so closing this drops the river.
   task launch {
     router.replace("/")
-    @refusal = await ferry.launch(entries)
-    if @refusal is none {
-      ferry.stay_on_river()
-      helm.focus_after_dialog()
-      await on.close()
+    await harbor.launch(entries) catch harbor.Refusal(why) {
+      @refusal = why.reason()
+      return
     }
+
+    linked_river.note(ferry.river)
+    helm.focus_after_dialog()
+    await on.close()
   }
 
   <Panel title="A river from a link" on.close={on.close()}>

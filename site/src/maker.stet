@@ -1,10 +1,11 @@
 // The form for making a river.
 import ./background
-import ./ferry
+import ./harbor
 import ./helm
 import ./panel { Panel }
 import ./plan { Entries, fewest_seats, most_seats, most_troubles, offered }
 import ./posters { Portrait }
+import ./saves
 import ./surprise
 import ./trouble { Trouble }
 
@@ -23,11 +24,14 @@ pub view Maker(on.close) {
 
     @refusal = none
     troubles = @picked.map(trouble => Text(trouble.word))
-    @refusal = await ferry.launch(Entries { letters: @letters, seats: @seats, troubles })
-    if @refusal is none {
-      helm.focus_after_dialog()
-      await on.close()
+    entries = Entries { letters: @letters, seats: @seats, troubles }
+    await harbor.launch(entries) catch harbor.Refusal(why) {
+      @refusal = why.reason()
+      return
     }
+
+    helm.focus_after_dialog()
+    await on.close()
   }
 
   action fill_in() {
@@ -35,7 +39,7 @@ pub view Maker(on.close) {
 
     launch.stop()
     @refusal = none
-    (seed, progress) = (Random.below(1 << 48), copy ferry.progress)
+    (seed, progress) = (Random.below(1 << 48), copy saves.progress)
     drawn = await background.run(() => surprise.draw(seed, progress))
     (@letters, @seats, @ticked) = (drawn.title(), drawn.seats, copy drawn.troubles)
   }
