@@ -16,7 +16,17 @@ pub fn merged(earlier: Progress, mine: Progress, theirs: Progress) -> Progress {
   }
 
   var saves = copy theirs.saves
-  for name in mine.changed_since(earlier) {
+  waiting = mine.changed_since(earlier)
+  for at, name in waiting {
+    invariant every done in waiting[..at] {
+      saves.get(done)
+        == merged_river(done, earlier.save_of(done), mine.save_of(done), theirs.save_of(done))
+    }
+
+    invariant every other: Text {
+      waiting[..at].has(other) or saves.get(other) == theirs.saves.get(other)
+    }
+
     saves[name] =
       merged_river(name, earlier.save_of(name), mine.save_of(name), theirs.save_of(name))
   }

@@ -77,7 +77,10 @@ fn river_texts() -> Map<Text, Text> {
 
 fn unread_texts(is_old_unreadable: Bool) -> List<Unread> {
   var found = List<Unread>()
-  if is_old_unreadable { found.push(Unread { key: old_key, copy_key: "progress.unread" }) }
+  if is_old_unreadable {
+    found.push(Unread { key: old_key, copy_key: "progress.unread" })
+  }
+
   for name, text in river_texts() {
     if is_readable(text) { continue }
     found.push(Unread { key: river_prefix + name, copy_key: "progress.unread/{name}" })
