@@ -1,8 +1,9 @@
 // Keeping added words, in several tabs and from saves that can't be trusted.
-import test_tabs { BrowserTab, css, open_tab, wait }
+import test_tabs { css, open_tab, wait }
+import ./given_saves { open_with_old_save, save_in_old_form, save_unheard, saved }
 import ./player {
-  add_word, carry, choose_river, fill_in, launch, log, my_rivers, my_words, open_with, remark,
-  river_title, save_unheard, saved, score, spelled_by, teach, type_word,
+  add_word, card, carry, choose_river, fill_in, launch, log, my_rivers, my_words, open_shown_link,
+  remark, river_title, score, spelled_by, submit_word, type_word,
 }
 
 with test_tabs
@@ -12,7 +13,7 @@ test "two tabs get each other's words, and row them" {
   (first, second) = (open_tab("/"), open_tab("/"))
   for tab in [first, second] { tab.click("Words") }
   second.type("Add a word", "KOLA")
-  add_word(first, "RE")
+  submit_word(first, "RE")
   second.click("Add")
   for tab in [first, second] {
     expect tab.is_visible("KOLA mine") and tab.is_visible("RE mine")
@@ -41,7 +42,7 @@ test "another tab's word leaves this tab's boat and Undo alone, and changes its 
   expect remark(first).starts_with("You can finish in 11.")
 
   // Only an earlier version could add this word.
-  first.store(:local, "progress", `{"taught":{"honey_mouth":{"words":["EL"],"last_par":9}}}`)
+  save_in_old_form(first, `{"taught":{"honey_mouth":{"words":["EL"],"last_par":9}}}`)
   expect score(first) == ["0", "9"] and spelled_by(first, "aboard") == "EL"
   first.click("Hint")
   expect remark(first).starts_with("You can finish in 9.")
@@ -59,12 +60,12 @@ test "a tab that missed a word, a game and a best keeps them all when it adds on
   choose_river(tab, 11)
   save_unheard(tab, "honey_mouth", won_with_el)
   (word, listed) = each(("EE", "EE EL"), ("EL", "EL"))
-  teach(tab, word)
+  add_word(tab, word)
   for _ in 0..2 {
     expect log(tab) == "ABLE BE BEES EL" and score(tab) == ["4", "9"]
     expect my_words(tab).join(" ") == listed
     tab.click("Choose a river")
-    expect tab.texts(css("#river-11 small")) == ["4 seats · par 9 · best 9"]
+    expect card(tab, 11) == "4 seats · par 9 · best 9"
     tab.reload()
   }
 }
@@ -85,14 +86,12 @@ test "a word that's added and rowed while another tab is launching its river sta
 
 test "my own river's par follows its saved words, on its card too, but its link doesn't carry them" {
   set_time_limit(120s)
-  tab = open_with(`{"taught":{"CEEEELRRSTTT/4/EEL":{"words":["RE"],"last_par":11}}}`)
+  tab = open_with_old_save(`{"taught":{"CEEEELRRSTTT/4/EEL":{"words":["RE"],"last_par":11}}}`)
   launch(tab, "SECRET LETTER", 4, "EEL")
   tab.reload()
   expect score(tab) == ["0", "11"] and my_rivers(tab) == ["SECRET LETTER: 4 seats · par 11"]
   tab.click("Copy link")
-  link = "/?" + (tab.texts(css(".address"))[0].cut('?').1 else "")
-  (again, friend) = (open_tab(link), open_tab(link, browser: "friend"))
-  wait(1s)
+  (again, friend) = (open_shown_link(tab, "tab"), open_shown_link(tab, "friend"))
   expect score(again) == ["0", "11"] and my_words(again) == ["RE"]
   expect score(friend) == ["0", "17"] and my_words(friend) == []
 }
@@ -119,11 +118,11 @@ test "a tab that missed a removal and a new launch doesn't bring the old words b
   launch(tab, "BRIGHT COMETS", 5, "GHOST ICE STORM")
   name = "BCEGHIMORSTT/5/GHOST,ICE,STORM"
   as_launched = tab.stored(:local, "progress/{name}") else panic("it isn't saved")
-  teach(tab, "MECH")
+  add_word(tab, "MECH")
   save_unheard(tab, name, as_launched)
   carry(tab, "MECH")
   expect log(tab) == "" and my_words(tab) == []
-  teach(tab, "MECH")
+  add_word(tab, "MECH")
   expect log(tab) == "" and my_words(tab) == ["MECH"]
 }
 
@@ -131,11 +130,11 @@ test "words can be added and are kept when saving fails, or the save is spoiled"
   set_time_limit(120s)
   (is_full, is_spoiled) = each((true, false), (false, true), (true, true))
   tab = open_tab("/")
-  teach(tab, "KOLA")
+  add_word(tab, "KOLA")
   carry(tab, "KOLA")
   if is_spoiled { tab.store(:local, "progress/wolfs_ford", "\{") }
   tab.set_storage_full(is_full)
-  teach(tab, "KO")
+  add_word(tab, "KO")
   carry(tab, "KO")
   expect log(tab) == "KOLA KO"
   tab.set_storage_full(false)
@@ -145,27 +144,21 @@ test "words can be added and are kept when saving fails, or the save is spoiled"
 }
 
 test "an edited save can't give a river a word that breaks the rules, or a false par" {
-  tab = open_tab("/")
-  tab.store(
-    :local,
-    "progress",
-    `{"routes":{"wolfs_ford":["KOLA","K"]},"taught":{"wolfs_ford":{"words":["KOLA","K","","FLOWER","re","KOLA","é"],"last_par":3}}}`,
+  tab = open_with_old_save(
+    `{"routes":{"wolfs_ford":["KOLA","K"]},"taught":{"wolfs_ford":{"words":["KOLA","K","","FLOWER","re","KOLA","é"],"last_par":3}}}`
   )
-  tab.reload()
   expect log(tab) == "KOLA" and score(tab) == ["1", "7"]
   tab.click("Restart")
   expect my_words(tab) == ["KOLA"]
   tab.click("Choose a river")
-  expect tab.texts(css("#river-1 small")) == ["5 seats · par 7"]
+  expect card(tab, 1) == "5 seats · par 7"
 }
 
 test "a save from before there were added words is whole after one is added" {
   set_time_limit(120s)
   before = `{"river":"wolfs_ford","routes":{"wolfs_ford":["FLOWS"],"CCEEFFIIKOTT/5/ICE":["TIKI"]},"bests":{"wolfs_ford":9,"CCEEFFIIKOTT/5/ICE":11},"own":{"CCEEFFIIKOTT/5/ICE":{"entries":{"letters":"TICKET OFFICE","seats":5,"troubles":["ICE"]},"last_par":9}}}`
-  tab = open_tab("/")
-  tab.store(:local, "progress", before)
-  tab.reload()
-  teach(tab, "RE")
+  tab = open_with_old_save(before)
+  add_word(tab, "RE")
   expect log(tab) == "FLOWS" and my_rivers(tab) == ["TICKET OFFICE: 5 seats · par 9 · best 11"]
   expect saved(tab).sorted() == [
     ("progress", before),

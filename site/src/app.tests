@@ -1,6 +1,6 @@
 // Loading the boat, and rowing it.
 import test_tabs { css, open_tab, wait }
-import ./player { carry, load, picture, place, remark, row }
+import ./player { carry, choose_river, load, picture, place, remark, row }
 
 with test_tabs
 
@@ -83,8 +83,7 @@ test "loading the next word needn't wait for the boat" {
 test "the busiest river fits a small phone, with its tiles and the main button in sight" {
   tab = open_tab("/")
   tab.resize(360, 640)
-  tab.click("Choose a river")
-  tab.click(css("#river-10"))
+  choose_river(tab, 10)
   expect not tab.overflows_horizontally(css("html"))
   helm = tab.bounding_box(css(".helm"))
   expect helm.y + helm.height <= 640.0

@@ -1,15 +1,17 @@
 // Saves that are damaged, in one value or all through.
-import test_tabs { BrowserTab, css, open_blank_tab, open_tab }
-import ./player { carry, choose_river, log, my_words, notices, open_with, river_title }
+import test_tabs { BrowserTab, css, open_tab }
+import ./given_saves { office, open_with_keys, open_with_old_save }
+import ./player { card, carry, choose_river, log, my_words, notices, river_title }
 
 with test_tabs
 
+// These two are in an earlier version's form.
 const whole = `{"river":"wolfs_ford","routes":{"candle_brook":["FROG"]},"bests":{"tinder_creek":7},"taught":{"wolfs_ford":{"words":["RE"],"last_par":7}}}`
 const null_best = whole.replace(`"tinder_creek":7`, `"tinder_creek":7,"wolfs_ford":null`)
 
 test "a damaged best, game, word list or river is all that's left out" {
   set_time_limit(120s)
-  tab = open_with(
+  tab = open_with_old_save(
     each(
       null_best,
       whole.replace(`"routes":{`, `"routes":{"wolfs_ford":5,`),
@@ -20,8 +22,7 @@ test "a damaged best, game, word list or river is all that's left out" {
   for word in ["FLOWS", ""] {
     expect notices(tab) == [] and my_words(tab) == ["RE"]
     tab.click("Choose a river")
-    expect tab.texts(css("#river-1 small, #river-2 small"))
-      == ["5 seats · par 7", "5 seats · par 7 · best 7"]
+    expect card(tab, 1) == "5 seats · par 7" and card(tab, 2) == "5 seats · par 7 · best 7"
     tab.click("Close")
     if word.is_empty() { break }
     carry(tab, word)
@@ -37,7 +38,7 @@ test "a damaged best, game, word list or river is all that's left out" {
 test "the page says that a save can't be read, until it has saved again" {
   expect notices(open_tab("/", browser: "new")) == []
   cut_short = null_best[..null_best.size - 9]
-  tab = open_with(cut_short)
+  tab = open_with_old_save(cut_short)
   for _ in 0..2 {
     expect river_title(tab) == "Wolf’s Ford"
     expect notices(tab) == ["Your saved progress couldn't be read."]
@@ -50,9 +51,8 @@ test "the page says that a save can't be read, until it has saved again" {
   expect tab.stored(:local, "progress.unread") == cut_short
 }
 
-const office = "CCEEFFIIKOTT/5/ICE"
-
-// This has each kind of value that a save can have. Each is between two marks, such as <a and a>.
+// This has each kind of value that an earlier version's save can have. Each is between two marks,
+// such as <a and a>.
 const marked = `{"river":<a"candle_brook"a>,"routes":<b{"candle_brook":<c[<d"FROG"d>,<e"OF"e>]c>,"`
   + office
   + `":<f["TIKI"]f>}b>,"bests":<g{"honey_mouth":<h9h>,"`
@@ -89,14 +89,14 @@ fn damaged(mark: Str, junk: Str) -> Text {
 // Reads each card before its river is opened, since that would correct its par.
 fn shown(tab: BrowserTab) -> List<Text> {
   var found: List<Text> = ["opens on {river_title(tab)}"]
-  for card in ["#river-7", "#river-11", "#own-1"] {
+  for button in ["#river-7", "#river-11", "#own-1"] {
     tab.click("Choose a river")
-    [figures] = tab.texts(css("{card} small")) else {
+    [figures] = tab.texts(css("{button} small")) else {
       tab.click("Close")
       continue
     }
 
-    tab.click(css(card))
+    tab.click(css(button))
     parts = figures.split_text(" · ").map(part => Text(part))
       + log(tab).words().map(word => "crossing {word}")
       + my_words(tab).map(word => "word {word}")
@@ -110,7 +110,7 @@ test "whichever value is damaged, the page shows all that doesn't rest on it, an
   set_time_limit(5m)
   at = each(0..22)
   mark = "{Char(u8('a' + at))}"
-  tab = open_with(damaged(mark, ["null", "true", "1.5", "[[]]"][at % 4]))
+  tab = open_with_old_save(damaged(mark, ["null", "true", "1.5", "[[]]"][at % 4]))
   expected = facts.filter(((_, marks)) => not marks.contains(mark)).map(((fact, _)) => fact)
   for _ in 0..2 {
     found = shown(tab)
@@ -132,9 +132,7 @@ test "a damaged value in one river's own text is all that's left out" {
     (":1}", ""),
   )
   junk = if value.starts_with(":") { ":true" + value[2..] } else { "true" }
-  tab = open_tab("/")
-  tab.store(:local, "progress/{office}", text.replace(value, junk))
-  tab.reload()
+  tab = open_with_keys([("progress/{office}", text.replace(value, junk))])
   expected = ["5 seats", "par 9", "best 11", "crossing TIKI", "word IKT", "word KIT"]
   expect notices(tab) == []
   expect shown(tab).filter_map(fact => fact.strip_prefix("TICKET OFFICE: "))
@@ -154,11 +152,11 @@ test "if one river can't be read at all, the page says so once, and the others a
 }
 
 test "two texts that can't be read bring one notice, and each is set aside at the next change" {
-  tab = open_blank_tab()
-  tab.store(:local, "progress", `{"river":"tinder_cr`)
-  tab.store(:local, "progress/candle_brook", `{"route":["FR`)
-  tab.store(:local, "progress/tinder_creek", `{"route":["FLOWS"],"best":9}`)
-  tab.visit("/")
+  tab = open_with_keys([
+    ("progress", `{"river":"tinder_cr`),
+    ("progress/candle_brook", `{"route":["FR`),
+    ("progress/tinder_creek", `{"route":["FLOWS"],"best":9}`),
+  ])
   expect river_title(tab) == "Wolf’s Ford"
   expect notices(tab) == ["Some of your saved progress couldn't be read."]
 
@@ -167,7 +165,7 @@ test "two texts that can't be read bring one notice, and each is set aside at th
   tab.reload()
   expect log(tab) == "FROG" and notices(tab) == []
   tab.click("Choose a river")
-  expect tab.texts(css("#river-2 small")) == ["5 seats · par 7 · best 9"]
+  expect card(tab, 2) == "5 seats · par 7 · best 9"
   expect tab.stored(:local, "progress.unread") == `{"river":"tinder_cr`
   expect tab.stored(:local, "progress.unread/candle_brook") == `{"route":["FR`
 }

@@ -1,4 +1,4 @@
-import ./rivers { Classic }
+import ./rivers { Classic, par_route }
 
 // Loads the word's letters, and rows.
 fn carry(edit game: Game, word: Str) -> Outcome {
@@ -10,7 +10,7 @@ fn shown(game: Game, tiles: [Tile]) -> Text { letters_of(game.puzzle, tiles).sor
 
 test "a whole game" {
   var game = Game(Classic.wolfs_ford.puzzle())
-  for word in ["AFT", "AT", "ABETS", "AS", "ALOES", "SO", "WORKS"] {
+  for word in par_route.words() {
     expect not game.is_won()
     expect carry(edit game, word) == :landed
   }

@@ -1,5 +1,6 @@
 import test_tabs { BrowserTab, css, open_tab, role, wait }
-import ./player { carry, load, remark, type_word }
+import ./player { carry, load, log, remark, type_word }
+import ./rivers { par_route_to }
 
 with test_tabs
 
@@ -37,9 +38,9 @@ test "Enter rows a word that was tapped in, or typed after a press of another bu
   carry(tab, "SO")
   tab.click("Undo")
   carry(tab, "OF")
-  expect tab.texts(css(".logbook b")) == ["FLOWS", "OF"]
+  expect log(tab) == "FLOWS OF"
   tab.press("ctrl+z")
-  expect tab.texts(css(".logbook b")) == ["FLOWS"]
+  expect log(tab) == "FLOWS"
 }
 
 test "Enter rows after a click on the title" {
@@ -47,14 +48,14 @@ test "Enter rows after a click on the title" {
   type_word(tab, "FLOWS")
   tab.click(css("h1"))
   tab.press("enter")
-  expect tab.texts(css(".logbook b")) == ["FLOWS"]
+  expect log(tab) == "FLOWS"
 }
 
 test "Enter on a focused tile moves that tile, and doesn't row" {
   tab = open_tab("/")
   type_word(tab, "FLOW")
   tab.press_in("S on the near bank", "enter")
-  expect tab.is_focused("S in the boat") and tab.count(css(".logbook b")) == 0
+  expect tab.is_focused("S in the boat") and log(tab) == ""
 }
 
 test "a quick typist needn't wait for the boat, or dismiss a mishap" {
@@ -65,7 +66,7 @@ test "a quick typist needn't wait for the boat, or dismiss a mishap" {
     tab.press("enter")
   }
 
-  expect tab.texts(css(".logbook b")) == ["FLOWS", "SO", "BOATS"]
+  expect log(tab) == "FLOWS SO BOATS"
 }
 
 test "keys pressed over the rules don't reach the boat" {
@@ -82,7 +83,7 @@ test "keys pressed over the rules don't reach the boat" {
 test "holding Enter down rows the last word, and doesn't go on past the win" {
   set_time_limit(120s)
   tab = open_tab("/")
-  carry(tab, "AFT AT ABETS AS ALOES SO")
+  carry(tab, par_route_to(6))
   type_word(tab, "WORKS")
   tab.click(css("h1"))
   hold(tab, "enter")

@@ -1,6 +1,7 @@
 import test_tabs { BrowserTab, css, open_tab, wait }
+import ./given_saves { saved }
 import ./player {
-  carry, choose_river, launch, my_rivers, picture, refusal, remark, river_title, saved, score,
+  carry, choose_river, launch, log, my_rivers, picture, refusal, remark, river_title, score,
 }
 
 with test_tabs
@@ -47,7 +48,7 @@ test "a link that's wrong says why, and changes nothing" {
     expect refusal(tab) == [reason] and tab.address() == "/"
     expect saved(tab) == before
     tab.click("Close")
-    expect river_title(tab) == "Candle Brook" and tab.texts(css(".logbook b")) == ["FROG"]
+    expect river_title(tab) == "Candle Brook" and log(tab) == "FROG"
   }
 
   expect my_rivers(tab) == []

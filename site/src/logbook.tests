@@ -1,16 +1,16 @@
 import test_tabs { BrowserTab, css, open_tab, wait }
-import ./player { carry, choose_river, is_inside, load, picture, row, windows }
+import ./player { carry, choose_river, is_inside, load, log, picture, row, score, windows }
 
 with test_tabs
 
 test "the log lists each crossing, and neither a mishap nor a refusal counts" {
   tab = open_tab("/")
-  expect tab.texts(css(".score dd")) == ["0", "7"] and tab.is_disabled("Undo")
+  expect score(tab) == ["0", "7"] and tab.is_disabled("Undo")
   carry(tab, "FLOWS SO BOATS AT")
   tab.click("Try again")
   carry(tab, "TB")
-  expect tab.texts(css(".score dd")) == ["3", "7"]
-  expect tab.texts(css(".logbook b")) == ["FLOWS", "SO", "BOATS"]
+  expect score(tab) == ["3", "7"]
+  expect log(tab) == "FLOWS SO BOATS"
   expect tab.texts(css(".logbook .back b")) == ["SO"]
 }
 
@@ -22,7 +22,7 @@ test "Undo takes back one crossing at a time, even while the boat is moving" {
   row(tab)
   tab.click("Undo")
   wait(2s)
-  expect picture(tab) == after_one and tab.texts(css(".logbook b")) == ["FLOWS"]
+  expect picture(tab) == after_one and log(tab) == "FLOWS"
   tab.click("Undo")
   expect picture(tab) == "||FLOWERBASKET" and tab.is_disabled("Undo")
 }
@@ -31,7 +31,7 @@ test "Undo after a mishap takes back only the mishap" {
   tab = open_tab("/")
   carry(tab, "FLOWS SO BOATS AT")
   tab.click("Undo")
-  expect tab.texts(css(".logbook b")) == ["FLOWS", "SO", "BOATS"]
+  expect log(tab) == "FLOWS SO BOATS"
   expect tab.count(css(".apparition")) == 0 and tab.count(css(".aboard")) == 0
 }
 
@@ -39,9 +39,9 @@ test "Restart can itself be undone" {
   tab = open_tab("/")
   carry(tab, "FLOWS SO")
   tab.click("Restart")
-  expect picture(tab) == "||FLOWERBASKET" and tab.texts(css(".score dd")) == ["0", "7"]
+  expect picture(tab) == "||FLOWERBASKET" and score(tab) == ["0", "7"]
   tab.click("Undo")
-  expect tab.texts(css(".logbook b")) == ["FLOWS", "SO"]
+  expect log(tab) == "FLOWS SO"
 }
 
 test "Undo doesn't wait for a mishap to appear" {
@@ -50,7 +50,7 @@ test "Undo doesn't wait for a mishap to appear" {
   row(tab)
   tab.click("Undo")
   carry(tab, "FLOWS")
-  expect tab.texts(css(".logbook b")) == ["FLOWS"]
+  expect log(tab) == "FLOWS"
 }
 
 test "the first crossing is in sight on a small laptop, where par's eleven lines don't fit" {

@@ -1,22 +1,21 @@
 // Games that have wandered far past par.
 import json
-import test_tabs { BrowserTab, css, open_tab }
-import ./player { carry, choose_river, picture }
+import test_tabs { open_tab }
+import ./given_saves { open_with_old_save }
+import ./player { carry, choose_river, log, picture, score }
 
 with test_tabs
-
-fn crossings(tab: BrowserTab) -> Text { tab.texts(css(".score dd"))[0] }
 
 test "25 crossings come back after a reload, and can all be undone" {
   set_time_limit(120s)
   tab = open_tab("/")
   carry(tab, "FLOWS ".repeat(25))
   tab.reload()
-  expect crossings(tab) == "25" and tab.is_visible("Row back")
+  expect score(tab)[0] == "25" and tab.is_visible("Row back")
   expect picture(tab).starts_with("FLOWS||")
 
   for _ in 0..25 { tab.click("Undo") }
-  expect crossings(tab) == "0" and picture(tab) == "||FLOWERBASKET" and tab.is_disabled("Undo")
+  expect score(tab)[0] == "0" and picture(tab) == "||FLOWERBASKET" and tab.is_disabled("Undo")
 }
 
 // Three words are each rowed over and back in turn, so a crossing that's lost or moved shows.
@@ -25,23 +24,16 @@ fn wandering(size: Int) -> List<Text> {
   List.filled_by(size, crossing => words[crossing / 2 % 3])
 }
 
-fn open_with(route: List<Text>) -> BrowserTab {
-  tab = open_tab("/")
-  tab.store(:local, "progress", `{"routes":{"wolfs_ford":` + json.encode(route) + "}}")
-  tab.reload()
-  tab
-}
-
 // The replay is proved, so this is for the page's part: what it saves, and what it passes on.
 test "a game of thousands of crossings outlasts a reload, and a visit to another river" {
   set_time_limit(120s)
   route = wandering(2501)
-  tab = open_with(route[..2500].list())
+  tab = open_with_old_save(`{"routes":{"wolfs_ford":` + json.encode(route[..2500].list()) + "}}")
   carry(tab, route[2500])
   tab.reload()
-  expect tab.texts(css(".logbook b")) == route
+  expect log(tab) == route.join(" ")
   choose_river(tab, 2)
-  expect crossings(tab) == "0"
+  expect score(tab)[0] == "0"
   choose_river(tab, 1)
-  expect tab.texts(css(".logbook b")) == route and crossings(tab) == "2501"
+  expect log(tab) == route.join(" ") and score(tab)[0] == "2501"
 }

@@ -1,8 +1,9 @@
 // Making a river.
 import test_tabs { css, open_tab, wait }
+import ./given_saves { saved }
 import ./player {
-  carry, fill_in, launch, my_rivers, picture, press_launch, refusal, remark, river_title, saved,
-  score,
+  carry, fill_in, launch, my_rivers, picture, place, press_launch, refusal, remark, river_title,
+  score, win,
 }
 
 with test_tabs
@@ -91,7 +92,7 @@ test "each wrong entry is refused with its own reason" {
   press_launch(tab)
   expect river_title(tab) == "FARM GHOSTIES" and score(tab) == ["0", "7"]
   expect tab.texts(css(".poster")) == ["FIRE", "FOG", "GHOST", "GOAT", "STORM"]
-  rows = [0, 3, 4, 11].map(tile => player.place(tab, css("#tile-{tile}")).0)
+  rows = [0, 3, 4, 11].map(tile => place(tab, css("#tile-{tile}")).0)
   expect rows[0] == rows[1] < rows[2] == rows[3]
 }
 
@@ -138,7 +139,7 @@ test "ten surprises are ten new rivers, and each one's hints win in its par" {
     press_launch(tab)
     expect river_title(tab) == letters and tab.texts(css(".poster")) == troubles
     expect tab.count(css(".seat")) == seats and score(tab)[0] == "0"
-    player.win(tab)
+    win(tab)
     expect score(tab)[0] == score(tab)[1]
   }
 

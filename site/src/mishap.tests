@@ -112,8 +112,7 @@ test "tapping a tile ends a mishap, and loads nothing" {
 
 test "when a bank can make several troubles, the first appears and the rest are named" {
   tab = open_tab("/")
-  tab.click("Choose a river")
-  tab.click(css("#river-10"))
+  choose_river(tab, 10)
   carry(tab, "BED")
   expect tab.name_of(css(".apparition")) == "WOLF appears"
   expect remark(tab).ends_with("You left FIRE, CROW and ICE there too.")

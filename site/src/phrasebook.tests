@@ -1,8 +1,9 @@
 // Adding a word, in one tab.
-import test_tabs { BoundingBox, BrowserTab, css, open_tab, role, wait }
+import test_tabs { BoundingBox, BrowserTab, css, open_tab, wait }
+import ./given_saves { open_with_old_save, saved }
 import ./player {
-  add_word, carry, choose_river, is_inside, launch, log, my_words, refusal, remark, saved, score,
-  spelled_by, teach, type_word,
+  add_word, card, carry, choose_river, is_inside, launch, log, my_words, refusal, remark, remove,
+  score, spelled_by, submit_word, type_word,
 }
 
 with test_tabs
@@ -15,7 +16,7 @@ test "a word that's added on the spot is rowed, wins, and stays on its own river
   carry(tab, "FLARE RE")
   expect remark(tab) == "RE isn’t in the ferryman’s word list."
   tab.click("Words")
-  add_word(tab, " re ")
+  submit_word(tab, " re ")
   expect news(tab) == "RE is added to this river." and tab.value("Add a word") == ""
   expect tab.texts(css("dialog h3")).last() == "2 letters"
   expect tab.texts(css(".words:not(:has(~ .words)) button")) == ["RE mine"]
@@ -47,7 +48,7 @@ test "Hint counts an added word at once, and Undo takes back the crossing but no
   carry(tab, "FRET")
   tab.click("Hint")
   expect remark(tab).starts_with("You can finish in 11.")
-  teach(tab, "RE")
+  add_word(tab, "RE")
   tab.click("Hint")
   expect remark(tab).starts_with("You can finish in 9.")
   tab.click("Hint")
@@ -72,12 +73,12 @@ test "a word that can't be added says why, stays in the field, and saves nothing
     ("Re", "RE is a word on this river already."),
   ] {
     if typed == "Re" {
-      add_word(tab, "RE")
+      submit_word(tab, "RE")
       expect refusal(tab) == []
     }
 
     before = saved(tab)
-    add_word(tab, typed)
+    submit_word(tab, typed)
     expect refusal(tab) == [reason] and news(tab) == "" and tab.value("Add a word") == typed
     expect saved(tab) == before
     parts = tab.bounding_boxes(css("dialog input, dialog form button, dialog [role=alert]"))
@@ -111,7 +112,7 @@ test "adding a word doesn't end a mishap, or use up the Undo of a restart" {
   tab.click("Restart")
   carry(tab, "BAKER")
   before = tab.screen()
-  teach(tab, "RE")
+  add_word(tab, "RE")
   expect tab.screen() == before and tab.count(css(".apparition")) == 1
   for _ in 0..2 { tab.click("Undo") }
   expect log(tab) == "FLOWS SO" and my_words(tab) == ["RE"]
@@ -123,7 +124,7 @@ test "a river of my own takes a word wherever its letters stand, and loses it wh
   launch(tab, "BRIGHT COMETS", 5, "GHOST ICE STORM")
   carry(tab, "ORC")
   tab.click("Words")
-  add_word(tab, "MECH")
+  submit_word(tab, "MECH")
   expect news(tab) == "MECH is added to this river." and tab.count(css(".mine")) == 0
   tab.click("Close")
   tab.click("Undo")
@@ -135,18 +136,15 @@ test "a river of my own takes a word wherever its letters stand, and loses it wh
   launch(tab, "COMETS BRIGHT", 5, "GHOST ICE STORM")
   expect log(tab) == "MECH"
 
-  tab.click("Choose a river")
-  tab.click("Remove BRIGHT COMETS")
-  tab.click(css("dialog.confirm button", text: "Remove"))
-  tab.click("Close")
+  remove(tab, "BRIGHT COMETS", "Remove")
   launch(tab, "BRIGHT COMETS", 5, "GHOST ICE STORM")
   carry(tab, "MECH")
   expect remark(tab) == "MECH isn’t in the ferryman’s word list." and log(tab) == ""
 }
 
-fn card(tab: BrowserTab, number: Int) -> Text {
+fn card_with_stars(tab: BrowserTab, number: Int) -> Text {
   tab.click("Choose a river")
-  facts = tab.texts(css("#river-{number} small")).join("")
+  facts = card(tab, number)
   stars = tab.name_of(css("#river-{number} .stars"))
   tab.click("Close")
   "{facts}, {stars}"
@@ -154,20 +152,17 @@ fn card(tab: BrowserTab, number: Int) -> Text {
 
 test "a saved word that opens a shorter way lowers par, keeps the best, and lets a shorter win count" {
   set_time_limit(120s)
-  tab = open_tab("/")
-  tab.store(
-    :local,
-    "progress",
-    `{"river":"honey_mouth","routes":{},"bests":{"honey_mouth":11},"own":{},"taught":{"honey_mouth":{"words":["EL"],"last_par":11}}}`,
+  tab = open_with_old_save(
+    `{"river":"honey_mouth","routes":{},"bests":{"honey_mouth":11},"own":{},"taught":{"honey_mouth":{"words":["EL"],"last_par":11}}}`
   )
-  tab.reload()
-  expect score(tab) == ["0", "9"] and card(tab, 11) == "4 seats · par 9 · best 11, 2 of 3 stars"
+  expect score(tab) == ["0", "9"]
+    and card_with_stars(tab, 11) == "4 seats · par 9 · best 11, 2 of 3 stars"
 
   carry(tab, "ABLE BE BEES EL HERE AS ACES AS ALMS")
   expect tab.is_visible("That’s par. Nobody could do it in fewer.")
   choose_river(tab, 1)
   tab.reload()
-  expect card(tab, 11) == "4 seats · par 9 · best 9, 3 of 3 stars"
+  expect card_with_stars(tab, 11) == "4 seats · par 9 · best 9, 3 of 3 stars"
   choose_river(tab, 11)
   expect score(tab) == ["9", "9"]
 }

@@ -1,5 +1,5 @@
 // Plays the page, and reads it back, as a person would.
-import test_tabs { BoundingBox, BrowserTab, css, open_blank_tab, wait }
+import test_tabs { BoundingBox, BrowserTab, css, open_tab, wait }
 
 fn tile(number: Int) -> Text { css("#tile-{number}") }
 
@@ -31,29 +31,12 @@ pub fn carry(tab: BrowserTab, words: Str) {
 
 pub fn remark(tab: BrowserTab) -> Text { tab.texts(css(".helm p")).join("") }
 
+// The words in the log, as `carry` takes them.
 pub fn log(tab: BrowserTab) -> Text { tab.texts(css(".logbook b")).join(" ") }
 
 // What the page says about saving, without its buttons.
 pub fn notices(tab: BrowserTab) -> List<Text> {
   tab.texts(css("[role=alert], [data-kind]")).map(text => "{text.cut_last('.').0}.")
-}
-
-// All that's stored, as keys and texts.
-pub fn saved(tab: BrowserTab) -> List<(Text, Text)> {
-  tab.stored_keys(:local).map(key => (copy key, tab.stored(:local, key) else panic("it's listed")))
-}
-
-// Saves a river without telling the tabs, as happens to one that the browser has frozen.
-pub fn save_unheard(tab: BrowserTab, name: Str, save: Str?) {
-  tab.store(:local, "progress/{name}", save, is_heard: false)
-}
-
-// Opens the page in a browser that has this save from an earlier version.
-pub fn open_with(save: Str) -> BrowserTab {
-  tab = open_blank_tab()
-  tab.store(:local, "progress", save)
-  tab.visit("/")
-  tab
 }
 
 // Where an element is drawn, as (y, x). Its style has "translate: Xpx Ypx".
@@ -139,6 +122,18 @@ pub fn score(tab: BrowserTab) -> List<Text> { tab.texts(css(".score dd")) }
 
 pub fn refusal(tab: BrowserTab) -> List<Text> { tab.texts(css("dialog [role=alert]")) }
 
+// The seats, par and best on the card of one of the twelve. The chart has to be open.
+pub fn card(tab: BrowserTab, number: Int) -> Text {
+  tab.texts(css("#river-{number} small")).join("")
+}
+
+// Opens the link that's being shown, in a tab of this browser.
+pub fn open_shown_link(tab: BrowserTab, browser: Str) -> BrowserTab {
+  opened = open_tab("/?" + (tab.texts(css(".address"))[0].cut('?').1 else ""), browser: browser)
+  wait(1s)
+  opened
+}
+
 // Looks at the chart, and reads each card under My rivers.
 pub fn my_rivers(tab: BrowserTab) -> List<Text> {
   tab.click("Choose a river")
@@ -165,14 +160,14 @@ pub fn win(tab: BrowserTab) {
 }
 
 // Words has to be open.
-pub fn add_word(tab: BrowserTab, typed: Str) {
+pub fn submit_word(tab: BrowserTab, typed: Str) {
   tab.type("Add a word", typed)
   tab.click("Add")
 }
 
-pub fn teach(tab: BrowserTab, word: Str) {
+pub fn add_word(tab: BrowserTab, word: Str) {
   tab.click("Words")
-  add_word(tab, word)
+  submit_word(tab, word)
   tab.click("Close")
 }
 

@@ -1,6 +1,7 @@
 import ./attempt { launched }
 import ./hints { way_on }
 import ./plan { Entries }
+import ./rivers { par_route }
 import ./stored { Stored }
 import ./trip { Trip }
 
@@ -8,7 +9,7 @@ expect [7, 9, 11, 41].map(crossings => stars_for(crossings, 7)) == [3, 2, 1, 1]
 
 // Wins Wolf's Ford, after rowing one word there and back this many times.
 fn win_after(detours: Int) -> Attempt {
-  route = "AFT AFT ".repeat(detours) + "AFT AT ABETS AS ALOES SO WORKS"
+  route = "AFT AFT ".repeat(detours) + par_route
   Trip.resume(Attempt(:wolfs_ford), route.words().map(word => Text(word))).attempt
 }
 

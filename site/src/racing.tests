@@ -1,19 +1,13 @@
 // A tab has its own copy of the storage, which may be behind by any time. Two browsers stand for
 // two such tabs here, and what one of them writes lands on the other's storage a key at a time.
-import test_tabs { BrowserTab, open_blank_tab, wait }
-import ./player { carry, choose_river, launch, log, my_rivers, my_words, remove, teach, win }
+import test_tabs { BrowserTab, wait }
+import ./given_saves { open_with_old_save }
+import ./player { add_word, carry, choose_river, launch, log, my_rivers, my_words, remove, win }
 
 with test_tabs
 
 // TICKET OFFICE has the wrong last par, so just opening the page saves.
 const earlier = `{"river":"CCEEFFIIKOTT/5/ICE","routes":{"candle_brook":["FROG"]},"own":{"CCEEFFIIKOTT/5/ICE":{"entries":{"letters":"TICKET OFFICE","seats":5,"troubles":["ICE"]},"last_par":3},"CEEEELRRSTTT/4/EEL":{"entries":{"letters":"SECRET LETTER","seats":4,"troubles":["EEL"]},"last_par":17}}}`
-
-fn open_in(browser: Str) -> BrowserTab {
-  tab = open_blank_tab(browser: browser)
-  tab.store(:local, "progress", earlier)
-  tab.visit("/")
-  tab
-}
 
 fn land_writes(from: BrowserTab, to: BrowserTab) {
   for key in Set.of(from.stored_keys(:local) + ["progress"]) {
@@ -30,7 +24,7 @@ fn do_it(tab: BrowserTab, deed: Deed) {
     :nothing | :pick => {}
     :crossing => carry(tab, "FLOWS")
     :victory => win(tab)
-    :word => teach(tab, "RE")
+    :word => add_word(tab, "RE")
     :new_river => launch(tab, "BRIGHT COMETS", 5, "ICE")
     :link => {
       tab.visit("/?letters=BRIGHT+COMETS&seats=5&troubles=ICE")
@@ -43,13 +37,14 @@ fn do_it(tab: BrowserTab, deed: Deed) {
 test "whatever a tab that's behind does, it undoes nothing that was done on another river" {
   set_time_limit(5m)
   deed = Deed.all[each(0..Deed.all.size)]
-  (behind, tab) = (open_in("behind"), open_in("ahead"))
+  behind = open_with_old_save(earlier, browser: "behind")
+  tab = open_with_old_save(earlier, browser: "ahead")
   remove(tab, "SECRET LETTER", "Remove")
   launch(tab, "EERIE ICICLES", 5, "EEL")
   win(tab)
   choose_river(tab, 2)
   carry(tab, "FLOWS")
-  teach(tab, "FLW")
+  add_word(tab, "FLW")
 
   do_it(behind, deed)
   land_writes(behind, tab)

@@ -1,6 +1,11 @@
 import ./solver { solve }
 import ./trouble { brewing }
 
+// A way to win Wolf's Ford, which other files' tests play.
+pub const par_route = "AFT AT ABETS AS ALOES SO WORKS"
+
+pub fn par_route_to(crossings: Int) -> Text { par_route.words().list()[..crossings].join(" ") }
+
 test "par is the fewest crossings possible" {
   set_time_limit(120s)
   for river in Classic.all {

@@ -1,24 +1,25 @@
 // Adding a word never changes a par, costs a star, or gives a friend another par than mine.
 import random
 import test_tabs { BrowserTab, css, open_tab, wait }
+import ./given_saves { open_with_old_save, save_unheard, saved }
 import ./player {
-  add_word, choose_river, launch, my_words, notices, open_with, save_unheard, teach, refusal, score,
-  win,
+  add_word, card, choose_river, launch, my_words, notices, open_shown_link, refusal, score,
+  submit_word, win,
 }
 
 with test_tabs
 
 // Returns whether the word is accepted. If it isn't, that has to be for the sake of par.
 fn offer(tab: BrowserTab, word: Str) -> Bool {
-  before = player.saved(tab)
+  before = saved(tab)
   tab.click("Words")
-  add_word(tab, word)
+  submit_word(tab, word)
   is_accepted = refusal(tab) == []
   if is_accepted {
     expect tab.is_visible("{word} is added to this river.")
   } else {
     expect refusal(tab) == ["{word} would shorten par on this river."]
-    expect tab.value("Add a word") == word and player.saved(tab) == before
+    expect tab.value("Add a word") == word and saved(tab) == before
   }
 
   tab.click("Close")
@@ -30,8 +31,7 @@ fn send(tab: BrowserTab) -> (Text, Text) {
   tab.click("Copy link")
   wait(1s)
   said = tab.texts(css("dialog [role=status]")).join(" ")
-  friend = open_tab("/?" + (tab.texts(css(".address"))[0].cut('?').1 else ""), browser: "friend")
-  wait(1s)
+  friend = open_shown_link(tab, "friend")
   tab.click("Close")
   expect my_words(friend) == []
   (said, score(friend)[1])
@@ -49,7 +49,7 @@ test "words that would shorten Honey Mouth's par are refused, and its three star
   tab.reload()
   expect score(tab) == ["0", "11"] and my_words(tab) == ["ACME"]
   tab.click("Choose a river")
-  expect tab.texts(css("#river-11 small")) == ["4 seats · par 11 · best 11"]
+  expect card(tab, 11) == "4 seats · par 11 · best 11"
   expect tab.name_of(css("#river-11 .stars")) == "3 of 3 stars"
 }
 
@@ -73,10 +73,10 @@ test "a word that's waiting is taken back if it would shorten par along with one
   choose_river(first, 12)
   second = open_tab("/")
   first.set_storage_full(true)
-  for word in ["CO", "WWFFC"] { teach(first, word) }
+  for word in ["CO", "WWFFC"] { add_word(first, word) }
   first.click("Dismiss")
   first.set_storage_full(false)
-  teach(second, "EL")
+  add_word(second, "EL")
   expect notices(first)
     == ["CO is taken back. With a word that another tab has added, it would shorten par."]
 
@@ -96,7 +96,7 @@ test "a link gives my friend the same par, though I've added a word" {
 
 test "a word from an earlier version still lowers par, and Copy link says what my friend's is" {
   set_time_limit(120s)
-  tab = open_with(
+  tab = open_with_old_save(
     `{"river":"CEEEELRRSTTT/4/EEL","routes":{"CEEEELRRSTTT/4/EEL":[]},"bests":{},"own":{"CEEEELRRSTTT/4/EEL":{"entries":{"letters":"SECRET LETTER","seats":4,"troubles":["EEL"]},"last_par":17}},"taught":{"CEEEELRRSTTT/4/EEL":{"words":["RE"],"last_par":11}}}`
   )
   warned = "{copied} Your added words make your par 11, but your friend’s par will be 17."
@@ -128,7 +128,7 @@ test "whatever words two tabs add, with room to save them or without, par stays 
   for step in 0..8 {
     is_full = step < 6 and rng.below(3) > 0
     for tab in tabs { tab.set_storage_full(is_full) }
-    teach(tabs[step % 2], rng.sample(letters.bytes, 2).utf8_lossy())
+    add_word(tabs[step % 2], rng.sample(letters.bytes, 2).utf8_lossy())
     for tab in tabs { expect score(tab) == ["0", par] }
   }
 

@@ -1,6 +1,8 @@
 // What's saved, and what comes back on a later visit.
-import test_tabs { css, open_blank_tab, open_tab, wait }
-import ./player { carry, log, my_rivers, river_title, saved, score, teach }
+import test_tabs { open_tab, wait }
+import ./given_saves { open_with_keys, saved }
+import ./player { add_word, card, carry, log, my_rivers, river_title, score }
+import ./rivers { par_route }
 
 with test_tabs
 
@@ -21,23 +23,21 @@ const after_three_rivers: List<(Text, Text)> = [
 test "each river is saved under a key of its own, and so is the name of the last one" {
   set_time_limit(120s)
   tab = open_tab("/")
-  carry(tab, "AFT AT ABETS AS ALOES SO WORKS")
+  carry(tab, par_route)
   tab.visit("/?letters=BRIGHT+COMETS&seats=5&troubles=GHOST,ICE,STORM")
   wait(1s)
   carry(tab, "ORC")
   tab.visit("/?letters=SECRET+LETTER&seats=4&troubles=EEL")
   wait(1s)
-  teach(tab, "CELT")
+  add_word(tab, "CELT")
   carry(tab, "CELT")
   expect saved(tab).sorted() == after_three_rivers
 }
 
 test "a browser that's given those keys has the last river, its game, the best and my rivers" {
-  tab = open_blank_tab()
-  for (key, text) in after_three_rivers { tab.store(:local, key, text) }
-  tab.visit("/")
+  tab = open_with_keys(after_three_rivers)
   expect river_title(tab) == "SECRET LETTER" and log(tab) == "CELT" and score(tab) == ["1", "17"]
   expect my_rivers(tab) == ["BRIGHT COMETS: 5 seats · par 7", "SECRET LETTER: 4 seats · par 17"]
   tab.click("Choose a river")
-  expect tab.texts(css("#river-1 small")) == ["5 seats · par 7 · best 7"]
+  expect card(tab, 1) == "5 seats · par 7 · best 7"
 }

@@ -1,8 +1,9 @@
 // The puzzle is in comparing one bank with the other, so the whole game has to be in sight at once.
 import json
 import test_tabs { BoundingBox, BrowserTab, css, open_tab, wait }
-import ./player { carry, choose_river, is_inside, launch, load, picture, row, windows }
-import ./rivers { Classic }
+import ./given_saves { open_with_keys }
+import ./player { carry, choose_river, is_inside, launch, load, picture, row, score, windows }
+import ./rivers { Classic, par_route }
 import ./trouble { Trouble }
 
 with test_tabs
@@ -53,7 +54,7 @@ test "a small phone shows the whole game, before the first crossing and after it
   load(tab, "FLOWS")
   row(tab)
   wait(2s)
-  expect tab.texts(css(".score dd")) == ["1", "7"]
+  expect score(tab) == ["1", "7"]
   expect_in_sight(tab, size)
 }
 
@@ -69,7 +70,7 @@ test "a phone on its side shows the wolf on the far bank, and the letters on the
   tab = open_at((667, 375))
   carry(tab, "FLOWS SO BOATS AT")
   expect tab.name_of(css(".apparition")) == "WOLF appears"
-  expect picture(tab) == "BSWOLF|AT|ERKE" and tab.texts(css(".score dd")) == ["3", "7"]
+  expect picture(tab) == "BSWOLF|AT|ERKE" and score(tab) == ["3", "7"]
   expect_in_sight(tab, (667, 375))
 }
 
@@ -87,12 +88,12 @@ test "a small phone shows the busiest river's five posters, with the lookout on"
 // motion is turned off, and everything is measured where it stands.
 fn open_after(river: Classic, words: Str) -> BrowserTab {
   route = words.words().map(word => Text(word))
-  routes = json.encode(Map.of([river], it => (Text(it.name), route[..route.size - 1].list())))
-  tab = open_tab("/")
+  tab = open_with_keys([
+    ("lookout", "true"),
+    ("progress.river", river.name),
+    ("progress/{river.name}", json.fill(`{"route":?}`, route[..route.size - 1].list())),
+  ])
   tab.set_reduced_motion(true)
-  tab.store(:local, "lookout", "true")
-  tab.store(:local, "progress", `{"river":"` + river.name + `","routes":` + routes + "}")
-  tab.reload()
   carry(tab, route[route.size - 1])
   tab
 }
@@ -137,7 +138,7 @@ test "in every window, each trouble is in sight on the far bank" {
 
 test "in every window, the victory card leaves the tiles and the boat in sight" {
   set_time_limit(120s)
-  tab = open_after(:wolfs_ford, each("", "OF OF ") + "AFT AT ABETS AS ALOES SO WORKS")
+  tab = open_after(:wolfs_ford, each("", "OF OF ") + par_route)
   expect tab.count(css(".victory")) == 1
   for size in windows { expect_in_sight(tab, size) }
 }
@@ -145,11 +146,8 @@ test "in every window, the victory card leaves the tiles and the boat in sight" 
 // These are on both sides of each size at which the styles change.
 test "the whole game is in sight in the windows in between" {
   set_time_limit(5m)
-  (river, words) = each(
-    (Classic.bedlam_rapids, "BE"),
-    on_far_bank(:wolf),
-    (Classic.wolfs_ford, "AFT AT ABETS AS ALOES SO WORKS"),
-  )
+  (river, words) =
+    each((Classic.bedlam_rapids, "BE"), on_far_bank(:wolf), (Classic.wolfs_ford, par_route))
   tab = open_after(river, words)
   for width in [320, 359, 360, 520, 521, 559, 560, 639, 640, 899, 900, 1101] {
     for height in [340, 400, 479, 480, 559, 560, 639, 640, 677, 678, 900] {

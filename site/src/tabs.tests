@@ -1,9 +1,11 @@
 // Two tabs on one river.
 import json
 import random
-import test_tabs { BrowserTab, css, open_tab }
-import ./player { carry, choose_river, picture, save_unheard, type_word }
+import test_tabs { BrowserTab, open_tab }
+import ./given_saves { save_unheard }
+import ./player { carry, choose_river, log, picture, type_word }
 import ./river_save { RiverSave }
+import ./rivers { par_route, par_route_to }
 
 with test_tabs
 
@@ -12,24 +14,22 @@ test "Undo in a tab that was left open takes back one crossing, and not the othe
   carry(playing, "FLOWS SO BOATS")
   idle.press("ctrl+z")
   playing.reload()
-  expect playing.texts(css(".logbook b")) == ["FLOWS", "SO"]
+  expect log(playing) == "FLOWS SO"
 }
 
-// Every game here is some of this route, so a tab's log says which word comes next.
-const way_across: List<Text> = ["AFT", "AT", "ABETS", "AS", "ALOES", "SO", "WORKS"]
-
-fn shown(tab: BrowserTab) -> List<Text> { tab.texts(css(".logbook b")) }
-
-fn saved(tab: BrowserTab) -> List<Text> {
-  text = tab.stored(:local, "progress/wolfs_ford") else return []
-  json.decode<RiverSave>(text).route
+fn saved_log(tab: BrowserTab) -> Text {
+  text = tab.stored(:local, "progress/wolfs_ford") else return ""
+  json.decode<RiverSave>(text).route.join(" ")
 }
+
+fn crossings_in(words: Str) -> Int { words.words().list().size }
 
 type Move = word | undo | restart | next_door
 
 fn make(tab: BrowserTab, move: Move) {
   match move {
-    :word => carry(tab, way_across[shown(tab).size])
+    // Every game here is some of the par route, so a tab's log says which word comes next.
+    :word => carry(tab, par_route.words().list()[crossings_in(log(tab))])
     :undo => tab.press("ctrl+z")
     :restart => tab.click("Restart")
     :next_door => for number in [2, 1] { choose_river(tab, number) }
@@ -44,26 +44,31 @@ test "whichever tab moves, both show the one game, and it's the one that's saved
 
   tabs = [open_tab("/"), open_tab("/")]
   for move in moves {
-    (tab, before) = (tabs[rng.below(2)], saved(tabs[0]))
-    if move == :restart and shown(tab).is_empty() { continue }
+    (tab, before) = (tabs[rng.below(2)], saved_log(tabs[0]))
+    if move == :restart and log(tab).is_empty() { continue }
     make(tab, move)
-    expect shown(tabs[0]) == saved(tab) and shown(tabs[1]) == saved(tab)
-    if move == :word { expect saved(tab) == way_across[..before.size + 1] }
-    if move == :next_door { expect saved(tab) == before }
+    expect log(tabs[0]) == saved_log(tab) and log(tabs[1]) == saved_log(tab)
+    if move == :word {
+      expect saved_log(tab) == par_route_to(crossings_in(before) + 1)
+    }
+
+    if move == :next_door { expect saved_log(tab) == before }
   }
 }
 
 test "no move saves over a game that its tab hasn't shown, and the tab then plays on from that" {
   set_time_limit(120s)
   move = Move.all[each(0..Move.all.size)]
-  newer = way_across[..each(0, 4)].list()
+  crossings = each(0, 4)
+  newer = par_route_to(crossings)
   tab = open_tab("/")
   carry(tab, "AFT AT")
-  save_unheard(tab, "wolfs_ford", json.encode(RiverSave { route: newer }))
+  route = newer.words().map(word => Text(word))
+  save_unheard(tab, "wolfs_ford", json.encode(RiverSave { route }))
   make(tab, move)
-  expect saved(tab) == newer and shown(tab) == newer
+  expect saved_log(tab) == newer and log(tab) == newer
   make(tab, :word)
-  expect saved(tab) == way_across[..newer.size + 1]
+  expect saved_log(tab) == par_route_to(crossings + 1)
 }
 
 test "a save on another river leaves this tab's boat, and its Undo, alone" {
@@ -75,7 +80,7 @@ test "a save on another river leaves this tab's boat, and its Undo, alone" {
   carry(second, "FROG")
   expect picture(first) == "|OF|LWERBASKET"
   first.click("Undo")
-  expect shown(first) == ["AFT"]
+  expect log(first) == "AFT"
 }
 
 test "a game goes on when it can't be saved, or its save is spoiled" {
@@ -88,16 +93,16 @@ test "a game goes on when it can't be saved, or its save is spoiled" {
   }
 
   carry(tab, "AT ABETS AS")
-  expect shown(tab) == way_across[..4]
+  expect log(tab) == par_route_to(4)
   tab.set_storage_full(false)
   carry(tab, "ALOES")
-  expect saved(tab) == way_across[..5]
+  expect saved_log(tab) == par_route_to(5)
 }
 
 test "a tab that missed a save keeps that save's bests and rivers, and its own win counts" {
   set_time_limit(120s)
   tab = open_tab("/")
-  carry(tab, way_across[..6].join(" "))
+  carry(tab, par_route_to(6))
   save_unheard(tab, "candle_brook", `{"route":["FROG"]}`)
   save_unheard(tab, "tinder_creek", `{"best":7}`)
   save_unheard(tab, "wolfs_ford", `{"best":9}`)

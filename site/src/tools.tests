@@ -1,6 +1,7 @@
 // The three kinds of help: hints, the list of words and the lookout.
 import test_tabs { css, open_tab, wait }
-import ./player { carry, remark, type_word }
+import ./player { carry, choose_river, log, remark, type_word }
+import ./rivers { par_route }
 
 with test_tabs
 
@@ -37,13 +38,12 @@ test "the list has just this bank's words, counting those aboard, and loads the 
   expect tab.texts(css("dialog h3")) == ["4 letters", "3 letters", "2 letters"]
   tab.click("OWL")
   tab.press("enter")
-  expect tab.texts(css(".logbook b")) == ["FLOW", "OWL"]
+  expect log(tab) == "FLOW OWL"
 }
 
 test "the lookout marks what would be left behind, counting repeats, and only when asked to" {
   tab = open_tab("/")
-  tab.click("Choose a river")
-  tab.click(css("#river-3"))
+  choose_river(tab, 3)
   expect tab.count(css(".spotted")) == 0 and tab.count(css(".threat")) == 0
   tab.click("Lookout")
   tab.reload()
@@ -70,7 +70,7 @@ test "on a return trip, the lookout reads the far bank, and it rests once the ga
   expect tab.texts(css(".spotted")) == ["O"]
 
   tab.click("Restart")
-  carry(tab, "AFT AT ABETS AS ALOES SO WORKS")
+  carry(tab, par_route)
   expect tab.is_visible("Across in 7") and tab.count(css(".spotted")) == 0
 }
 
@@ -100,5 +100,5 @@ test "looking at any dialog, and leaving it in any way, changes neither the game
   }
 
   tab.click("Undo")
-  expect tab.texts(css(".logbook b")) == ["FLOWS", "SO"]
+  expect log(tab) == "FLOWS SO"
 }

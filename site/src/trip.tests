@@ -1,7 +1,7 @@
 import sim
 import ./rivers { Classic }
 
-type Step = carry | load | undo | restart | teach
+type Step = carry | load | undo | restart | add_word
 type Steps = List<Step> where it.size <= 24
 
 // Undo's history is a library's, and no claim can look inside it.
@@ -29,7 +29,7 @@ test "Undo goes back through each crossing and restart, on the same river and wi
         earlier.push(route)
         route = []
       }
-      :teach => {
+      :add_word => {
         before = copy trip.attempt.game
         added.push(word.bytes.reversed().utf8_lossy())
         trip.attempt.widen(added)

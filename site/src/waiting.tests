@@ -1,10 +1,12 @@
 // Changes that couldn't be saved, and are waiting for room.
 import random
-import test_tabs { BrowserTab, css, open_tab }
+import test_tabs { css, open_tab }
+import ./given_saves { open_with_old_save }
 import ./player {
-  carry, choose_river, launch, log, my_rivers, my_words, notices, open_with, remove, river_title,
-  teach,
+  add_word, card, carry, choose_river, launch, log, my_rivers, my_words, notices, remove,
+  river_title,
 }
+import ./rivers { par_route_to }
 
 with test_tabs
 
@@ -15,18 +17,18 @@ test "once there's room, a win and a word that waited are saved, beside another 
   (first, second) = (open_tab("/"), open_tab("/"))
   carry(first, "FLARE")
   first.set_storage_full(true)
-  teach(first, "RE")
+  add_word(first, "RE")
   expect notices(first) == not_saved
   first.click("Dismiss")
   first.set_storage_full(false)
 
   choose_river(second, 2)
-  teach(second, "ER")
+  add_word(second, "ER")
   carry(first, "RE BEE BE BESOT SO WORKS")
   choose_river(first, 3)
   first.reload()
   first.click("Choose a river")
-  expect first.texts(css("#river-1 small")) == ["5 seats · par 7 · best 7"]
+  expect card(first, 1) == "5 seats · par 7 · best 7"
   first.click(css("#river-1"))
   expect log(first) == "FLARE RE BEE BE BESOT SO WORKS"
   first.click("Restart")
@@ -60,12 +62,12 @@ test "however two tabs' changes fail, each failure is told, and all are saved on
         crossings[at] += 1
       }
       :word => {
-        teach(tab, nonsense[step])
+        add_word(tab, nonsense[step])
         words[at].push(nonsense[step])
       }
       :word_next_door => {
         choose_river(tab, 2 - at)
-        teach(tab, nonsense[step])
+        add_word(tab, nonsense[step])
         words[1 - at].push(nonsense[step])
       }
       :river => {
@@ -101,7 +103,7 @@ test "the notice stays until the change is saved, which its button tries again" 
   expect not tab.bounding_box(css(".toast")).overlaps(tab.bounding_box(css(".helm")))
 
   tab.set_storage_full(false)
-  if each(true, false) { tab.click("Save again") } else { teach(tab, "RE") }
+  if each(true, false) { tab.click("Save again") } else { add_word(tab, "RE") }
   expect notices(tab) == []
   tab.reload()
   expect log(tab) == "FLOWS SO"
@@ -110,7 +112,7 @@ test "the notice stays until the change is saved, which its button tries again" 
 test "a saved game stays in place of one that's waiting, whose win still counts" {
   set_time_limit(120s)
   first = open_tab("/")
-  carry(first, "AFT AT ABETS AS ALOES SO")
+  carry(first, par_route_to(6))
   second = open_tab("/")
   first.set_storage_full(true)
   carry(first, "WORKS")
@@ -121,11 +123,11 @@ test "a saved game stays in place of one that's waiting, whose win still counts"
   carry(second, "FLOWS")
   expect log(first) == "FLOWS" and log(second) == "FLOWS"
   second.click("Choose a river")
-  expect second.texts(css("#river-1 small")) == ["5 seats · par 7"]
+  expect card(second, 1) == "5 seats · par 7"
 
   first.click("Save again")
   expect notices(first) == []
-  expect second.texts(css("#river-1 small")) == ["5 seats · par 7 · best 7"]
+  expect card(second, 1) == "5 seats · par 7 · best 7"
   for tab in [first, second] {
     tab.reload()
     expect log(tab) == "FLOWS"
@@ -134,7 +136,7 @@ test "a saved game stays in place of one that's waiting, whose win still counts"
 
 test "a removal that's waiting stands, though another tab plays on that river meanwhile" {
   set_time_limit(120s)
-  first = open_with(
+  first = open_with_old_save(
     `{"river":"CCEEFFIIKOTT/5/ICE","own":{"CCEEFFIIKOTT/5/ICE":{"entries":{"letters":"TICKET OFFICE","seats":5,"troubles":["ICE"]},"last_par":9}},"bests":{"CCEEFFIIKOTT/5/ICE":11}}`
   )
   second = open_tab("/")

@@ -2,7 +2,7 @@
 // model shares only the word list and the tables of rivers and troubles with the page.
 import random
 import test_tabs { BrowserTab, css, open_tab, wait }
-import ./player { choose_river, my_words, picture, teach, type_word }
+import ./player { add_word, choose_river, log, my_words, picture, score, type_word }
 import ./rivers { Classic }
 import ./spelling { dictionary }
 
@@ -86,8 +86,8 @@ fn expect_to_show(tab: BrowserTab, model: Model, aboard: Str = "") {
     == [far.sorted(), aboard.bytes.sorted(), near.sorted()]
   expect labeled(tab, "far bank") == far.sorted() and labeled(tab, "near bank") == near.sorted()
 
-  expect tab.texts(css(".logbook b")) == model.route()
-  expect tab.texts(css(".score dd")) == ["{model.route().size}", "{model.river.par}"]
+  expect log(tab) == model.route().join(" ")
+  expect score(tab) == ["{model.route().size}", "{model.river.par}"]
   expect tab.texts(css(".poster")) == model.river.troubles.map(trouble => Text(trouble.word))
   expect tab.texts(css(".threat")) == model.troubles_in(here)
   expect tab.count(css(".seat")) == model.river.seats and tab.count(css(".apparition")) == 0
@@ -143,7 +143,7 @@ test "the page agrees with a plain model of the rules" {
         pairs = here.flat_map(a => here.map(b => [a, b].utf8_lossy()))
         word = rng.choice(pairs.filter(it => minus(here, it) is not none and not words.has(it)))
           else panic("every pair is a word")
-        teach(tab, word)
+        add_word(tab, word)
         keeps_par = model.solve(words + model.mine() + [word]) == model.river.par
         expect my_words(tab).has(word) == keeps_par
         if keeps_par {
