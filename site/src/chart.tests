@@ -1,7 +1,7 @@
-// Winning, changing rivers, and coming back later.
+// Winning, and changing rivers.
 import test_tabs { css, open_tab, wait }
-import ./given_saves { open_with_old_save }
-import ./player { card, carry, choose_river, load, log, picture, remark, row, score }
+import ./given_saves { beetle, icicles, office, old_own, old_save_of, open_with_old_save }
+import ./player { card, carry, choose_river, load, log, picture, river_title, row, win }
 import ./rivers { par_route, par_route_to }
 
 with test_tabs
@@ -65,21 +65,6 @@ test "a win is judged by its own river's par, and by this game and not the best"
   expect tab.count(css("#river-11 .earned")) == 3 and tab.is_visible("You have 3 of 36 stars.")
 }
 
-test "each river keeps its own crossings, which can still be undone after a reload" {
-  tab = open_tab("/")
-  carry(tab, "FLOWS SO")
-  choose_river(tab, 7)
-  expect tab.is_focused("Row across") and tab.count(css(".seat")) == 4
-  carry(tab, "FROG")
-  tab.reload()
-  expect log(tab) == "FROG" and score(tab) == ["1", "9"]
-  choose_river(tab, 1)
-  tab.click("Undo")
-  expect log(tab) == "FLOWS"
-  tab.reload()
-  expect log(tab) == "FLOWS"
-}
-
 test "a restart can still be undone after picking the same river from the chart" {
   tab = open_tab("/")
   carry(tab, "FLOWS SO")
@@ -98,83 +83,17 @@ test "changing rivers in the middle of a mishap leaves it behind" {
   expect picture(tab) == "||ORANGESORBET" and tab.count(css(".apparition")) == 0
 }
 
-test "a saved route is followed only as far as the rules allow" {
-  bad_word = each("AT", "ZZ", "BOATSFLW", "", "é")
-  tab = open_with_old_save(
-    `{"river":"gone","routes":{"wolfs_ford":["FLOWS","SO","BOATS","` + bad_word + `","OF"]}}`
-  )
-  expect log(tab) == "FLOWS SO BOATS"
-  expect remark(tab) == "He can’t row back empty. Load a word for the return trip."
-}
-
-test "two tabs on different rivers don't erase each other's crossings" {
-  (first, second) = (open_tab("/"), open_tab("/"))
-  choose_river(second, 7)
-  carry(first, "FLOWS")
-  carry(second, "FROG")
-  carry(first, "SO")
-  second.reload()
-  expect log(second) == "FLOWS SO"
-  choose_river(second, 7)
-  expect log(second) == "FROG"
-}
-
-test "saved bests are each judged by their own par, and their stars are added up" {
-  tab = open_with_old_save(
-    `{"river":"tinder_creek","routes":{},"bests":{"wolfs_ford":11,"candle_brook":11,"honey_mouth":11,"gone":7}}`
-  )
-  expect picture(tab) == "||FIREWOODLOGS"
-  tab.click("Choose a river")
-  expect [1, 2, 7, 11].map(number => tab.count(css("#river-{number} .earned"))) == [1, 0, 2, 3]
-  expect tab.is_visible("You have 6 of 36 stars.")
-}
-
-test "a save that can't be read starts a new game, which is saved" {
-  tab = open_with_old_save(each(`{"river":"tinder_cr`, `{"routes":{"wolfs_ford":7}}`, "null"))
-  expect picture(tab) == "||FLOWERBASKET"
-  carry(tab, "FLOWS")
-  tab.reload()
-  expect log(tab) == "FLOWS"
-}
-
-test "a worse win in one tab doesn't replace a better one from another" {
+test "Next river leads through my rivers, past any that can't be crossed, to Wolf's Ford" {
   set_time_limit(120s)
-  (first, second) = (open_tab("/"), open_tab("/"))
-  carry(second, par_route)
-  expect second.is_visible("Across in 7")
-  first.click("Restart")
-  carry(first, "AFT FAT {par_route}")
-  expect first.is_visible("Across in 9")
-  first.reload()
-  first.click("Choose a river")
-  expect card(first, 1) == "5 seats · par 7 · best 7"
-}
-
-const impossible_bests = `{"river":"wolfs_ford","routes":{"candle_brook":["FROG"]},"bests":{"wolfs_ford":3,"tinder_creek":9,"clover_reach":7,"candle_brook":-3}}`
-
-test "a saved best that's under par isn't shown and earns no stars, and all else is kept" {
-  tab = open_with_old_save(impossible_bests)
-  tab.click("Choose a river")
-  expect [1, 2, 3, 7].map(number => card(tab, number)) == [
-    "5 seats · par 7",
-    "5 seats · par 7 · best 9",
-    "5 seats · par 7 · best 7",
-    "4 seats · par 9",
+  own = [
+    old_own(office, "TICKET OFFICE", "ICE", 9),
+    old_own(beetle, "LITTLE BEETLE", "EEL", 7),
+    old_own(icicles, "EERIE ICICLES", "EEL", 7),
   ]
-  expect [1, 2, 3, 7].map(number => tab.count(css("#river-{number} .earned"))) == [0, 2, 3, 0]
-  expect tab.is_visible("You have 5 of 36 stars.")
-  tab.click(css("#river-7"))
-  expect log(tab) == "FROG"
-}
-
-test "the next win replaces a best that's under par, even if it's over par itself" {
-  set_time_limit(120s)
-  tab = open_with_old_save(impossible_bests)
-  carry(tab, "FLOWS FLOWS {par_route}")
-  for _ in 0..2 {
-    tab.click("Choose a river")
-    expect card(tab, 1) == "5 seats · par 7 · best 9"
-    expect tab.count(css("#river-1 .earned")) == 2 and tab.is_visible("You have 7 of 36 stars.")
-    tab.reload()
+  tab = open_with_old_save(old_save_of(office, own))
+  for next in ["EERIE ICICLES", "Wolf’s Ford"] {
+    win(tab)
+    tab.click("Next river")
+    expect river_title(tab) == next
   }
 }

@@ -1,7 +1,7 @@
 // Saves that are damaged, in one value or all through.
 import test_tabs { BrowserTab, css, open_tab }
 import ./given_saves { office, open_with_keys, open_with_old_save }
-import ./player { card, carry, choose_river, log, my_words, notices, river_title }
+import ./player { card, carry, choose_river, log, my_words, notices, picture, river_title }
 
 with test_tabs
 
@@ -168,4 +168,12 @@ test "two texts that can't be read bring one notice, and each is set aside at th
   expect card(tab, 2) == "5 seats · par 7 · best 9"
   expect tab.stored(:local, "progress.unread") == `{"river":"tinder_cr`
   expect tab.stored(:local, "progress.unread/candle_brook") == `{"route":["FR`
+}
+
+test "a save that can't be read starts a new game, which is saved" {
+  tab = open_with_old_save(each(`{"river":"tinder_cr`, `{"routes":{"wolfs_ford":7}}`, "null"))
+  expect picture(tab) == "||FLOWERBASKET"
+  carry(tab, "FLOWS")
+  tab.reload()
+  expect log(tab) == "FLOWS"
 }

@@ -13,6 +13,12 @@ pub fn saved(tab: BrowserTab) -> List<(Text, Text)> {
   tab.stored_keys(:local).map(key => (copy key, tab.stored(:local, key) else panic("it's listed")))
 }
 
+// Wolf's Ford's saved game, as its log would show it.
+pub fn saved_log(tab: BrowserTab) -> Text {
+  text = tab.stored(:local, "progress/wolfs_ford") else return ""
+  json.parse(text).at("route").decode<List<Text>>().join(" ")
+}
+
 // Saves a river without telling the tabs, as happens to one that the browser has frozen.
 pub fn save_unheard(tab: BrowserTab, name: Str, save: Str?) {
   tab.store(:local, "progress/{name}", save, is_heard: false)

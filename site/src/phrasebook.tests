@@ -1,9 +1,9 @@
 // Adding a word, in one tab.
 import test_tabs { BoundingBox, BrowserTab, css, open_tab, wait }
-import ./given_saves { open_with_old_save, saved }
+import ./given_saves { saved }
 import ./player {
-  add_word, card, carry, choose_river, is_inside, launch, log, my_words, refusal, remark, remove,
-  score, spelled_by, submit_word, type_word,
+  add_word, carry, choose_river, is_inside, launch, log, my_words, refusal, remark, remove, score,
+  spelled_by, submit_word, type_word,
 }
 
 with test_tabs
@@ -140,31 +140,6 @@ test "a river of my own takes a word wherever its letters stand, and loses it wh
   launch(tab, "BRIGHT COMETS", 5, "GHOST ICE STORM")
   carry(tab, "MECH")
   expect remark(tab) == "MECH isn’t in the ferryman’s word list." and log(tab) == ""
-}
-
-fn card_with_stars(tab: BrowserTab, number: Int) -> Text {
-  tab.click("Choose a river")
-  facts = card(tab, number)
-  stars = tab.name_of(css("#river-{number} .stars"))
-  tab.click("Close")
-  "{facts}, {stars}"
-}
-
-test "a saved word that opens a shorter way lowers par, keeps the best, and lets a shorter win count" {
-  set_time_limit(120s)
-  tab = open_with_old_save(
-    `{"river":"honey_mouth","routes":{},"bests":{"honey_mouth":11},"own":{},"taught":{"honey_mouth":{"words":["EL"],"last_par":11}}}`
-  )
-  expect score(tab) == ["0", "9"]
-    and card_with_stars(tab, 11) == "4 seats · par 9 · best 11, 2 of 3 stars"
-
-  carry(tab, "ABLE BE BEES EL HERE AS ACES AS ALMS")
-  expect tab.is_visible("That’s par. Nobody could do it in fewer.")
-  choose_river(tab, 1)
-  tab.reload()
-  expect card_with_stars(tab, 11) == "4 seats · par 9 · best 9, 3 of 3 stars"
-  choose_river(tab, 11)
-  expect score(tab) == ["9", "9"]
 }
 
 test "the rules cover adding a word, and what that does to par" {

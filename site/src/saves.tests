@@ -1,7 +1,7 @@
 // What's saved, and what comes back on a later visit.
-import test_tabs { open_tab, wait }
+import test_tabs { css, open_tab, wait }
 import ./given_saves { open_with_keys, saved }
-import ./player { add_word, card, carry, log, my_rivers, river_title, score }
+import ./player { add_word, card, carry, choose_river, log, my_rivers, river_title, score }
 import ./rivers { par_route }
 
 with test_tabs
@@ -40,4 +40,19 @@ test "a browser that's given those keys has the last river, its game, the best a
   expect my_rivers(tab) == ["BRIGHT COMETS: 5 seats · par 7", "SECRET LETTER: 4 seats · par 17"]
   tab.click("Choose a river")
   expect card(tab, 1) == "5 seats · par 7 · best 7"
+}
+
+test "each river keeps its own crossings, which can still be undone after a reload" {
+  tab = open_tab("/")
+  carry(tab, "FLOWS SO")
+  choose_river(tab, 7)
+  expect tab.is_focused("Row across") and tab.count(css(".seat")) == 4
+  carry(tab, "FROG")
+  tab.reload()
+  expect log(tab) == "FROG" and score(tab) == ["1", "9"]
+  choose_river(tab, 1)
+  tab.click("Undo")
+  expect log(tab) == "FLOWS"
+  tab.reload()
+  expect log(tab) == "FLOWS"
 }

@@ -1,10 +1,11 @@
-// Two tabs on one river.
-import json
+// Two tabs that hear of each other's saves.
 import random
-import test_tabs { BrowserTab, open_tab }
-import ./given_saves { save_unheard }
-import ./player { carry, choose_river, log, picture, type_word }
-import ./river_save { RiverSave }
+import test_tabs { BrowserTab, open_tab, wait }
+import ./given_saves { saved, saved_log }
+import ./player {
+  card, carry, choose_river, fill_in, launch, log, my_rivers, my_words, picture, remove,
+  river_title, score, submit_word, type_word,
+}
 import ./rivers { par_route, par_route_to }
 
 with test_tabs
@@ -17,16 +18,11 @@ test "Undo in a tab that was left open takes back one crossing, and not the othe
   expect log(playing) == "FLOWS SO"
 }
 
-fn saved_log(tab: BrowserTab) -> Text {
-  text = tab.stored(:local, "progress/wolfs_ford") else return ""
-  json.decode<RiverSave>(text).route.join(" ")
-}
-
 fn crossings_in(words: Str) -> Int { words.words().list().size }
 
-type Move = word | undo | restart | next_door
+pub type Move = word | undo | restart | next_door
 
-fn make(tab: BrowserTab, move: Move) {
+pub fn make(tab: BrowserTab, move: Move) {
   match move {
     // Every game here is some of the par route, so a tab's log says which word comes next.
     :word => carry(tab, par_route.words().list()[crossings_in(log(tab))])
@@ -56,21 +52,6 @@ test "whichever tab moves, both show the one game, and it's the one that's saved
   }
 }
 
-test "no move saves over a game that its tab hasn't shown, and the tab then plays on from that" {
-  set_time_limit(120s)
-  move = Move.all[each(0..Move.all.size)]
-  crossings = each(0, 4)
-  newer = par_route_to(crossings)
-  tab = open_tab("/")
-  carry(tab, "AFT AT")
-  route = newer.words().map(word => Text(word))
-  save_unheard(tab, "wolfs_ford", json.encode(RiverSave { route }))
-  make(tab, move)
-  expect saved_log(tab) == newer and log(tab) == newer
-  make(tab, :word)
-  expect saved_log(tab) == par_route_to(crossings + 1)
-}
-
 test "a save on another river leaves this tab's boat, and its Undo, alone" {
   (first, second) = (open_tab("/"), open_tab("/"))
   carry(first, "AFT")
@@ -83,31 +64,92 @@ test "a save on another river leaves this tab's boat, and its Undo, alone" {
   expect log(first) == "AFT"
 }
 
-test "a game goes on when it can't be saved, or its save is spoiled" {
-  tab = open_tab("/")
-  carry(tab, "AFT")
-  if each(true, false) {
-    tab.set_storage_full(true)
-  } else {
-    tab.store(:local, "progress/wolfs_ford", "\{")
-  }
-
-  carry(tab, "AT ABETS AS")
-  expect log(tab) == par_route_to(4)
-  tab.set_storage_full(false)
-  carry(tab, "ALOES")
-  expect saved_log(tab) == par_route_to(5)
+test "two tabs on different rivers don't erase each other's crossings" {
+  (first, second) = (open_tab("/"), open_tab("/"))
+  choose_river(second, 7)
+  carry(first, "FLOWS")
+  carry(second, "FROG")
+  carry(first, "SO")
+  second.reload()
+  expect log(second) == "FLOWS SO"
+  choose_river(second, 7)
+  expect log(second) == "FROG"
 }
 
-test "a tab that missed a save keeps that save's bests and rivers, and its own win counts" {
+test "a worse win in one tab doesn't replace a better one from another" {
   set_time_limit(120s)
-  tab = open_tab("/")
-  carry(tab, par_route_to(6))
-  save_unheard(tab, "candle_brook", `{"route":["FROG"]}`)
-  save_unheard(tab, "tinder_creek", `{"best":7}`)
-  save_unheard(tab, "wolfs_ford", `{"best":9}`)
-  carry(tab, "WORKS")
-  expect tab.stored(:local, "progress/candle_brook") == `{"route":["FROG"]}`
-  expect tab.stored(:local, "progress/tinder_creek") == `{"best":7}`
-  expect tab.stored(:local, "progress/wolfs_ford") == `{"route":[],"best":7}`
+  (first, second) = (open_tab("/"), open_tab("/"))
+  carry(second, par_route)
+  expect second.is_visible("Across in 7")
+  first.click("Restart")
+  carry(first, "AFT FAT {par_route}")
+  expect first.is_visible("Across in 9")
+  first.reload()
+  first.click("Choose a river")
+  expect card(first, 1) == "5 seats · par 7 · best 7"
+}
+
+test "two tabs get each other's words, and row them" {
+  set_time_limit(120s)
+  (first, second) = (open_tab("/"), open_tab("/"))
+  for tab in [first, second] { tab.click("Words") }
+  second.type("Add a word", "KOLA")
+  submit_word(first, "RE")
+  second.click("Add")
+  for tab in [first, second] {
+    expect tab.is_visible("KOLA mine") and tab.is_visible("RE mine")
+    tab.click("Close")
+  }
+
+  carry(first, "KOLA")
+  expect log(second) == "KOLA"
+  for tab in [first, second] {
+    tab.reload()
+    expect log(tab) == "KOLA"
+  }
+
+  second.click("Restart")
+  for tab in [first, second] { expect my_words(tab) == ["KOLA", "RE"] }
+}
+
+test "removing a river asks first, and then no tab stays on it or brings it back" {
+  set_time_limit(120s)
+  first = open_tab("/")
+  launch(first, "TICKET OFFICE", 5, "ICE")
+  carry(first, "TIKI")
+  second = open_tab("/")
+  expect river_title(second) == "TICKET OFFICE" and log(second) == "TIKI"
+  expect score(second) == ["1", "9"]
+
+  before = saved(first)
+  remove(first, "TICKET OFFICE", "Keep it")
+  expect saved(first) == before
+  expect log(first) == "TIKI" and log(second) == "TIKI"
+
+  remove(first, "TICKET OFFICE", "Remove")
+  expect river_title(first) == "Wolf’s Ford" and river_title(second) == "Wolf’s Ford"
+  carry(second, "FLOWS")
+  for tab in [first, second] {
+    tab.reload()
+    expect my_rivers(tab) == [] and log(tab) == "FLOWS"
+  }
+
+  launch(first, "TICKET OFFICE", 5, "ICE")
+  expect score(first) == ["0", "9"]
+}
+
+test "rivers that two tabs are solving at once are both kept" {
+  set_time_limit(120s)
+  (first, second) = (open_tab("/"), open_tab("/"))
+  fill_in(first, "TICKET OFFICE", 5, "ICE")
+  is_same = each(false, true)
+  fill_in(second, if is_same { "OFFICE TICKET" } else { "EERIE ICICLES" }, 5, "ICE")
+  first.click("Launch")
+  second.click("Launch")
+  wait(1s)
+
+  titles = [river_title(first), river_title(second)]
+  expect titles == ["TICKET OFFICE", if is_same { "TICKET OFFICE" } else { "EERIE ICICLES" }]
+  first.reload()
+  expect my_rivers(first) == Set.of(titles).map(title => "{title}: 5 seats · par 9")
 }

@@ -1,7 +1,7 @@
-// Changes that couldn't be saved, and are waiting for room.
+// Changes that couldn't be saved, and are waiting for room, and play that goes on meanwhile.
 import random
 import test_tabs { css, open_tab }
-import ./given_saves { open_with_old_save }
+import ./given_saves { office, open_with_old_save, saved_log }
 import ./player {
   add_word, card, carry, choose_river, launch, log, my_rivers, my_words, notices, remove,
   river_title,
@@ -154,4 +154,52 @@ test "a removal that's waiting stands, though another tab plays on that river me
       tab.reload()
     }
   }
+}
+
+test "a game goes on when it can't be saved, or its save is spoiled" {
+  tab = open_tab("/")
+  carry(tab, "AFT")
+  if each(true, false) {
+    tab.set_storage_full(true)
+  } else {
+    tab.store(:local, "progress/wolfs_ford", "\{")
+  }
+
+  carry(tab, "AT ABETS AS")
+  expect log(tab) == par_route_to(4)
+  tab.set_storage_full(false)
+  carry(tab, "ALOES")
+  expect saved_log(tab) == par_route_to(5)
+}
+
+test "a game on my own river goes on when it can't be saved, or its save is spoiled" {
+  set_time_limit(120s)
+  tab = open_tab("/")
+  is_full = each(true, false)
+  tab.set_storage_full(is_full)
+  launch(tab, "TICKET OFFICE", 5, "ICE")
+  if not is_full { tab.store(:local, "progress/{office}", "\{") }
+  carry(tab, "TIKI")
+  expect river_title(tab) == "TICKET OFFICE" and log(tab) == "TIKI"
+  tab.set_storage_full(false)
+  carry(tab, "IT")
+  tab.reload()
+  expect river_title(tab) == "TICKET OFFICE" and log(tab) == "TIKI IT"
+}
+
+test "words can be added and are kept when saving fails, or the save is spoiled" {
+  set_time_limit(120s)
+  (is_full, is_spoiled) = each((true, false), (false, true), (true, true))
+  tab = open_tab("/")
+  add_word(tab, "KOLA")
+  carry(tab, "KOLA")
+  if is_spoiled { tab.store(:local, "progress/wolfs_ford", "\{") }
+  tab.set_storage_full(is_full)
+  add_word(tab, "KO")
+  carry(tab, "KO")
+  expect log(tab) == "KOLA KO"
+  tab.set_storage_full(false)
+  carry(tab, "KO")
+  tab.reload()
+  expect log(tab) == "KOLA KO KO" and my_words(tab) == ["KOLA", "KO"]
 }
