@@ -1,4 +1,5 @@
 @import "stet/look";
+@import "./layouts.css";
 
 @palette { color: #b8432b; gray: warm }
 
@@ -6,7 +7,9 @@
   --font-heading: "Iowan Old Style", "Palatino Linotype", Palatino, Georgia, "Liberation Serif", serif;
   --radius: 10px;
   --ink: #33261c;
+  --faded-ink: #6b5842;
   --paper: #fdf5e1;
+  --dark-paper: #efdfb8;
   --paper-edge: #d9c49a;
   --wood: #7a4a2a;
   --alarm: #b8322a;
@@ -21,11 +24,6 @@ button { touch-action: manipulation }
 
 button:where(:not(.primary, .danger, .ghost, .plain)) { background-color: #f0e2bf }
 button:not(.primary, .ghost, .plain):hover:enabled { filter: brightness(0.96) }
-
-/* At the foot of a phone's screen a notice would cover the main button, and at its top a dialog's Close. */
-@media (width < 56.25em) {
-  .toasts:not(dialog *) { --toasts-inset: 8px 8px auto auto; max-width: calc(100vw - 16px) }
-}
 
 dialog.confirm { background: var(--paper); color: var(--ink) }
 

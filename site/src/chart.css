@@ -1,6 +1,6 @@
 .picker { justify-content: space-between; width: 100%; height: auto; padding: 6px 12px; text-align: start }
 .picker span { display: grid }
-small { font-size: 0.78rem; font-weight: 400; color: #6b5842 }
+small { font-size: 0.78rem; font-weight: 400; color: var(--faded-ink) }
 b { font: 700 1.15rem/1.2 var(--font-heading) }
 
 /* An own river's name is in capitals, which can be so wide that it takes two lines. */
@@ -8,7 +8,7 @@ b { font: 700 1.15rem/1.2 var(--font-heading) }
 
 .rivers { display: grid; grid-template-columns: repeat(auto-fill, minmax(min(11.5rem, 44%), 1fr)); gap: 10px }
 
-.river-card { display: grid; justify-items: center; gap: 6px; padding: 12px 6px; border: 1px solid var(--paper-edge); border-radius: 10px; background: #efdfb8; text-align: center }
+.river-card { display: grid; justify-items: center; gap: 6px; padding: 12px 6px; border: 1px solid var(--paper-edge); border-radius: 10px; background: var(--dark-paper); text-align: center }
 .river-card:hover { background: #f6e9c8 }
 .river-card[aria-current="true"] { border-color: var(--alarm); box-shadow: 0 0 0 1px var(--alarm) }
 .river-card b { font-size: 1.05rem; overflow-wrap: anywhere }
@@ -22,15 +22,3 @@ h3 { margin: 18px 0 10px; font: 700 1.3rem var(--font-heading) }
 .own .river-card { scroll-margin-bottom: 90px }
 .errands { display: flex; flex-wrap: wrap; gap: 4px }
 .errands > * { flex: 1 }
-
-@media (width < 56.25em) {
-  .picker { position: relative; grid-area: picker; padding-block: 3px; background: var(--paper) }
-}
-
-@media (width < 22.5em) {
-  .capitals { font-size: 0.78rem }
-}
-
-@media (width < 20em) {
-  .rivers { grid-template-columns: minmax(0, 1fr) }
-}

@@ -1,6 +1,6 @@
 .score { display: flex; justify-content: space-evenly; margin: 0; text-align: center }
 .score div { display: flex; flex-direction: column-reverse }
-dt { font-size: 0.78rem; color: #6b5842 }
+dt { font-size: 0.78rem; color: var(--faded-ink) }
 dd { margin: 0; font: 700 2.1rem/1 var(--font-heading); font-variant-numeric: lining-nums }
 .over { color: var(--alarm) }
 
@@ -13,11 +13,3 @@ b { font: 700 1.1rem var(--font-heading); letter-spacing: 0.1em }
 /* Blank lines get only the room that's left, so the log's end is always the latest crossing. */
 .blanks { flex: 0 1 auto; overflow: hidden; border-bottom: 1px solid var(--paper-edge) }
 .blanks li { color: var(--paper-edge) }
-
-@media (width < 56.25em) {
-  .score, .logbook { position: relative; border-radius: 10px; background: var(--paper) }
-  .score { grid-area: score; align-items: center; gap: 18px; padding: 0 16px }
-  dd { font-size: 1.35rem }
-  dt { line-height: 1.1 }
-  .logbook { grid-area: log; padding: 10px 14px }
-}

@@ -1,11 +1,11 @@
 form { display: grid; gap: 12px }
 form > * { margin: 0 }
-small { color: #6b5842 }
+small { color: var(--faded-ink) }
 #about-letters { margin-top: -8px }
 .letters { font: 700 1.3rem var(--font-heading); letter-spacing: 0.08em }
 
 .choices { display: flex; flex-wrap: wrap; gap: 6px }
-.choices label { display: flex; align-items: center; gap: 6px; min-height: 44px; margin: 0; padding: 0 10px; border: 1px solid var(--paper-edge); border-radius: 10px; background: #efdfb8; cursor: pointer }
+.choices label { display: flex; align-items: center; gap: 6px; min-height: 44px; margin: 0; padding: 0 10px; border: 1px solid var(--paper-edge); border-radius: 10px; background: var(--dark-paper); cursor: pointer }
 .choices label:has(:checked) { border-color: var(--alarm) }
 .choices input { margin: 0 }
 .likeness { width: 32px }

@@ -1,11 +1,6 @@
 .apparition, .gloom { pointer-events: none }
 .entrance { --motion: running; animation: burst 0.5s cubic-bezier(0.3, 1.5, 0.6, 1) var(--crossing) backwards }
 
-/* Here the posters hang over the top of the picture, which a trouble on the far bank would reach. */
-@media (width < 56.25em) {
-  .entrance { scale: 0.9 }
-}
-
 .gloom { fill: #3a2a20; opacity: 0.25; animation: gather 0.6s calc(var(--crossing) - 0.3s) backwards }
 .gloom-wolf, .gloom-eel { fill: #141c48; opacity: 0.55 }
 .gloom-ghost { fill: #24123e; opacity: 0.62 }

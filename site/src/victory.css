@@ -18,7 +18,8 @@
 h2 { margin: 0; font: 700 1.8rem var(--font-heading) }
 p { margin: 0 0 6px }
 
-/* The card has to fit below the boat, in the bottom two fifths of the picture. */
+/* The card has to fit below the boat, in the bottom two fifths of the picture. So it goes by the
+   picture's height and not the window's: it first gives up some margin, and then its large type. */
 @container (height < 27.5rem) {
   .victory { bottom: 6px }
 }
