@@ -3,7 +3,7 @@
 
 A page test can't set that, so this uses the built site.
 """
-import json, sys
+import json, math, pathlib, re, sys
 from concurrent.futures import ThreadPoolExecutor
 
 from support.chromium import open_tab, serve_site
@@ -18,11 +18,22 @@ WINDOWS = [
     (900, 340), (932, 430), (1280, 479), (1280, 560), (1280, 800), (1920, 1080),
 ]
 
+LAYOUTS = (pathlib.Path(__file__).parent.parent / "site/layouts.css").read_text()
+
+
+def least_sizes(dimension, font_size):
+    """The first size in pixels past each of the layouts' limits on "width" or on "height"."""
+    limits = re.findall(rf"\({dimension} (\S+) (?:max\()?([\d.]+)em", LAYOUTS) or sys.exit("there are no limits")
+    return sorted({
+        math.floor(float(ems) * font_size) + 1 if comparison in ["<=", ">"] else math.ceil(float(ems) * font_size)
+        for comparison, ems in limits
+    })
+
 
 def edges(font_size):
-    """The smallest window for each layout, whose limits grow with the type."""
-    usual = [(320, 480), (360, 480), (521, 560), (560, 340), (560, 560), (320, 640), (900, 340), (900, 480), (1101, 480)]
-    return [(-(-width * font_size // 16), -(-height * font_size // 16)) for width, height in usual if font_size >= 16]
+    """The smallest window for each layout, whose limits grow with the type, if the game supports it."""
+    windows = [(width, height) for width in least_sizes("width", font_size) for height in least_sizes("height", font_size)]
+    return [(width, height) for width, height in windows if width >= 320 and height >= 480 or width >= 560 and height >= 340]
 
 
 def own(letters, troubles):
@@ -160,7 +171,7 @@ def check(device):
 
 
 def main():
-    with ThreadPoolExecutor(2) as pool:
+    with ThreadPoolExecutor(3) as pool:
         sys.exit("\n".join(sum(pool.map(check, DEVICES), [])) or None)
 
 

@@ -143,16 +143,36 @@ test "in every window, the victory card leaves the tiles and the boat in sight" 
   for size in windows { expect_in_sight(tab, size) }
 }
 
-// These are on both sides of each size at which the styles change.
+const layouts: [u8] = embed "../layouts.css"
+
+// The sizes in pixels on both sides of each of the layouts' limits on "width" or on "height".
+fn around_limits(dimension: Str) -> List<Int> {
+  sizes = layouts.utf8_lossy().split_text("({dimension} ").list()[1..].flat_map(condition => {
+    (comparison, some(limit)) = condition.cut(' ') else panic("{condition} has no limit")
+    ems = limit.replace("max(", "").cut_text("em").0.to_float() else panic("{limit} isn't in ems")
+    pixels = if comparison is "<=" | ">" { (ems * 16.0).floor() + 1.0 } else { (ems * 16.0).ceil() }
+    above = pixels.to_int() else panic("{limit} is too large")
+    [above - 1, above]
+  })
+
+  Set.of(sizes).keys().sorted()
+}
+
+expect [520, 521, 899, 900].all(width => around_limits("width").has(width))
+expect around_limits("height").has(640)
+
+fn is_supported(width: Int, height: Int) -> Bool {
+  (width >= 320 and height >= 480) or (width >= 560 and height >= 340)
+}
+
 test "the whole game is in sight in the windows in between" {
   set_time_limit(5m)
   (river, words) =
     each((Classic.bedlam_rapids, "BE"), on_far_bank(:wolf), (Classic.wolfs_ford, par_route))
   tab = open_after(river, words)
-  for width in [320, 359, 360, 520, 521, 559, 560, 639, 640, 899, 900, 1101] {
-    for height in [340, 400, 479, 480, 559, 560, 639, 640, 677, 678, 900] {
-      // No phone is as small as this both ways.
-      if width >= 560 or height >= 480 { expect_in_sight(tab, (width, height)) }
+  for width in around_limits("width") {
+    for height in around_limits("height") + [400, 900] {
+      if is_supported(width, height) { expect_in_sight(tab, (width, height)) }
     }
   }
 }
