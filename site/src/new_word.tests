@@ -24,6 +24,12 @@ test "each rule has its own objection" {
   expect read(puzzle, "Kola") fails Objection.taken("KOLA")
 }
 
+test "a word that breaks several rules gets the objection of the first" {
+  expect read(basket(5), "-") fails Objection.not_a_letter('-')
+  expect read(basket(5), "Z") fails Objection.too_short
+  expect read(basket(5), "ZZZZZZ") fails Objection.too_long(5)
+}
+
 expect Objection.not_a_letter(' ').reason() == "A space isn’t a letter from A to Z."
 
 test "whatever is typed is either refused with a reason, or then taken by the boat" (typed: Text) {
