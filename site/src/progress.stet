@@ -122,9 +122,24 @@ pub fn Progress.added_words(self, river: River) -> List<Text> {
   @save_of(river.name()).added_words()
 }
 
-pub fn Progress.par(self, river: River) -> Int? { @save_of(river.name()).par(river) }
+pub fn Progress.par(self, river: River) -> Int? {
+  claim if @has(river) { result is not none }
+  claim if river is :classic(classic) and @save_of(classic.name).added is none {
+    result == classic.par
+  }
 
-pub fn Progress.best(self, river: River) -> Int? { @save_of(river.name()).valid_best(river) }
+  @save_of(river.name()).par(river)
+}
+
+pub fn Progress.best(self, river: River) -> Int? {
+  spec saved = @save_of(river.name()).best
+
+  // No best is under par, whatever has been saved, and any other that's saved is given as it is.
+  claim if result is some(best) { @par(river) is some(par) and best >= par and saved == best }
+  claim if saved is some(best) and @par(river) is some(par) and best >= par { result == best }
+
+  @save_of(river.name()).valid_best(river)
+}
 
 // Adds a word to a river, unless it's there already or the river has been removed.
 pub fn Progress.record_word(edit self, river: River, word: Text) {
@@ -159,7 +174,9 @@ pub fn Progress.record(edit self, attempt: Attempt, known: [Text]) {
     identical(self, old self)
   }
 
+  // The page comes back to this river, and to this game if its tab was up to date.
   claim if river is :classic(_) { @current() == river }
+  claim if @has(river) and (old self).route(river) == known { @route(river) == attempt.game.route }
   claim differ_only_in(river.name(), old self, self)
 
   if not @has(attempt.river) { return }

@@ -61,7 +61,7 @@ pub fn RiverSave.is_charted(self, river: River) -> Bool { river is :classic(_) o
 //
 // There are two places for it. An own river has had one in `own` since before there were added
 // words, and one of the twelve has no `own`, so added words came with a par of their own. Where a
-// river has both, that one counts. The one in `own` then goes stale, and is never read again.
+// river has both, that one counts. The one in `own` is then no longer written, and goes stale.
 pub fn RiverSave.last_par(self) -> edit Int? {
   if edit @added is some(added) { return added.last_par }
   if edit @own is some(kept) { return kept.last_par }
@@ -71,19 +71,12 @@ pub fn RiverSave.last_par(self) -> edit Int? {
 // One of the twelve has its written par until a word is added. Any other goes by its last par,
 // which only an Attempt knows to be true. A river that has been removed has none.
 pub fn RiverSave.par(self, river: River) -> Int? {
-  claim if @is_charted(river) { result is not none }
-  claim if river is :classic(classic) and @added is none { result == classic.par }
-
   if river is :classic(classic) and @added is none { return classic.par }
   try @last_par()
 }
 
 // Par is the fewest crossings possible, so a saved best that's under it is no score.
 pub fn RiverSave.valid_best(self, river: River) -> Int? {
-  // No best is under par, whatever has been saved, and any other that's saved is given as it is.
-  claim if result is some(best) { @par(river) is some(par) and best >= par and @best == best }
-  claim if @best is some(best) and @par(river) is some(par) and best >= par { result == best }
-
   crossings = try @best
   if crossings < try @par(river) { none } else { crossings }
 }
